@@ -47,6 +47,12 @@ pub data Preface {
   features: List<Feature> = [],
 }
 
+// The name of a class or a feature, as people read it.
+pub fn Preface.label(self, id: Str) -> Text? {
+  if @classes.first_where(class => class.id == id) is some(class) { return class.label }
+  (try @features.first_where(feature => feature.id == id)).label
+}
+
 // A parent comes before its children, and no reference dangles. References may go in circles.
 pub fn is_well_formed(entries: [Entry]) -> Bool {
   claim result == every at in 0..entries.size {

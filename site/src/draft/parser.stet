@@ -1,0 +1,189 @@
+// Reads a draft from plain text, in the notation that README.md describes. It refuses whatever it
+// would have to guess at, since a wrong guess would drop a requirement without anyone noticing.
+import ../rules/standard { Class, Entry, Feature, Kind, Preface, Standard }
+import ./wording
+
+pub data Mistake { line: Int, message: Text }
+
+type Parser {
+  preface: Preface = Preface {},
+  entries: List<Entry> = [],
+  entry_lines: List<Int> = [],
+  positions: Map<Text, Size> = Map(),  // Where each number is among the entries.
+  current: Size? = none,               // The latest heading or clause.
+  line: Int = 1,
+}
+
+pub fn parse(source: Str) -> Standard {
+  var parser = Parser {}
+  for index, line in source.lines() {
+    parser.line = index + 1
+    if not line.is_blank() { parser.read_line(line.trim()) }
+  }
+
+  if parser.preface.classes.is_empty() {
+    fail Mistake { line: 1, message: "A draft needs at least one product class." }
+  }
+
+  // References can point forward, so they wait until every number is known.
+  for at in 0..parser.entries.size { parser.link(at) }
+  Standard(parser.preface, parser.entries)
+}
+
+fn Parser.mistake(self, message: Str) -> Mistake { Mistake { line: @line, message } }
+
+fn Parser.read_line(edit self, line: Str) {
+  (word, rest) = first_word(line)
+  match word {
+    "draft" | "class" | "feature" => @read_preface(word, split_trimmed(rest, "|"))
+    "if" | "unless" | "only" => @read_condition(word, rest)
+    "NOTE" => @add_aside(:note, rest)
+    "EXAMPLE" => @add_aside(:example, rest)
+    "#" => {
+      (number, title) = first_word(rest)
+      @add_numbered(:heading, number, title)
+    }
+    else => {
+      if not is_number(word) { fail @mistake("A line can't begin with “{word}”.") }
+      [force] = wording.forces(rest)
+        else fail @mistake("{word} needs exactly one of “shall”, “should” and “may”.")
+      @add_numbered(:clause(force), word, rest)
+    }
+  }
+}
+
+fn Parser.read_preface(edit self, word: Str, fields: [Text]) {
+  if word == "draft" {
+    [code, title] = fields else fail @mistake("Write this as “draft code | title”.")
+    (@preface.code, @preface.title) = (code, title)
+    return
+  }
+
+  [id, label, detail] =
+    fields else fail @mistake("A {word} needs three parts, with | between them.")
+  if not is_id(id) {
+    fail @mistake("An id can only have small letters, digits and hyphens.")
+  }
+
+  if @preface.label(id) is not none { fail @mistake("“{id}” is declared twice.") }
+  if word == "class" {
+    @preface.classes.push(Class { id, label, description: detail })
+  } else {
+    @preface.features.push(Feature { id, label, group: detail })
+  }
+}
+
+fn Parser.read_condition(edit self, word: Str, rest: Str) {
+  at = @current else fail @mistake("A condition has to follow a heading or a clause.")
+  if at != @entries.size - 1 {
+    fail @mistake("A condition goes before any note or example.")
+  }
+
+  match word {
+    "if" => {
+      ids = @read_ids(rest, " or ")
+      @entries[at].conditions.push(ids)
+    }
+    "unless" => {
+      ids = @read_ids(rest, " and ")
+      @entries[at].exceptions.push(ids)
+    }
+    else => {
+      if rest != "by reference" { fail @mistake("Write this as “only by reference”.") }
+      @entries[at].is_by_reference = true
+    }
+  }
+}
+
+fn Parser.read_ids(self, text: Str, separator: Str) -> List<Text> {
+  ids = split_trimmed(text, separator)
+  if ids.first_where(id => @preface.label(id) is none) is some(unknown) {
+    fail @mistake("“{unknown}” isn't a class or a feature.")
+  }
+
+  ids
+}
+
+fn Parser.add_aside(edit self, kind: Kind, text: Str) {
+  if @current is none {
+    fail @mistake("A note or an example has to follow a heading or a clause.")
+  }
+
+  @add(Entry { kind, text, parent: @current })
+}
+
+fn Parser.add_numbered(edit self, kind: Kind, number: Str, text: Str) {
+  if not is_number(number) {
+    fail @mistake("A heading begins with a number such as 5.2 or A.1.")
+  }
+
+  if @positions.has(number) { fail @mistake("There is already a {number}.") }
+  parent = @parent_of(number)
+  if parent is none and kind is not :heading {
+    fail @mistake("{number} has to be under a heading.")
+  }
+
+  @current = @entries.size
+  @positions[number] = @entries.size
+  @add(Entry { kind, number, text, parent })
+}
+
+// 5.2.1 belongs to the heading 5.2, and has to be written within that section.
+fn Parser.parent_of(self, number: Str) -> Size? {
+  (section, some(_)) = number.cut_last('.') else return none
+  if @positions.get(section) is some(parent)
+      and @entries[parent].kind is :heading
+      and @current is some(current)
+      and "{@entries[current].number}.".starts_with("{section}.") {
+    return parent
+  }
+
+  fail @mistake("{number} has to be under the heading {section}.")
+}
+
+fn Parser.add(edit self, take entry: Entry) {
+  @entries.push(entry)
+  @entry_lines.push(@line)
+}
+
+fn Parser.link(edit self, at: Size) {
+  @line = @entry_lines[at]
+  for piece in wording.pieces(@entries[at].text) {
+    match piece {
+      :words(words) => if words.has('[') or words.has(']') {
+        fail @mistake("A square bracket has no partner.")
+      }
+      :pointer(number) => _ = @position_of(number)
+      :reference(number) => {
+        if @entries[at].kind is :heading { fail @mistake("A heading can't make a reference.") }
+        target = @position_of(number)
+        if not @entries[at].references.has(target) { @entries[at].references.push(target) }
+      }
+    }
+  }
+}
+
+fn Parser.position_of(self, number: Str) -> Size {
+  @positions.get(number) else fail @mistake("There is no {number} to refer to.")
+}
+
+fn first_word(line: Str) -> (Str, Str) {
+  (word, rest) = line.cut(' ')
+  (word, (rest else "").trim())
+}
+
+fn split_trimmed(text: Str, separator: Str) -> List<Text> {
+  text.split_text(separator).map(part => Text(part.trim()))
+}
+
+fn is_id(word: Str) -> Bool {
+  not word.is_empty() and word.bytes.all(byte => byte is 'a'..='z' | '0'..='9' | '-')
+}
+
+// Each part of a number is some digits, or the one capital letter of an annex.
+fn is_number(word: Str) -> Bool {
+  word.split('.').all(
+    part => part.bytes is ['A'..='Z']
+      or (not part.is_empty() and part.bytes.all(byte => byte.is_digit()))
+  )
+}
