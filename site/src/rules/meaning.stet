@@ -1,0 +1,46 @@
+// What it means for a clause to apply. Nothing here runs: the shortlist is proved against it.
+import ./product { Product }
+import ./standard { Entry, Force, Standard, leads_to }
+
+spec fn is_chosen(product: Product, id: Text) -> Bool {
+  product.class == id or product.features.has(id)
+}
+
+pub spec fn meets_conditions(product: Product, entry: Entry) -> Bool {
+  every ids in entry.conditions {
+    any id in ids { is_chosen(product, id) }
+  }
+}
+
+// An exception on a heading covers all that's under it, however that is reached.
+pub spec fn is_excepted(standard: Standard, product: Product, at: Size) -> Bool {
+  require at < standard.entries.size
+  decreases at
+
+  entry = standard.entries[at]
+  (any ids in entry.exceptions {
+    every id in ids { is_chosen(product, id) }
+  }) or (entry.parent is some(parent) and is_excepted(standard, product, parent))
+}
+
+// A heading passes on any force, and a clause passes on no more than its own wording has.
+pub spec fn carries(entry: Entry, force: Force) -> Bool {
+  entry.kind is :heading or (entry.kind is :clause(own) and own.rank >= force.rank)
+}
+
+// A chain of reasons begins at a top section, and goes on by headings and references. The product
+// meets the conditions of each entry on it. A clause applies with some force exactly when a chain
+// of that force ends there.
+pub spec fn is_chain(standard: Standard, product: Product, force: Force, chain: [Size]) -> Bool {
+  entries = standard.entries
+  chain.size > 0
+    and (every i in 0..chain.size {
+      chain[i] < entries.size
+        and carries(entries[chain[i]], force)
+        and meets_conditions(product, entries[chain[i]])
+        and not is_excepted(standard, product, chain[i])
+    })
+    and entries[chain[0]].parent is none
+    and not entries[chain[0]].is_by_reference
+    and (every i in 1..chain.size { leads_to(entries, chain[i - 1], chain[i]) })
+}

@@ -1,0 +1,78 @@
+// The clauses that apply to a product.
+import ./chains
+import ./meaning { is_chain, is_excepted }
+import ./product { Product }
+import ./standard { Force, Standard }
+
+// The chain runs from a top section to the clause itself.
+pub data Finding { key at: Size, force: Force, chain: List<Size> }
+
+spec fn Finding.is_justified(self, standard: Standard, product: Product) -> Bool {
+  is_chain(standard, product, @force, @chain)
+    and @chain.last() == some(@at)
+    and standard.entries[@at].kind is :clause(_)
+}
+
+// Whether a clause is listed with at least this force.
+spec fn lists(findings: [Finding], at: Size, force: Force) -> Bool {
+  any finding in findings { finding.at == at and finding.force.rank >= force.rank }
+}
+
+pub fn find(standard: Standard, product: Product) -> List<Finding> {
+  // Circular references never hang the search.
+  claim terminates
+
+  // Every listed clause has a chain of reasons, which the product's choices satisfy.
+  claim every finding in result { finding.is_justified(standard, product) }
+
+  // No clause that has a chain is missed, or listed as weaker than that chain makes it.
+  claim every force: Force {
+    every chain: List<Size> {
+      if is_chain(standard, product, force, chain) and chain.last() is some(at) {
+        standard.entries[at].kind is :heading or lists(result, at, force)
+      }
+    }
+  }
+
+  // The list is in reading order, and has no clause twice.
+  claim every later in 0..result.size {
+    every earlier in 0..later { result[earlier].at < result[later].at }
+  }
+
+  // Notes and examples are never listed, and are never the reason why anything else is.
+  claim every finding in result {
+    every at in finding.chain { standard.entries[at].kind is not :note | :example }
+  }
+
+  // Nobody is obliged by a clause that doesn't say "shall", or held to one that excepts them.
+  claim every finding in result {
+    (if finding.force is :obligation { standard.entries[finding.at].kind is :clause(:obligation) })
+      and not is_excepted(standard, product, finding.at)
+  }
+
+  obliged = chains.find(standard, product, :obligation)
+  recommended = chains.find(standard, product, :recommendation)
+  permitted = chains.find(standard, product, :permission)
+
+  var findings = List<Finding>()
+  for at, entry in standard.entries {
+    invariant every done in 0..at {
+      if standard.entries[done].is_clause() {
+        (obliged[done].is_empty() or lists(findings, done, :obligation))
+          and (recommended[done].is_empty() or lists(findings, done, :recommendation))
+          and (permitted[done].is_empty() or lists(findings, done, :permission))
+      }
+    }
+
+    if not entry.is_clause() { continue }
+    if not obliged[at].is_empty() {
+      findings.push(Finding { at, force: :obligation, chain: obliged[at] })
+    } else if not recommended[at].is_empty() {
+      findings.push(Finding { at, force: :recommendation, chain: recommended[at] })
+    } else if not permitted[at].is_empty() {
+      findings.push(Finding { at, force: :permission, chain: permitted[at] })
+    }
+  }
+
+  findings
+}

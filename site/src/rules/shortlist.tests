@@ -1,0 +1,80 @@
+import ../samples { Choice, Sketch, lamp, lamps, tangle }
+
+fn listed(product: Product, force: Force) -> Text {
+  standard = lamps()
+  findings = find(standard, product).filter(finding => finding.force == force)
+  findings.map(finding => standard.entries[finding.at].number).join(" ")
+}
+
+fn chain_to(number: Str, product: Product) -> Text? {
+  standard = lamps()
+  finding = try find(standard, product).first_where(it => standard.find(number) == it.at)
+  finding.chain.map(at => standard.entries[at].number).join(" > ")
+}
+
+test "clauses are sorted by their verbs, and neither a note nor a pointer brings anything in" {
+  expect listed(lamp(), :obligation) == "1.1 1.4"
+  expect listed(lamp(), :recommendation) == "1.2 A.1"
+  expect listed(lamp(), :permission) == "1.3"
+}
+
+test "a heading's condition is inherited" {
+  expect listed(Product { class: "hub" }, :obligation) == "1.1 1.4 3.1.1 3.2 3.3"
+}
+
+test "a reference reaches into a section for another class, round a circle, and lists each once" {
+  expect listed(lamp(["radio"]), :obligation) == "1.1 1.4 2.1 2.2 3.1.1 3.2"
+  expect chain_to("3.2", lamp(["radio"])) == "2 > 2.2 > 3.1.1 > 3.2"
+}
+
+test "a clause that a reference reaches keeps its own condition" {
+  expect chain_to("3.1.2", lamp(["radio"])) is none
+  expect chain_to("3.1.2", lamp(["radio", "mains"])) == "2 > 2.1 > 3.1 > 3.1.2"
+}
+
+test "a heading's exception holds against a reference" {
+  expect listed(lamp(["radio", "battery"]), :obligation) == "1.1 1.4 2.1 2.2"
+}
+
+test "a clause takes its firmest chain" {
+  expect chain_to("A.1", lamp()) == "1 > 1.2 > A.1"
+  expect chain_to("A.1", lamp(["mains"])) == "4 > 4.1 > A.1"
+  expect listed(lamp(["mains"]), :obligation) == "1.1 4.1 A.1"
+  expect listed(lamp(["mains"]), :recommendation) == "1.2"
+}
+
+// A slow model that has no search. It raises each entry's rank until none changes.
+fn model_ranks(standard: Standard, product: Product) -> List<Int> {
+  entries = standard.entries
+  var ranks = List.filled(entries.size, 0)
+  loop {
+    before = copy ranks
+    for at, entry in entries {
+      if not entry.covers(product) { continue }
+      if standard.lineage(at).any(above => entries[above].excepts(product)) { continue }
+      var offered = if entry.parent is some(parent) { ranks[parent] } else { 3 }
+      if entry.is_by_reference { offered = 0 }
+      for from, other in entries {
+        if other.references.has(at) { offered = max(offered, ranks[from]) }
+      }
+
+      ranks[at] = match entry.kind {
+        :heading => offered
+        :clause(own) => min(offered, own.rank)
+        :note | :example => 0
+      }
+    }
+
+    if ranks == before { return ranks }
+  }
+}
+
+test "any tangle gives what the slow model does" (sketches: List<Sketch>, choice: Choice) {
+  (standard, product) = (tangle(sketches), lamp([choice.name]))
+  var expected = List<(Size, Int)>()
+  for at, rank in model_ranks(standard, product) {
+    if rank > 0 and standard.entries[at].is_clause() { expected.push((at, rank)) }
+  }
+
+  expect find(standard, product).map(finding => (finding.at, finding.force.rank)) == expected
+}

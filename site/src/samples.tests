@@ -1,0 +1,86 @@
+// Drafts for other tests to use.
+import ./draft/parser
+import ./rules/product { Product }
+import ./rules/standard { Entry, Kind, Preface, Standard }
+
+// It's small enough to work out by hand, and has one of each twist.
+pub const lamps_source = """
+  draft T 1 | Lamps
+  class lamp | Lamp | It glows.
+  class hub | Hub | It relays.
+  feature radio | Radio | Links
+  feature mains | Mains | Power
+  feature battery | Battery | Power
+  # 1 General
+  1.1 It shall be marked ([see B]).
+  NOTE Marks shall meet [B].
+  1.2 It should pass [A.1].
+  1.3 It may be blue.
+  1.4 It shall sleep.
+    unless mains
+  # 2 Radio
+    if radio
+  2.1 It shall meet [3.1].
+  2.2 Its keys shall meet [3.1.1].
+  EXAMPLE A key shall be long.
+  # 3 Security
+    if hub
+    unless lamp and battery
+  # 3.1 Keys
+  3.1.1 Keys shall be unique, and erased as in [3.2].
+  3.1.2 Keys shall survive a power cut.
+    if mains
+  3.2 A reset shall renew the keys of [3.1].
+  3.3 It shall keep a log.
+  # 4 Mains
+    if mains
+  4.1 It shall pass [A.1].
+  # A Tests
+    only by reference
+  A.1 It shall survive a "hard" drop.
+  # B Marks
+    only by reference
+  B.1 Marks shall last, as in [B.2].
+  B.2 Ink shall last, as in [B.1].
+  """
+
+pub fn lamps() -> Standard { parser.parse(lamps_source) }
+
+pub fn position(standard: Standard, number: Str) -> Size {
+  standard.find(number) else panic("the test names a number that isn't in the draft")
+}
+
+pub fn lamp(take features: List<Text> = []) -> Product { Product { class: "lamp", features } }
+
+// There are few choices, so that conditions often name the same ones.
+pub type Choice = lamp | radio | mains
+
+pub data Sketch {
+  kind: Kind,
+  is_heading: Bool,
+  parent: u8?,
+  condition: (Choice, Choice)?,
+  exception: (Choice, Choice, Choice)?,
+  by_reference: u8,
+  references: (u8?, u8?),
+}
+
+// Any sketches make a standard, whose references go anywhere, including to themselves.
+pub fn tangle(sketches: [Sketch]) -> Standard {
+  entries = List.filled_by(sketches.size, at => {
+    sketch = sketches[at]
+    Entry {
+      kind: if sketch.is_heading and at % 3 == 0 { :heading } else { sketch.kind },
+      number: "{at}",
+      parent: if at > 0 { sketch.parent.map(pick => Size(Int(pick) % at)) } else { none },
+      conditions: if sketch.condition is some((a, b)) { [[a.name, b.name]] } else { [] },
+      exceptions: if sketch.exception is some((a, b, c)) { [[a.name, b.name, c.name]] } else { [] },
+      is_by_reference: sketch.by_reference % 4 == 3,
+      references: [sketch.references.0, sketch.references.1].filter_map(
+        pick => Size(Int(try pick) % sketches.size)
+      ),
+    }
+  })
+
+  Standard(Preface {}, entries)
+}
