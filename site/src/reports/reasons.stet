@@ -1,0 +1,137 @@
+// Puts a chain of reasons into words, or else what stands in a clause's way.
+import ../rules/chains
+import ../rules/product { Product }
+import ../rules/shortlist { Finding }
+import ../rules/standard { Standard }
+
+// How a chain comes to one of its entries.
+pub type Link = start | parent | reference
+
+pub data Step { key at: Size, link: Link }
+
+pub fn steps(standard: Standard, chain: [Size]) -> List<Step> {
+  List.filled_by(chain.size, i => {
+    entry = standard.entries[chain[i]]
+    if i == 0 { return Step { at: chain[i], link: :start } }
+    is_inherited = entry.parent == chain[i - 1] and not entry.is_by_reference
+    Step { at: chain[i], link: if is_inherited { :parent } else { :reference } }
+  })
+}
+
+// The names of the choices that a chain rests on. One with no conditions holds for every class, and
+// so rests on the class that was chosen.
+pub fn choices(standard: Standard, product: Product, chain: [Size]) -> List<Text> {
+  ids = Set.of(chain.flat_map(at => met_by(standard, product, at)))
+  if ids.is_empty() { return [label(standard, product.class)] }
+  var labels = List<Text>()
+  for id in ids { labels.push(label(standard, id)) }
+  labels
+}
+
+// A chain on one line, such as "Radio: 2 › 2.1 → 3.1". An arrow is a reference.
+pub fn summary(standard: Standard, product: Product, chain: [Size]) -> Text {
+  "{choices(standard, product, chain).join(", ")}: {route(standard, chain)}"
+}
+
+pub fn route(standard: Standard, chain: [Size]) -> Text {
+  steps(standard, chain).map(step => sign(step.link) + standard.entries[step.at].number).join("")
+}
+
+table sign(link: Link) -> Str {
+  :start     => ""
+  :parent    => " › "
+  :reference => " → "
+}
+
+// The sentences that tie one step to the person's choices.
+pub fn facts(standard: Standard, product: Product, step: Step) -> List<Text> {
+  entry = standard.entries[step.at]
+  var sentences = List<Text>()
+  if step.link is :start and entry.conditions.is_empty() {
+    sentences.push("It covers every class, and you chose {quoted(standard, [product.class], "")}.")
+  }
+
+  for id in met_by(standard, product, step.at) {
+    verb = if id == product.class { "chose" } else { "ticked" }
+    sentences.push("You {verb} {quoted(standard, [id], "")}.")
+  }
+
+  if step.link is :reference { sentences += bypassed_conditions(standard, product, step.at) }
+  for ids in entry.exceptions {
+    sentences.push("Its exception for {quoted(standard, ids, " with ")} doesn't fit your product.")
+  }
+
+  sentences
+}
+
+fn bypassed_conditions(standard: Standard, product: Product, at: Size) -> List<Text> {
+  standard.lineage(at).filter_map(above => {
+    audience = try unmet_conditions(standard, product, above)
+    "Section {standard.entries[above].number} is written for {audience}, but the reference reaches into it."
+  })
+}
+
+// Says why a clause is listed as weaker than it's worded, if it is.
+pub fn softening(standard: Standard, finding: Finding) -> Text? {
+  :clause(own) = standard.entries[finding.at].kind else return none
+  if own == finding.force { return none }
+  weakest = try finding.chain.first_where(at => standard.entries[at].kind == :clause(finding.force))
+  "It says “{own.verb}”, but is reached through {standard.entries[weakest].number}, which only says “{finding.force.verb}”."
+}
+
+pub data Obstacle { key at: Size, sentences: List<Text> }
+
+// What keeps out a clause that doesn't apply. It looks no higher than the nearest heading that
+// applies, since a reference has already got past whatever is above that.
+pub fn obstacles(standard: Standard, product: Product, at: Size) -> List<Obstacle> {
+  reached = chains.find(standard, product, :permission)
+  var found = List<Obstacle>()
+  for above in standard.lineage(at) {
+    if not reached[above].is_empty() {
+      found.clear()
+      continue
+    }
+
+    sentences = objections(standard, product, above)
+    if not sentences.is_empty() { found.push(Obstacle { at: above, sentences }) }
+  }
+
+  found
+}
+
+fn objections(standard: Standard, product: Product, at: Size) -> List<Text> {
+  entry = standard.entries[at]
+  var sentences = List<Text>()
+  if unmet_conditions(standard, product, at) is some(audience) {
+    sentences.push("It's only for {audience}.")
+  }
+
+  for ids in entry.exceptions {
+    if not ids.all(id => product.has(id)) { continue }
+    sentences.push("Its exception for {quoted(standard, ids, " with ")} lets your product off.")
+  }
+
+  if entry.is_by_reference {
+    sentences.push("It applies only as far as a reference brings it in.")
+  }
+
+  sentences
+}
+
+fn met_by(standard: Standard, product: Product, at: Size) -> List<Text> {
+  standard.entries[at].conditions.flat_map(ids => ids.filter(id => product.has(id)))
+}
+
+fn unmet_conditions(standard: Standard, product: Product, at: Size) -> Text? {
+  unmet = standard.entries[at].conditions.filter(ids => not ids.any(id => product.has(id)))
+  if unmet.is_empty() { return none }
+  unmet.map(ids => quoted(standard, ids, " or ")).join(", with ")
+}
+
+fn quoted(standard: Standard, ids: [Text], separator: Str) -> Text {
+  ids.map(id => "“{label(standard, id)}”").join(separator)
+}
+
+pub fn label(standard: Standard, id: Str) -> Text {
+  standard.preface.label(id) else panic("drafts and products only name ids that are declared")
+}
