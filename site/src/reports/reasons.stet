@@ -132,6 +132,13 @@ fn quoted(standard: Standard, ids: [Text], separator: Str) -> Text {
   ids.map(id => "“{label(standard, id)}”").join(separator)
 }
 
+// A product by the names of its choices, as in "Lamp + Radio".
+pub fn describe(standard: Standard, product: Product) -> Text {
+  class = label(standard, product.class)
+  if product.features.is_empty() { return "{class}, with no optional features" }
+  "{class} + {product.features.map(id => label(standard, id)).join(" + ")}"
+}
+
 pub fn label(standard: Standard, id: Str) -> Text {
   standard.preface.label(id) else panic("drafts and products only name ids that are declared")
 }

@@ -1,0 +1,27 @@
+// The person's choices are kept in the address, so Back undoes them and a link shares them.
+import router
+import ../rules/product { Product }
+import ./document
+
+// A first visit opens on a small, simple device.
+const first_features = "battery,radio"
+
+// Anything that the address names and the draft doesn't have is left out.
+pub live product = {
+  preface = document.standard.preface
+  class = preface.classes.first_where(it => router.query("class") == it.id) else preface.classes[0]
+  named =
+    router.query("with") else (if router.query("class") is none { first_features } else { "" })
+  features = preface.features.map(it => it.id).filter(id => named.split(',').any(it => it == id))
+  Product { class: class.id, features }
+}
+
+pub fn choose_class(class: Str) { go_to(Product { ..@product, class }) }
+
+pub fn toggle(feature: Str) { go_to(@product.toggled(feature)) }
+
+pub fn untick_all() { go_to(Product { class: @product.class }) }
+
+fn go_to(next: Product) {
+  router.step(router.with_current_query("?class={next.class}&with={next.features.join(",")}"))
+}
