@@ -10,6 +10,7 @@
   --permission: light-dark(#23724f, #7fd1a6);
   --desk: light-dark(#f6f3ec, #171614);
   --paper: light-dark(#fffefb, #211f1c);
+  --chip: light-dark(#efe9db, #37332c);
 }
 
 body { background: var(--desk); }
@@ -37,3 +38,12 @@ main { display: grid; grid-template-columns: minmax(0, 1fr); gap: 0.9rem; max-wi
 
 .headline h2 { font-size: 1.9rem; font-weight: 400; line-height: 1.15; }
 .headline strong { color: var(--obligation); }
+
+.sheet { border: 1px solid var(--border); border-radius: 8px; background: var(--paper); overflow-wrap: anywhere; }
+
+/* A verdict has a tone for its text, and a fill for its squares. */
+.is-obligation { --tone: var(--obligation); --fill: light-dark(#c9452d, #f0806a); }
+.is-recommendation { --tone: var(--recommendation); --fill: light-dark(#4f8fd6, #5f9be0); }
+.is-permission { --tone: var(--permission); --fill: light-dark(#7fc4a0, #4f9f77); }
+.is-excluded { --tone: var(--muted-foreground); --fill: light-dark(#e4dfd3, #3a3731); }
+.swatch { flex: none; display: inline-block; width: 0.65rem; height: 0.65rem; border-radius: 2px; background: var(--fill); }

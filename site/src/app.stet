@@ -1,9 +1,10 @@
 import site
+import ./reports/reasons
 import ./state/choices
 import ./state/document
 import ./state/results
 import ./views/chooser { Chooser }
-import ./reports/reasons
+import ./views/lists { Lists }
 
 const config = site.Config { base: "./" }
 
@@ -19,14 +20,17 @@ view Page() {
       </hgroup>
     </header>
     <div class="sidebar"><Chooser/></div>
-    <main><Headline/></main>
+    <main>
+      <Headline/>
+      <Lists/>
+    </main>
   </div>
 }
 
 view Headline() {
   <hgroup class="headline" aria-live="polite">
     <h2>
-      <strong>{results.count(:obligation).with_noun("obligation", "obligations")}</strong>
+      <strong>{results.clauses(:obligation).size.with_noun("obligation", "obligations")}</strong>
       " in a draft of {results.clause_count.with_noun("clause", "clauses")}"
     </h2>
     <p>{reasons.describe(document.standard, choices.product)}</p>

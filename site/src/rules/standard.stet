@@ -2,10 +2,10 @@
 import ./product { Product }
 
 // How firmly a clause binds. A higher rank is firmer.
-pub table Force  | rank: Int | verb: Str | title: Str {
-  obligation     | 3         | "shall"   | "Obligations"
-  recommendation | 2         | "should"  | "Recommendations"
-  permission     | 1         | "may"     | "Permissions"
+pub table Force  | rank: Int | verb: Str {
+  obligation     | 3         | "shall"
+  recommendation | 2         | "should"
+  permission     | 1         | "may"
 }
 
 pub type Kind = heading | clause(Force) | note | example
@@ -27,6 +27,11 @@ pub data Entry {
 pub fn Entry.is_clause(self) -> Bool { @kind is :clause(_) }
 
 pub fn Entry.is_informative(self) -> Bool { @kind is :note | :example }
+
+// A heading as it's printed, such as "5.2 Batteries" or "Annex A: Tests".
+pub fn Entry.title(self) -> Text {
+  if @number.bytes is ['A'..='Z'] { "Annex {@number}: {@text}" } else { "{@number} {@text}" }
+}
 
 pub fn Entry.covers(self, product: Product) -> Bool {
   @conditions.all(ids => ids.any(id => product.has(id)))

@@ -1,11 +1,13 @@
 // What follows from the draft and the choices.
+import ../reports/listing { Verdict }
 import ../rules/impact { Impact }
-import ../rules/shortlist
-import ../rules/standard { Force }
+import ../rules/shortlist { Finding }
 import ./choices
 import ./document
 
 pub live findings = shortlist.find(document.standard, choices.product)
+
+pub live verdicts = listing.verdicts(document.standard, @findings)
 
 // Only the unticked features have one.
 pub live impacts: Map<Text, Impact> = {
@@ -15,4 +17,13 @@ pub live impacts: Map<Text, Impact> = {
 
 pub live clause_count = document.standard.entries.count(entry => entry.is_clause())
 
-pub fn count(force: Force) -> Int { @findings.count(finding => finding.force == force) }
+pub fn clauses(verdict: Verdict) -> List<Size> {
+  var found = List<Size>()
+  for at, given in @verdicts {
+    if given == verdict { found.push(at) }
+  }
+
+  found
+}
+
+pub fn finding(at: Size) -> Finding? { @findings.first_where(it => it.at == at) }

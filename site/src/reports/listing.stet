@@ -1,0 +1,45 @@
+// Sorts a draft's clauses into the lists that the page shows.
+import text_search
+import ../draft/wording
+import ../rules/shortlist { Finding }
+import ../rules/standard { Force, Standard }
+
+pub table Verdict | label: Str       | title: Str        | force: Force? {
+  obligation      | "Obligation"     | "Obligations"     | :obligation
+  recommendation  | "Recommendation" | "Recommendations" | :recommendation
+  permission      | "Permission"     | "Permissions"     | :permission
+  excluded        | "Doesn't apply"  | "Left out"        | none
+}
+
+pub table verdict_for(force: Force) -> Verdict {
+  :obligation     => :obligation
+  :recommendation => :recommendation
+  :permission     => :permission
+}
+
+// Gives each entry's verdict. Only a clause has one.
+pub fn verdicts(standard: Standard, findings: [Finding]) -> List<Verdict?> {
+  var found: List<Verdict?> =
+    standard.entries.map(entry => if entry.is_clause() { some(Verdict.excluded) } else { none })
+  for finding in findings { found[finding.at] = verdict_for(finding.force) }
+  found
+}
+
+pub data Section { key at: Size, clauses: List<Size> }
+
+// Groups clauses under their top sections.
+pub fn sections(standard: Standard, clauses: [Size]) -> List<Section> {
+  var groups = Map<Size, List<Size>>()
+  for at in clauses { groups.get_or_insert(standard.lineage(at)[0], []).push(at) }
+  groups.map((at, members) => Section { at, clauses: members })
+}
+
+// Each word has to be the number of the clause or of a heading over it, or else be in their text.
+// So "5.2" finds that section, and also the clauses that refer to it.
+pub fn matches(standard: Standard, at: Size, search: Str) -> Bool {
+  search.words().all(word => standard.lineage(at).any(above => {
+    entry = standard.entries[above]
+    text_search.equals_no_case(entry.number, word)
+      or text_search.contains(wording.plain(entry.text), word)
+  }))
+}

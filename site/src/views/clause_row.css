@@ -1,0 +1,15 @@
+.clause {
+  position: relative;
+  display: grid;
+  grid-template-columns: 4rem minmax(0, 1fr);
+  gap: 0.2rem 0.5rem;
+  align-items: baseline;
+  padding: 0.55rem 1rem;
+}
+.clause p { grid-column: 2; }
+p { margin: 0; }
+.numeral { color: var(--tone); font-size: 0.85rem; font-weight: 700; }
+.words { font: 1.03rem/1.4 var(--font-heading); }
+.trail, .softened { font-size: 0.76rem; line-height: 1.6; color: var(--muted-foreground); }
+.softened { font-style: italic; }
+.origin { margin-right: 0.15rem; padding: 0.1rem 0.45rem; border-radius: 1rem; background: var(--chip); color: var(--foreground); white-space: nowrap; }

@@ -1,0 +1,29 @@
+// A clause in a list, with its chain of reasons on one line.
+import ../draft/wording
+import ../reports/reasons
+import ../rules/shortlist { Finding }
+import ../state/choices
+import ../state/document
+import ../state/results
+
+pub view ClauseRow(at: Size) {
+  entry = document.standard.entries[at]
+  verdict = results.verdicts[at] else return
+
+  <div class="clause is-{verdict.name}" id="clause-{entry.number}">
+    <span class="numeral">{entry.number}</span>
+    <p class="words">{wording.plain(entry.text)}</p>
+    if results.finding(at) is some(finding) { <Trail finding={finding}/> }
+  </div>
+}
+
+pub view Trail(finding: Finding) {
+  <p class="trail">
+    for i, choice in reasons.choices(document.standard, choices.product, finding.chain) key i {
+      <span class="origin">{choice}</span>
+      " "
+    }
+    <span>{reasons.route(document.standard, finding.chain)}</span>
+  </p>
+  if reasons.softening(document.standard, finding) is some(why) { <p class="softened">{why}</p> }
+}
