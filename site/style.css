@@ -8,12 +8,14 @@
   --obligation: light-dark(#b0301c, #ff917c);
   --recommendation: light-dark(#1f62ad, #86b9f5);
   --permission: light-dark(#23724f, #7fd1a6);
+  --thread: light-dark(#8a5a00, #e5b65c);
   --desk: light-dark(#f6f3ec, #171614);
   --paper: light-dark(#fffefb, #211f1c);
   --chip: light-dark(#efe9db, #37332c);
 }
 
 body { background: var(--desk); }
+h1, h2, h3, h4 { font-family: var(--font-heading); letter-spacing: 0; }
 
 .page { display: grid; grid-template-columns: 19.5rem minmax(0, 1fr); align-items: start; }
 
@@ -38,6 +40,11 @@ main { display: grid; grid-template-columns: minmax(0, 1fr); gap: 0.9rem; max-wi
 
 .headline h2 { font-size: 1.9rem; font-weight: 400; line-height: 1.15; }
 .headline strong { color: var(--obligation); }
+
+.workspace { display: grid; grid-template-columns: minmax(0, 1fr) clamp(21rem, 37%, 30rem); gap: 0.9rem; align-items: start; }
+@media (max-width: 74rem) {
+  .workspace { grid-template-columns: minmax(0, 1fr); }
+}
 
 .sheet { border: 1px solid var(--border); border-radius: 8px; background: var(--paper); overflow-wrap: anywhere; }
 

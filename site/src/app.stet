@@ -5,6 +5,7 @@ import ./state/document
 import ./state/results
 import ./views/chooser { Chooser }
 import ./views/lists { Lists }
+import ./views/reasons_panel { ReasonsPanel }
 
 const config = site.Config { base: "./" }
 
@@ -22,7 +23,10 @@ view Page() {
     <div class="sidebar"><Chooser/></div>
     <main>
       <Headline/>
-      <Lists/>
+      <div class="workspace">
+        <Lists/>
+        <ReasonsPanel/>
+      </div>
     </main>
   </div>
 }

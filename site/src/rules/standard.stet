@@ -120,6 +120,15 @@ pub fn Standard.lineage(self, at: Size) -> List<Size> {
   line.reversed()
 }
 
+pub fn Standard.clauses_under(self, heading: Size) -> List<Size> {
+  var clauses = List<Size>()
+  for at, entry in @entries {
+    if entry.is_clause() and @lineage(at).has(heading) { clauses.push(at) }
+  }
+
+  clauses
+}
+
 pub fn Standard.find(self, number: Str) -> Size? {
   @entries.find_where(entry => not entry.is_informative() and entry.number == number)
 }

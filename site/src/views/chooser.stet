@@ -33,7 +33,7 @@ pub view Chooser() {
       >
         "Untick all"
       </button>
-      <p>"Each number is the obligations that a tick would add."</p>
+      <p>"With the obligations that each would add"</p>
     </header>
     for group in Set.of(preface.features.map(feature => feature.group)) {
       <fieldset>

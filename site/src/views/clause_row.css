@@ -8,7 +8,11 @@
 }
 .clause p { grid-column: 2; }
 p { margin: 0; }
-.numeral { color: var(--tone); font-size: 0.85rem; font-weight: 700; }
+.clause:hover { background: color-mix(in srgb, var(--chip) 35%, transparent); }
+.clause.selected { background: color-mix(in srgb, var(--fill) 13%, transparent); box-shadow: inset 3px 0 var(--tone); }
+.numeral { position: static; background: none; color: var(--tone); font-size: 0.85rem; font-weight: 700; }
+/* The number's button covers the whole row. */
+.numeral::after { content: ""; position: absolute; inset: 0; }
 .words { font: 1.03rem/1.4 var(--font-heading); }
 .trail, .softened { font-size: 0.76rem; line-height: 1.6; color: var(--muted-foreground); }
 .softened { font-style: italic; }

@@ -5,19 +5,30 @@ import ../rules/shortlist { Finding }
 import ../state/choices
 import ../state/document
 import ../state/results
+import ../state/selection
 
 pub view ClauseRow(at: Size) {
   entry = document.standard.entries[at]
   verdict = results.verdicts[at] else return
 
-  <div class="clause is-{verdict.name}" id="clause-{entry.number}">
-    <span class="numeral">{entry.number}</span>
+  <div
+    class="clause is-{verdict.name}"
+    class.selected={selection.selected == at}
+    data-clause={entry.number}
+  >
+    <button
+      class="plain numeral"
+      aria-label="Reasons for {entry.number}"
+      on.click={selection.select(at)}
+    >
+      {entry.number}
+    </button>
     <p class="words">{wording.plain(entry.text)}</p>
     if results.finding(at) is some(finding) { <Trail finding={finding}/> }
   </div>
 }
 
-pub view Trail(finding: Finding) {
+view Trail(finding: Finding) {
   <p class="trail">
     for i, choice in reasons.choices(document.standard, choices.product, finding.chain) key i {
       <span class="origin">{choice}</span>

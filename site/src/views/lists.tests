@@ -20,10 +20,10 @@ test "each tab lists a bare sensor's clauses of one kind, in order" {
 test "every listed clause shows its chain" {
   tab = open_tab("/")
   expect tab.count(css(".clause")) == 53 and tab.count(css(".clause .trail")) == 53
-  expect tab.texts(css("[id='clause-13.3.1.1'] .trail"))
+  expect tab.texts(css("[data-clause='13.3.1.1'] .trail"))
     == ["Replaceable battery 5 › 5.2 › 5.2.3 → 13.3.1 › 13.3.1.1"]
   tab.click("Recommendations 32")
-  expect tab.texts(css("[id='clause-C.1.1'] .softened"))
+  expect tab.texts(css("[data-clause='C.1.1'] .softened"))
     == ["It says “shall”, but is reached through 2.2.2, which only says “should”."]
 }
 

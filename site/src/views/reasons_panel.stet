@@ -1,0 +1,123 @@
+// Says in full why the selected clause applies, or why it doesn't.
+import icons { Icon }
+import widgets/dialog
+import ../reports/reasons { Link }
+import ../rules/shortlist { Finding }
+import ../state/choices
+import ../state/document
+import ../state/layout
+import ../state/results
+import ../state/selection
+import ./clause_row { ClauseRow }
+import ./prose { Citation, Prose, Remark }
+
+pub view ReasonsPanel() {
+  if not layout.is_narrow {
+    <aside class="sheet reasons" id="reasons" aria-label="Reasons" tabindex="-1">
+      if selection.selected is some(at) { <Reasons at={at}/> } else { <Welcome/> }
+    </aside>
+  } else if selection.selected is some(at) {
+    <dialog.Sheet side={:bottom} id="reasons" aria-label="Reasons" on.close={selection.close()}>
+      <div class="reasons" tabindex="-1"><Reasons at={at}/></div>
+    </dialog.Sheet>
+  }
+}
+
+view Welcome() {
+  <h2>"Why does that apply to us?"</h2>
+  <p class="muted">
+    "Pick any clause to follow its reasons back to your choices. In a chain, › goes down through a heading, and → follows a reference."
+  </p>
+}
+
+view Reasons(at: Size) {
+  task start_at_top {
+    restart on at
+
+    Window.scroll("reasons", 0, 0)
+  }
+
+  entry = document.standard.entries[at]
+
+  <header>
+    <h2>
+      if entry.is_clause() { "Clause {entry.number}" } else { {entry.title()} }
+    </h2>
+    if results.verdicts[at] is some(verdict) {
+      <span class="verdict is-{verdict.name}">{verdict.label}</span>
+    }
+    <button class="ghost icon small" aria-label="Close the reasons" on.click={selection.close()}>
+      <Icon name={icons.x}/>
+    </button>
+  </header>
+  if entry.is_clause() { <p class="quoted"><Prose text={entry.text}/></p> }
+  for child in document.standard.links[at] if document.standard.entries[child].is_informative() {
+    <Remark at={child}/>
+  }
+  if results.finding(at) is some(finding) {
+    <Chain finding={finding}/>
+  } else if entry.is_clause() {
+    <Obstacles at={at}/>
+  } else {
+    <Contents heading={at}/>
+  }
+}
+
+table lead_in(link: Link) -> Str {
+  :start     => ""
+  :parent    => "contains"
+  :reference => "refers to"
+}
+
+view Chain(finding: Finding) {
+  <h3>"Why it applies"</h3>
+  <ol class="steps">
+    for step in reasons.steps(document.standard, finding.chain) {
+      <li class="by-{step.link.name}">
+        if step.link is not :start { <span class="lead-in">{lead_in(step.link)}</span> }
+        <StepText
+          at={step.at}
+          is_subject={step.at == finding.at}
+          sentences={reasons.facts(document.standard, choices.product, step)}
+        />
+      </li>
+    }
+  </ol>
+  if reasons.softening(document.standard, finding) is some(why) { <p class="fact">{why}</p> }
+}
+
+view Obstacles(at: Size) {
+  <h3>"Why it doesn't apply"</h3>
+  <ul class="obstacles">
+    for obstacle in reasons.obstacles(document.standard, choices.product, at) {
+      <li>
+        <StepText at={obstacle.at} is_subject={obstacle.at == at} sentences={obstacle.sentences}/>
+      </li>
+    }
+  </ul>
+}
+
+view StepText(at: Size, is_subject: Bool, sentences: [Text]) {
+  entry = document.standard.entries[at]
+
+  <p class="entry">
+    if is_subject {
+      <b>"{entry.number}, this clause"</b>
+    } else {
+      <b><Citation at={at}/></b>
+      " "
+      <Prose text={entry.text}/>
+    }
+  </p>
+  for i, sentence in sentences key i { <p class="fact">{sentence}</p> }
+}
+
+view Contents(heading: Size) {
+  clauses = document.standard.clauses_under(heading)
+  applying = clauses.count(at => results.finding(at) is not none)
+
+  <h3>"Clauses that apply here: {applying} of {clauses.size}"</h3>
+  <div class="contents">
+    for at in clauses { <ClauseRow at={at}/> }
+  </div>
+}
