@@ -9,6 +9,7 @@ import ../state/layout
 import ../state/results
 import ../state/selection
 import ./clause_row { ClauseRow }
+import ./insight_notes { EasyToMiss, Levers, OtherWays }
 import ./prose { Citation, Prose, Remark }
 
 pub view ReasonsPanel() {
@@ -28,6 +29,7 @@ view Welcome() {
   <p class="muted">
     "Pick any clause to follow its reasons back to your choices. In a chain, › goes down through a heading, and → follows a reference."
   </p>
+  <EasyToMiss/>
 }
 
 view Reasons(at: Size) {
@@ -56,8 +58,11 @@ view Reasons(at: Size) {
   }
   if results.finding(at) is some(finding) {
     <Chain finding={finding}/>
+    <OtherWays finding={finding}/>
+    <Levers at={at}/>
   } else if entry.is_clause() {
     <Obstacles at={at}/>
+    <Levers at={at}/>
   } else {
     <Contents heading={at}/>
   }

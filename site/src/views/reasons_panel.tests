@@ -58,3 +58,33 @@ test "a narrow window has the reasons in a sheet" {
   tab.press("escape")
   expect tab.count(css("dialog")) == 0
 }
+
+test "the panel opens on the obligations that are the most references away" {
+  tab = open_tab("/")
+  expect tab.texts(css(".question")) == [
+    "How does “Radio link” lead to 9.3 Erasure and export? 3 references away",
+    "How does “Radio link” lead to 7.5 Reset? 2 references away",
+    "How does “Simple sensor” lead to A.1 Conditions for tests? 2 references away",
+    "How does “Radio link” lead to B.1 Making keys? 2 references away",
+  ]
+  tab.click("How does “Radio link” lead to 7.5 Reset? 2 references away")
+  expect tab.is_visible("Clause 7.5.1")
+}
+
+test "a clause in a circle is listed once, and shows the circle and its other way in" {
+  tab = open_tab("/?clause=7.2.4")
+  expect tab.count(css("[data-clause='7.2.4']")) == 1
+  expect tab.texts(css("#other-ways")) == ["It's also reached from 7.5.3."]
+  expect tab.texts(css("#circle")) == ["7.2.4 → 7.5 › 7.5.3 → 7.2 › 7.2.4"]
+}
+
+test "a lever does what it says" {
+  tab = open_tab("/?clause=C.1.1")
+  expect tab.texts(css(".lever")) == [
+    "Tick “Life-safety alarm” to make it an obligation.",
+    "Tick “Made for children” to make it an obligation.",
+  ]
+  tab.click("Tick “Made for children”")
+  expect tab.texts(css(".verdict")) == ["Obligation"] and tab.is_checked("Made for children")
+  expect tab.texts(css(".lever")) == ["Untick “Made for children” to make it a recommendation."]
+}

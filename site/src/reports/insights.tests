@@ -1,0 +1,39 @@
+import ../draft/parser
+import ../samples { lamp, lamps, lamps_source, position }
+
+fn referrers(standard: Standard, number: Str, product: Product) -> List<Text> {
+  findings = shortlist.find(standard, product)
+  subject = findings.first_where(it => it.at == position(standard, number)) else panic("it applies")
+  other_referrers(standard, product, findings, subject).map(at => standard.entries[at].number)
+}
+
+test "other referrers are those that apply, whether they name the clause or its heading" {
+  expect referrers(lamps(), "3.1.1", lamp(["radio"])) == ["2.1", "3.2"]
+  expect referrers(lamps(), "A.1", lamp(["mains"])) == ["1.2"]
+  expect referrers(lamps(), "A.1", lamp()).is_empty()
+}
+
+test "a reference to a heading whose own condition fails isn't another way in" {
+  standard = parser.parse(lamps_source.replace("may be blue", "may meet [3]"))
+  expect referrers(standard, "3.1.1", lamp(["radio"])) == ["2.1", "3.2"]
+}
+
+fn circle_through(number: Str) -> Text? {
+  reasons.route(lamps(), try circle(lamps(), lamp(["radio"]), position(lamps(), number)))
+}
+
+expect circle_through("3.2") == "3.2 → 3.1 › 3.1.1 → 3.2"
+expect circle_through("2.2") is none
+
+test "a lever can be a tick or an untick" {
+  found = levers(lamps(), lamp(["radio"]), position(lamps(), "3.2"))
+  expect found.map(it => "{it.feature.id} {it.verdict.name}")
+    == ["radio excluded", "battery excluded"]
+}
+
+test "the most remote obligation of each section is easy to miss" {
+  findings = shortlist.find(lamps(), lamp(["radio", "mains"]))
+  expect easy_to_miss(lamps(), findings, 9) == [position(lamps(), "3.2"), position(lamps(), "A.1")]
+  expect easy_to_miss(lamps(), findings, 1) == [position(lamps(), "3.2")]
+  expect easy_to_miss(lamps(), shortlist.find(lamps(), lamp()), 9).is_empty()
+}
