@@ -1,9 +1,11 @@
 import site
+import widgets/tooltips
 import ./reports/reasons
 import ./state/choices
 import ./state/document
 import ./state/results
 import ./views/chooser { Chooser }
+import ./views/draft_map { DraftMap }
 import ./views/lists { Lists }
 import ./views/reasons_panel { ReasonsPanel }
 
@@ -23,11 +25,13 @@ view Page() {
     <div class="sidebar"><Chooser/></div>
     <main>
       <Headline/>
+      <DraftMap/>
       <div class="workspace">
         <Lists/>
         <ReasonsPanel/>
       </div>
     </main>
+    <tooltips.Tooltips/>
   </div>
 }
 

@@ -78,7 +78,7 @@ NOTE Some buyers insist that every product shall pass the weather tests of [A.4]
   if camera or microphone
 3.3.4 Packaging should be made of a single recyclable material.
 
-# 4 Construction
+# 4 Hardware
 # 4.1 Enclosure
 4.1.1 Edges and corners that can be touched shall be smooth.
 4.1.2 The product shall pass the drop test of [A.3.1].
@@ -526,7 +526,7 @@ A.10.1 The unit shall be operated 50,000 times, under the conditions of [A.1].
 A.10.2 Afterward, no contact shall have welded and no part shall have jammed.
 A.10.3 The unit may be rested to cool.
 
-# B Cryptography
+# B Ciphers and keys
   only by reference
 # B.1 Making keys
 B.1.1 Keys shall come from a hardware source of randomness.

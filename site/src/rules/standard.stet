@@ -120,13 +120,17 @@ pub fn Standard.lineage(self, at: Size) -> List<Size> {
   line.reversed()
 }
 
-pub fn Standard.clauses_under(self, heading: Size) -> List<Size> {
+pub fn Standard.clauses(self) -> List<Size> {
   var clauses = List<Size>()
   for at, entry in @entries {
-    if entry.is_clause() and @lineage(at).has(heading) { clauses.push(at) }
+    if entry.is_clause() { clauses.push(at) }
   }
 
   clauses
+}
+
+pub fn Standard.clauses_under(self, heading: Size) -> List<Size> {
+  @clauses().filter(at => @lineage(at).has(heading))
 }
 
 pub fn Standard.find(self, number: Str) -> Size? {

@@ -18,12 +18,7 @@ pub live impacts: Map<Text, Impact> = {
 pub live clause_count = document.standard.entries.count(entry => entry.is_clause())
 
 pub fn clauses(verdict: Verdict) -> List<Size> {
-  var found = List<Size>()
-  for at, given in @verdicts {
-    if given == verdict { found.push(at) }
-  }
-
-  found
+  document.standard.clauses().filter(at => @verdicts[at] == verdict)
 }
 
 pub fn finding(at: Size) -> Finding? { @findings.first_where(it => it.at == at) }

@@ -3,6 +3,7 @@ import ../rules/impact { Impact }
 import ../rules/standard { Feature }
 import ../state/choices
 import ../state/document
+import ../state/preview
 import ../state/results
 
 pub view Chooser() {
@@ -47,13 +48,25 @@ pub view Chooser() {
 }
 
 view FeatureChoice(feature: Feature) {
-  <label class="choice">
+  fn toggle() {
+    // After an untick, the map should show the result, and not offer the feature again.
+    preview.end(feature.id)
+    choices.toggle(feature.id)
+  }
+
+  <label
+    class="choice"
+    on.pointerenter={preview.begin(feature.id)}
+    on.pointerleave={preview.end(feature.id)}
+  >
     <input
       type="checkbox"
       aria-label={feature.label}
       aria-describedby="impact-{feature.id}"
       checked={choices.product.has(feature.id)}
-      on.change={choices.toggle(feature.id)}
+      on.change={toggle()}
+      on.focus={preview.begin(feature.id)}
+      on.blur={preview.end(feature.id)}
     />
     <span>{feature.label}</span>
     <span class="impact" id="impact-{feature.id}">

@@ -1,0 +1,39 @@
+import test_tabs { css, open_tab }
+
+with test_tabs
+
+test "the squares have the colors of the lists" {
+  tab = open_tab("/")
+  expect tab.count(css("rect.is-obligation")) == 53 and tab.count(css("rect.is-permission")) == 20
+  expect tab.count(css("rect.is-recommendation")) == 32
+    and tab.count(css("rect.is-excluded")) == 229
+}
+
+test "a square opens its clause, and traces the references that lead to it" {
+  tab = open_tab("/")
+  tab.click(css("[data-square='9.3.1']"))
+  expect tab.is_visible("Clause 9.3.1") and tab.count(css(".traced path")) == 3
+  tab.click("Radio link")
+  expect tab.count(css(".traced path")) == 0
+}
+
+test "pointing at an unticked feature shows its effect, until it's ticked" {
+  tab = open_tab("/?class=sensor")
+  tab.hover("Replaceable battery")
+  expect tab.texts(css("figcaption"))
+    == ["Ticking “Replaceable battery” would add 12 obligations (solid) and lift 3 (dashed)."]
+  expect tab.count(css(".would-add")) == 12 and tab.count(css(".would-lift")) == 3
+  expect tab.count(css(".would-lift[data-square^='14.1.']")) == 3
+  tab.click("Replaceable battery")
+  expect tab.count(css(".previewing")) == 0
+  tab.click("Replaceable battery")
+  expect tab.count(css(".previewing")) == 0
+}
+
+test "the keyboard gets the preview too" {
+  tab = open_tab("/")
+  tab.focus("Camera")
+  expect tab.count(css(".previewing .would-add")) == 24
+  tab.focus("Search the clauses")
+  expect tab.count(css(".would-add")) == 0
+}
