@@ -38,6 +38,9 @@ h1, h2, h3, h4 { font-family: var(--font-heading); letter-spacing: 0; }
 
 main { display: grid; grid-template-columns: minmax(0, 1fr); gap: 0.9rem; max-width: 88rem; padding: 1.1rem 1.4rem 3rem 0.9rem; }
 
+main > header { display: flex; flex-wrap: wrap; align-items: center; gap: 0.6rem 1rem; }
+.headline { flex: 1 1 18rem; }
+.headline p { max-width: none; }
 .headline h2 { font-size: 1.9rem; font-weight: 400; line-height: 1.15; }
 .headline strong { color: var(--obligation); }
 

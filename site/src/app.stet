@@ -1,4 +1,5 @@
 import site
+import widgets/toasts
 import widgets/tooltips
 import ./reports/reasons
 import ./state/choices
@@ -6,6 +7,7 @@ import ./state/document
 import ./state/results
 import ./views/chooser { Chooser }
 import ./views/draft_map { DraftMap }
+import ./views/export_menu { ExportMenu }
 import ./views/lists { Lists }
 import ./views/reasons_panel { ReasonsPanel }
 
@@ -24,13 +26,17 @@ view Page() {
     </header>
     <div class="sidebar"><Chooser/></div>
     <main>
-      <Headline/>
+      <header>
+        <Headline/>
+        <ExportMenu/>
+      </header>
       <DraftMap/>
       <div class="workspace">
         <Lists/>
         <ReasonsPanel/>
       </div>
     </main>
+    <toasts.ToastList/>
     <tooltips.Tooltips/>
   </div>
 }

@@ -1,4 +1,5 @@
-// The whole draft at a glance.
+// The whole draft at a glance. It's a shortcut for the pointer, and the keyboard reaches the same
+// clauses through the lists.
 import ../draft/wording
 import ../reports/chart { Block, Point, pitch, rows }
 import ../reports/reasons
@@ -40,6 +41,7 @@ view Square(at: Size, center: Point) {
   verdict = results.verdicts[at] else return
 
   <rect
+    role="presentation"
     class="is-{verdict.name}"
     class.selected={selection.selected == at}
     class.would-add={preview.shown is some(shown) and shown.impact.added.has(at)}
@@ -64,7 +66,7 @@ view Arcs(findings: [Finding]) {
 view BlockName(block: Block) {
   entry = document.standard.entries[block.at]
 
-  <g data-tip={entry.title()} on.click={selection.select(block.at)}>
+  <g role="presentation" data-tip={entry.title()} on.click={selection.select(block.at)}>
     <text class="block-number" x={block.left + 1} y={rows * pitch + 12}>{entry.number}</text>
     for i, line in block.name_lines(entry.text) key i {
       <text x={block.left + 1} y={rows * pitch + 24 + i * 10}>{line}</text>

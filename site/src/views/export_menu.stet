@@ -1,0 +1,37 @@
+// Takes the shortlist out of the page.
+import browser
+import icons { Icon }
+import widgets/menus
+import widgets/toasts
+import ../reports/checklist
+import ../state/choices
+import ../state/document
+
+live markdown = checklist.as_markdown(document.standard, choices.product)
+live spreadsheet = checklist.as_csv(document.standard, choices.product)
+
+fn download(text: Str, extension: Str) {
+  ids = [choices.product.class] + choices.product.features
+  Files.download(File([text], "checklist-{ids.join("-")}.{extension}"))
+}
+
+action copy_checklist() {
+  skip if running
+
+  if await Clipboard.write(@markdown) {
+    toasts.show("The checklist is copied.", kind: :success)
+  } else {
+    toasts.show("This browser wouldn't copy it. Try a download instead.", kind: :error)
+  }
+}
+
+pub view ExportMenu() {
+  <menus.Menu class="primary">
+    view label() { <Icon name={icons.list_checks}/> "Export checklist" }
+    <menus.MenuItem on.click={download(@markdown, "md")}>"Download as Markdown"</menus.MenuItem>
+    <menus.MenuItem on.click={download(@spreadsheet, "csv")}>
+      "Download for a spreadsheet"
+    </menus.MenuItem>
+    <menus.MenuItem on.click={copy_checklist()}>"Copy as Markdown"</menus.MenuItem>
+  </menus.Menu>
+}
