@@ -32,6 +32,10 @@ h1, h2, h3, h4 { font-family: var(--font-heading); letter-spacing: 0; }
 .masthead hgroup { flex: 1 1 14rem; display: block; }
 .masthead h1 { font-size: 1.3rem; line-height: 1.2; }
 .masthead p { margin: 0; font-size: 0.78rem; color: #c3cde0; }
+.masthead nav { display: flex; flex-wrap: wrap; gap: 0.2rem; }
+.masthead a { padding: 0.4rem 0.8rem; border-radius: var(--radius); color: #dbe3f2; font-weight: 600; text-decoration: none; outline-color: #fff; }
+.masthead a:hover { background: #ffffff1f; }
+.masthead a[aria-current] { background: #f6f3ec; color: #1b2a44; }
 .seal { font: 2rem/1 var(--font-heading); color: #ffab96; }
 
 .sidebar { position: sticky; top: 0; max-height: 100dvh; overflow-y: auto; padding: 1.1rem 0.5rem 1.5rem 0.9rem; }

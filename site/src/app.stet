@@ -5,10 +5,13 @@ import ./reports/reasons
 import ./state/choices
 import ./state/document
 import ./state/results
+import ./state/screens { Screen }
 import ./views/chooser { Chooser }
 import ./views/draft_map { DraftMap }
 import ./views/export_menu { ExportMenu }
+import ./views/insight_notes { Welcome }
 import ./views/lists { Lists }
+import ./views/reader { Reader, TableOfContents }
 import ./views/reasons_panel { ReasonsPanel }
 
 const config = site.Config { base: "./" }
@@ -23,6 +26,13 @@ view Page() {
         <h1>"Clauses That Apply to Us"</h1>
         <p>"Draft {preface.code}: {preface.title}"</p>
       </hgroup>
+      <nav>
+        for screen in Screen.all {
+          <a href={screens.link_to(screen)} aria-current={if screen == screens.current { "page" }}>
+            {screen.label}
+          </a>
+        }
+      </nav>
     </header>
     <div class="sidebar"><Chooser/></div>
     <main>
@@ -31,10 +41,12 @@ view Page() {
         <ExportMenu/>
       </header>
       <DraftMap/>
-      <div class="workspace">
-        <Lists/>
-        <ReasonsPanel/>
-      </div>
+      match screens.current {
+        :shortlist => <div class="workspace"><Lists/><ReasonsPanel><Welcome/></ReasonsPanel></div>
+        :read => <div class="workspace">
+          <Reader/><ReasonsPanel><TableOfContents/></ReasonsPanel>
+        </div>
+      }
     </main>
     <toasts.ToastList/>
     <tooltips.Tooltips/>

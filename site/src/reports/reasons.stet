@@ -118,6 +118,19 @@ fn objections(standard: Standard, product: Product, at: Size) -> List<Text> {
   sentences
 }
 
+// An entry's own conditions and exceptions, whatever the product.
+pub fn scope(standard: Standard, at: Size) -> Text? {
+  entry = standard.entries[at]
+  var sentences = List<Text>()
+  if entry.is_by_reference { sentences.push("Only by reference.") }
+  if not entry.conditions.is_empty() {
+    sentences.push("Only for {audience_of(standard, entry.conditions)}.")
+  }
+
+  for ids in entry.exceptions { sentences.push("Not for {quoted(standard, ids, " with ")}.") }
+  if sentences.is_empty() { none } else { sentences.join(" ") }
+}
+
 fn met_by(standard: Standard, product: Product, at: Size) -> List<Text> {
   standard.entries[at].conditions.flat_map(ids => ids.filter(id => product.has(id)))
 }
@@ -125,7 +138,11 @@ fn met_by(standard: Standard, product: Product, at: Size) -> List<Text> {
 fn unmet_conditions(standard: Standard, product: Product, at: Size) -> Text? {
   unmet = standard.entries[at].conditions.filter(ids => not ids.any(id => product.has(id)))
   if unmet.is_empty() { return none }
-  unmet.map(ids => quoted(standard, ids, " or ")).join(", with ")
+  audience_of(standard, unmet)
+}
+
+fn audience_of(standard: Standard, conditions: [List<Text>]) -> Text {
+  conditions.map(ids => quoted(standard, ids, " or ")).join(", with ")
 }
 
 fn quoted(standard: Standard, ids: [Text], separator: Str) -> Text {

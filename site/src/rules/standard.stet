@@ -133,6 +133,16 @@ pub fn Standard.clauses_under(self, heading: Size) -> List<Size> {
   @clauses().filter(at => @lineage(at).has(heading))
 }
 
+// The headings that are directly under another, or else the top sections.
+pub fn Standard.headings_in(self, parent: Size?) -> List<Size> {
+  var headings = List<Size>()
+  for at, entry in @entries {
+    if entry.kind is :heading and entry.parent == parent { headings.push(at) }
+  }
+
+  headings
+}
+
 pub fn Standard.find(self, number: Str) -> Size? {
   @entries.find_where(entry => not entry.is_informative() and entry.number == number)
 }

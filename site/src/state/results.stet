@@ -22,3 +22,5 @@ pub fn clauses(verdict: Verdict) -> List<Size> {
 }
 
 pub fn finding(at: Size) -> Finding? { @findings.first_where(it => it.at == at) }
+
+pub fn count_applying(among: [Size]) -> Int { among.count(at => @verdicts[at] != :excluded) }

@@ -9,7 +9,15 @@ import ../state/results
 import ../state/selection
 import ./prose { Citation }
 
-pub view EasyToMiss() {
+pub view Welcome() {
+  <h2>"Why does that apply to us?"</h2>
+  <p class="muted">
+    "Pick any clause to follow its reasons back to your choices. In a chain, › goes down through a heading, and → follows a reference."
+  </p>
+  <EasyToMiss/>
+}
+
+view EasyToMiss() {
   picks = insights.easy_to_miss(document.standard, results.findings, 4)
 
   if picks.is_empty() { return }

@@ -2,7 +2,7 @@
 aside { position: sticky; top: 1rem; max-height: calc(100dvh - 2rem); overflow-y: auto; padding: 0.9rem 1.1rem 1.2rem; }
 header { display: flex; align-items: center; gap: 0.6rem; }
 header button { margin-left: auto; }
-h2 { margin: 0; font-size: 1.25rem; }
+.reasons :global(h2) { margin: 0; font-size: 1.25rem; }
 .reasons :global(h3) { margin-top: 0.6rem; font: 700 0.72rem var(--font-sans); letter-spacing: 0.06em; text-transform: uppercase; color: var(--muted-foreground); }
 .reasons :global(p) { margin: 0; }
 .verdict { padding: 0.1rem 0.55rem; border: 1px solid; border-radius: 1rem; color: var(--tone); font-size: 0.75rem; font-weight: 700; white-space: nowrap; }

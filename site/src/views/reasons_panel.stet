@@ -9,27 +9,20 @@ import ../state/layout
 import ../state/results
 import ../state/selection
 import ./clause_row { ClauseRow }
-import ./insight_notes { EasyToMiss, Levers, OtherWays }
+import ./insight_notes { Levers, OtherWays }
 import ./prose { Citation, Prose, Remark }
 
-pub view ReasonsPanel() {
+// The children fill the panel's column while nothing is selected.
+pub view ReasonsPanel(children: view()) {
   if not layout.is_narrow {
     <aside class="sheet reasons" id="reasons" aria-label="Reasons" tabindex="-1">
-      if selection.selected is some(at) { <Reasons at={at}/> } else { <Welcome/> }
+      if selection.selected is some(at) { <Reasons at={at}/> } else { children() }
     </aside>
   } else if selection.selected is some(at) {
     <dialog.Sheet side={:bottom} id="reasons" aria-label="Reasons" on.close={selection.close()}>
       <div class="reasons" tabindex="-1"><Reasons at={at}/></div>
     </dialog.Sheet>
   }
-}
-
-view Welcome() {
-  <h2>"Why does that apply to us?"</h2>
-  <p class="muted">
-    "Pick any clause to follow its reasons back to your choices. In a chain, › goes down through a heading, and → follows a reference."
-  </p>
-  <EasyToMiss/>
 }
 
 view Reasons(at: Size) {
@@ -119,9 +112,9 @@ view StepText(at: Size, is_subject: Bool, sentences: [Text]) {
 
 view Contents(heading: Size) {
   clauses = document.standard.clauses_under(heading)
-  applying = clauses.count(at => results.finding(at) is not none)
 
-  <h3>"Clauses that apply here: {applying} of {clauses.size}"</h3>
+  if reasons.scope(document.standard, heading) is some(scope) { <p class="fact">{scope}</p> }
+  <h3>"Clauses that apply here: {results.count_applying(clauses)} of {clauses.size}"</h3>
   <div class="contents">
     for at in clauses { <ClauseRow at={at}/> }
   </div>
