@@ -25,6 +25,7 @@ test "a tick adds and lifts what it said it would, and Back undoes it" {
 
 test "another class keeps the features, and a reload keeps both" {
   tab = open_tab("/")
+  expect tab.texts(css(".total")) == ["53", "67", "106", "82", "96"]
   tab.click("Hub")
   tab.reload()
   expect tab.is_visible("96 obligations") and tab.is_checked("Hub") and tab.is_checked("Radio link")

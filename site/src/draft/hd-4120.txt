@@ -1,10 +1,10 @@
 draft HD 4120 | Small electronic devices for the home
 
-class sensor | Simple sensor | Measures one thing, such as warmth or a leak
+class sensor | Simple sensor | Detects warmth, motion or a leak
 class light | Lamp or switch | Gives light, or turns a load on and off
 class actuator | Lock or valve | Moves something that matters
 class appliance | Appliance | Heats, cools, cleans or cooks
-class hub | Hub | Connects and commands other devices
+class hub | Hub | Commands other devices
 
 feature battery | Replaceable battery | Power
 feature recharge | Rechargeable battery | Power

@@ -1,6 +1,7 @@
 // What follows from the draft and the choices.
 import ../reports/listing { Verdict }
 import ../rules/impact { Impact }
+import ../rules/product { Product }
 import ../rules/shortlist { Finding }
 import ./choices
 import ./document
@@ -14,6 +15,12 @@ pub live impacts: Map<Text, Impact> = {
   unticked = document.standard.preface.features.filter(it => not choices.product.has(it.id))
   Map.of(unticked, it => (it.id, impact.of_ticking(document.standard, choices.product, it.id)))
 }
+
+// How many obligations each class has, with the features that are ticked now.
+pub live class_totals: Map<Text, Int> = Map.of(document.standard.preface.classes, class => {
+  found = shortlist.find(document.standard, Product { ..choices.product, class: class.id })
+  (class.id, Int(found.count(finding => finding.force is :obligation)))
+})
 
 pub live clause_count = document.standard.entries.count(entry => entry.is_clause())
 

@@ -26,6 +26,8 @@ header p, header button { font-size: 0.75rem; }
 .choice small { display: block; font-size: 0.72rem; font-weight: 400; color: var(--muted-foreground); }
 
 .impact { margin-left: auto; font-size: 0.78rem; font-variant-numeric: tabular-nums; white-space: nowrap; }
+.total { flex: none; min-width: 2.4rem; margin-left: auto; color: var(--muted-foreground); font-size: 0.78rem; font-weight: 700; text-align: center; }
+.choice:has(:checked) .total { color: var(--obligation); }
 .lifted { color: var(--muted-foreground); }
 .added {
   display: inline-block;

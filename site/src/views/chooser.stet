@@ -17,11 +17,21 @@ pub view Chooser() {
           <input
             type="radio"
             name="class"
+            aria-describedby="total-{class.id}"
             aria-label={class.label}
             checked={choices.product.class == class.id}
             on.change={choices.choose_class(class.id)}
           />
           <span>{class.label}<small>{class.description}</small></span>
+          if results.class_totals.get(class.id) is some(total) {
+            <span
+              class="total"
+              id="total-{class.id}"
+              data-tip="Obligations for this class, with the features that are ticked"
+            >
+              "{total}"
+            </span>
+          }
         </label>
       }
     </fieldset>
