@@ -4,6 +4,8 @@
 
 :root {
   --radius: 6px;
+  --code-min-height: 20rem;
+  --code-max-height: max(24rem, 100dvh - 25.5rem);
   --font-heading: Charter, "Iowan Old Style", Georgia, "Liberation Serif", serif;
   --obligation: light-dark(#b0301c, #ff917c);
   --recommendation: light-dark(#1f62ad, #86b9f5);

@@ -1,4 +1,5 @@
 import site
+import widgets/dialog
 import widgets/toasts
 import widgets/tooltips
 import ./reports/reasons
@@ -8,6 +9,7 @@ import ./state/results
 import ./state/screens { Screen }
 import ./views/chooser { Chooser }
 import ./views/draft_map { DraftMap }
+import ./views/editor { Editor }
 import ./views/export_menu { ExportMenu }
 import ./views/insight_notes { Welcome }
 import ./views/lists { Lists }
@@ -38,6 +40,7 @@ view Page() {
     <main>
       <header>
         <Headline/>
+        if document.is_amended { <span class="badge warning">"Amended by you"</span> }
         <ExportMenu/>
       </header>
       <DraftMap/>
@@ -46,8 +49,10 @@ view Page() {
         :read => <div class="workspace">
           <Reader/><ReasonsPanel><TableOfContents/></ReasonsPanel>
         </div>
+        :amend => <div class="workspace"><Editor/></div>
       }
     </main>
+    <dialog.ConfirmDialog/>
     <toasts.ToastList/>
     <tooltips.Tooltips/>
   </div>

@@ -547,7 +547,7 @@ B.4.2 The signing algorithm shall meet [B.2.1].
 B.4.3 The maker's signing key shall be kept off any network.
 B.4.4 Signing should need two people.
 
-# C Risk assessment
+# C Assessing risk
   only by reference
 # C.1 Basic assessment
 C.1.1 The assessment shall list each hazard, who is exposed to it and what reduces it.

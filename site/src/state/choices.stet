@@ -1,14 +1,16 @@
 // The person's choices are kept in the address, so Back undoes them and a link shares them.
 import router
 import ../rules/product { Product }
+import ../rules/standard { Preface }
 import ./document
 
 // A first visit opens on a small, simple device.
 const first_features = "battery,radio"
 
+pub live product = product_in(document.standard.preface)
+
 // Anything that the address names and the draft doesn't have is left out.
-pub live product = {
-  preface = document.standard.preface
+pub fn product_in(preface: Preface) -> Product {
   class = preface.classes.first_where(it => router.query("class") == it.id) else preface.classes[0]
   named =
     router.query("with") else (if router.query("class") is none { first_features } else { "" })

@@ -4,6 +4,7 @@ import router
 pub table Screen | label: Str {
   shortlist      | "Shortlist"
   read           | "Read the draft"
+  amend          | "Amend"
 }
 
 pub live current = Screen.from_name(router.query("view") else "") else Screen.shortlist

@@ -2,7 +2,8 @@
 import router
 import ./document
 
-pub live selected: Size? = document.standard.find(router.query("clause") else "")
+pub live number: Text = router.query("clause") else ""
+pub live selected: Size? = document.standard.find(@number)
 
 pub fn select(at: Size) {
   if @selected != at { show(document.standard.entries[at].number) }

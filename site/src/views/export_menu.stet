@@ -7,12 +7,15 @@ import ../reports/checklist
 import ../state/choices
 import ../state/document
 
-live markdown = checklist.as_markdown(document.standard, choices.product)
+live markdown =
+  checklist.as_markdown(document.standard, choices.product, is_amended: document.is_amended)
+
 live spreadsheet = checklist.as_csv(document.standard, choices.product)
 
 fn download(text: Str, extension: Str) {
   ids = [choices.product.class] + choices.product.features
-  Files.download(File([text], "checklist-{ids.join("-")}.{extension}"))
+  name = if document.is_amended { "amended-checklist" } else { "checklist" }
+  Files.download(File([text], "{name}-{ids.join("-")}.{extension}"))
 }
 
 action copy_checklist() {

@@ -1,0 +1,107 @@
+// Where a person tries out a change to the draft's text.
+import storage
+import extra/code_view
+import widgets/dialog
+import widgets/toasts
+import ../draft/bundled
+import ../draft/parser { Mistake }
+import ../rules/standard { Standard }
+import ../state/document
+import ../state/selection
+import ./amendment_notes { Effect, Notation }
+import ./caret
+
+// Typing is saved as it goes, so that neither a reload nor another tab loses it.
+live saved = storage.slot<Text?>(
+  "typed-draft",
+  none,
+  on.outside_change: @typed = @saved.value else bundled.source,
+)
+
+var typed: Text = @saved.value else bundled.source
+
+task save_typing {
+  restart on @typed
+
+  wanted = if @typed == bundled.source { none } else { some(@typed) }
+  if wanted != @saved.value { @saved.set(wanted) }
+}
+
+type Reading = sound(Standard) | faulty(Mistake)
+
+live reading: Reading = Reading.sound(parser.parse(@typed)) catch mistake { :faulty(mistake) }
+
+fn apply() {
+  document.apply(@typed)
+  toasts.show("The page now uses this text.", kind: :success)
+}
+
+action restore() {
+  skip if running
+
+  if await dialog.confirm("Discard all your amendments?", accept: "Discard", is_destructive: true) {
+    document.apply(bundled.source)
+    @typed = bundled.source
+  }
+}
+
+fn go_to_line(line: Int) { caret.go_to_line("source", @typed, line) }
+
+fn go_to_number(number: Str) {
+  found = @typed.lines().find_where(line => line.replace("#", "").trim().starts_with("{number} "))
+  if found is some(index) { go_to_line(index + 1) }
+}
+
+pub view Editor() {
+  task follow_selection {
+    restart on selection.number
+
+    go_to_number(selection.number)
+  }
+
+  <code_view.CodeField id="source" aria-label="The draft's text" value={edit @typed}/>
+  <aside class="sheet stack" aria-label="Effect of the amendment">
+    <h2>"Try an amendment"</h2>
+    <Buttons/>
+    match @reading {
+      :faulty(mistake) => <Complaint mistake={mistake}/>
+      :sound(_) if @typed == bundled.source => <Invitation/>
+      :sound(proposal) => <Effect proposal={proposal}/>
+    }
+    <Notation/>
+  </aside>
+}
+
+view Buttons() {
+  can_apply = @reading is :sound(_) and @typed != document.source
+  can_restore = document.is_amended or @typed != bundled.source
+
+  <div class="row">
+    <button class="primary" disabled={not can_apply} on.click={apply()}>"Apply to the page"</button>
+    <button class="ghost" disabled={not can_restore} on.click={restore()}>
+      "Restore the original"
+    </button>
+  </div>
+}
+
+view Complaint(mistake: Mistake) {
+  <p class="alert danger" role="status">
+    <span>
+      <button class="link" on.click={go_to_line(mistake.line)}>"Line {mistake.line}"</button>
+      ": {mistake.message}"
+    </span>
+  </p>
+}
+
+view Invitation() {
+  <p>
+    "Edit the text, or paste a draft of your own, to see what changes for your product. It stays in this browser."
+  </p>
+  <p>
+    "For a start, "
+    <button class="link" on.click={go_to_number("7.2.4")}>"go to 7.2.4"</button>
+    " and put the line "
+    <code>"unless sensor"</code>
+    " under it."
+  </p>
+}

@@ -1,0 +1,106 @@
+import test_tabs { BrowserTab, css, open_tab }
+import ../samples { lamps_source }
+
+with test_tabs
+
+const field = "The draft's text"
+
+fn replace_text(tab: BrowserTab, text: Str) {
+  tab.type(field, "")
+  tab.paste(field, text)
+}
+
+// Sensors no longer need the reset of 7.5, or the erasure that it refers to.
+fn lighter() -> Text {
+  bundled.source.replace("# 7.3 Traffic", "unless sensor\n# 7.3 Traffic")
+}
+
+test "an amendment shows its effect first, and changes the page once it's applied" {
+  tab = open_tab("/?view=amend")
+  expect tab.is_disabled("Apply to the page") and tab.is_disabled("Restore the original")
+  replace_text(tab, lighter())
+  expect tab.texts(css("#effect"))
+    == ["With this text your product has 48 obligations, against 53 in the original."]
+  expect tab.texts(css("tbody tr")) == [
+    "7.2.4 Obligation Doesn't apply",
+    "7.5.1 Obligation Doesn't apply",
+    "7.5.2 Obligation Doesn't apply",
+    "7.5.3 Obligation Doesn't apply",
+    "7.5.4 Recommendation Doesn't apply",
+    "9.3.1 Obligation Doesn't apply",
+  ]
+  expect tab.texts(css(".headline strong")) == ["53 obligations"]
+    and not tab.is_visible("Amended by you")
+  tab.click("Apply to the page")
+  tab.reload()
+  expect tab.texts(css(".headline strong")) == ["48 obligations"]
+    and tab.is_visible("Amended by you")
+}
+
+test "a mistake can't be applied, and the typing outlasts a reload" {
+  tab = open_tab("/?view=amend")
+  broken = lamps_source.replace("[A.1]", "[A.9]")
+  replace_text(tab, broken)
+  tab.reload()
+  expect tab.value(field) == broken and tab.is_disabled("Apply to the page")
+  expect tab.texts(css(".alert")) == ["Line 10: There is no A.9 to refer to."]
+  tab.click("Line 10")
+  expect tab.is_focused(field)
+}
+
+test "another draft brings its own classes, until the original is restored" {
+  tab = open_tab("/?view=amend&clause=9.3.1")
+  replace_text(tab, lamps_source)
+  tab.click("Apply to the page")
+  expect tab.texts(css(".headline > *"))
+    == ["4 obligations in a draft of 14 clauses", "Lamp + Radio + Battery"]
+  tab.click("Restore the original")
+  tab.click("Cancel")
+  expect tab.value(field) == lamps_source
+  tab.click("Restore the original")
+  tab.click("Discard")
+  tab.reload()
+  expect tab.is_visible("53 obligations") and tab.value(field) == bundled.source
+}
+
+test "other tabs follow, even one that's showing a clause which has gone" {
+  (editor, other) = (open_tab("/?view=amend"), open_tab("/?clause=9.3.1"))
+  replace_text(editor, "class lamp | Lamp | It glows.")
+  editor.click("Apply to the page")
+  expect other.is_visible("This list is empty for your product.")
+  other.click("Amend")
+  expect other.value(field) == "class lamp | Lamp | It glows."
+  other.click("Restore the original")
+  other.click("Discard")
+  expect editor.value(field) == bundled.source
+}
+
+test "a saved draft that can't be read gives way to the original" {
+  tab = open_tab("/")
+  tab.store(:local, "applied-draft", `"nonsense"`)
+  tab.reload()
+  expect tab.is_visible("53 obligations") and not tab.is_visible("Amended by you")
+}
+
+test "a checklist says that its draft was amended" {
+  tab = open_tab("/?view=amend")
+  replace_text(tab, lighter())
+  tab.click("Apply to the page")
+  tab.click("Export checklist")
+  tab.click("Download as Markdown")
+  file = tab.downloads()[0]
+  expect file.name == "amended-checklist-sensor-battery-radio.md"
+  expect file.text().starts_with("# Checklist for HD 4120 (amended): Small")
+}
+
+test "the suggested amendment works as the page describes it" {
+  tab = open_tab("/?view=amend")
+  top = tab.bounding_box(field).y
+  tab.click("go to 7.2.4")
+
+  // The clause is on line 219, and each line is 20 pixels high.
+  expect 0 < tab.bounding_box(field).y + 219 * 20 < top + 200
+  tab.press("end")
+  tab.paste(field, "\nunless sensor")
+  expect tab.texts(css("#effect strong")) == ["48 obligations"]
+}
