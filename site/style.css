@@ -63,3 +63,10 @@ main > header { display: flex; flex-wrap: wrap; align-items: center; gap: 0.6rem
 .is-permission { --tone: var(--permission); --fill: light-dark(#7fc4a0, #4f9f77); }
 .is-excluded { --tone: var(--muted-foreground); --fill: light-dark(#e4dfd3, #3a3731); }
 .swatch { flex: none; display: inline-block; width: 0.65rem; height: 0.65rem; border-radius: 2px; background: var(--fill); }
+
+@media (max-width: 50rem) {
+  .page { grid-template-columns: minmax(0, 1fr); }
+  .masthead, main { padding-inline: 0.75rem; }
+  .headline { flex-basis: 100%; }
+  .headline h2 { font-size: 1.4rem; }
+}

@@ -5,9 +5,10 @@ import widgets/tooltips
 import ./reports/reasons
 import ./state/choices
 import ./state/document
+import ./state/layout
 import ./state/results
 import ./state/screens { Screen }
-import ./views/chooser { Chooser }
+import ./views/chooser { Chooser, ChooserButton }
 import ./views/draft_map { DraftMap }
 import ./views/editor { Editor }
 import ./views/export_menu { ExportMenu }
@@ -36,11 +37,12 @@ view Page() {
         }
       </nav>
     </header>
-    <div class="sidebar"><Chooser/></div>
+    if not layout.is_phone { <div class="sidebar"><Chooser/></div> }
     <main>
       <header>
         <Headline/>
         if document.is_amended { <span class="badge warning">"Amended by you"</span> }
+        if layout.is_phone { <ChooserButton/> }
         <ExportMenu/>
       </header>
       <DraftMap/>

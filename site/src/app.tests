@@ -35,3 +35,27 @@ test "what an address gets wrong is ignored" {
   tab = open_tab("/?class=radio&with=hub,battery,,battery,warp")
   expect tab.is_visible("40 obligations") and tab.is_visible("Simple sensor + Replaceable battery")
 }
+
+test "on a phone, the product is chosen in a sheet" {
+  tab = open_tab("/")
+  tab.resize(360, 740)
+  tab.click("Change product")
+  tab.click("Camera")
+  tab.click("Done: 77 obligations")
+  expect tab.is_visible("77 obligations") and tab.count(css("dialog")) == 0
+}
+
+test "every screen fits a phone" {
+  set_time_limit(120s)
+  tab = open_tab("/")
+  tab.resize(360, 740)
+  for screen in Screen.all {
+    tab.click(screen.label)
+    expect not tab.overflows_horizontally(css("html"))
+  }
+}
+
+test "random use never breaks the page" {
+  set_time_limit(5m)
+  open_tab("/").run_random_steps(60)
+}

@@ -41,6 +41,9 @@ header p, header button { font-size: 0.75rem; }
 }
 .added.zero { background: none; color: var(--muted-foreground); }
 
+.opener { border: 1px solid var(--input); background: var(--paper); }
+.done { position: sticky; bottom: 0; width: 100%; margin-top: 0.8rem; box-shadow: 0 1.2rem 0 1.6rem var(--popover); }
+
 @media (pointer: coarse) {
   .choice { min-height: 2.5rem; }
 }

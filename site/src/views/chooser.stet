@@ -1,6 +1,8 @@
 // Where a person describes their product.
+import icons { Icon }
+import widgets/dialog
 import ../rules/impact { Impact }
-import ../rules/standard { Feature }
+import ../rules/standard { Class, Feature }
 import ../state/choices
 import ../state/document
 import ../state/preview
@@ -13,26 +15,7 @@ pub view Chooser() {
     <fieldset>
       <legend><h2>"Product class"</h2></legend>
       for class in preface.classes {
-        <label class="choice">
-          <input
-            type="radio"
-            name="class"
-            aria-describedby="total-{class.id}"
-            aria-label={class.label}
-            checked={choices.product.class == class.id}
-            on.change={choices.choose_class(class.id)}
-          />
-          <span>{class.label}<small>{class.description}</small></span>
-          if results.class_totals.get(class.id) is some(total) {
-            <span
-              class="total"
-              id="total-{class.id}"
-              data-tip="Obligations for this class, with the features that are ticked"
-            >
-              "{total}"
-            </span>
-          }
-        </label>
+        <ClassChoice choice={class}/>
       }
     </fieldset>
     <header>
@@ -55,6 +38,46 @@ pub view Chooser() {
       </fieldset>
     }
   </aside>
+}
+
+// A phone has no room for the chooser beside the lists.
+pub view ChooserButton() {
+  var is_open = false
+
+  total = results.clauses(:obligation).size.with_noun("obligation", "obligations")
+
+  <button class="opener" on.click={@is_open = true}>
+    <Icon name={icons.sliders_horizontal}/>"Change product"
+  </button>
+  if @is_open {
+    <dialog.Sheet side={:bottom} aria-label="Change product" on.close={@is_open = false}>
+      <Chooser/>
+      <button class="primary done" on.click={@is_open = false}>"Done: {total}"</button>
+    </dialog.Sheet>
+  }
+}
+
+view ClassChoice(choice: Class) {
+  <label class="choice">
+    <input
+      type="radio"
+      name="class"
+      aria-describedby="total-{choice.id}"
+      aria-label={choice.label}
+      checked={choices.product.class == choice.id}
+      on.change={choices.choose_class(choice.id)}
+    />
+    <span>{choice.label}<small>{choice.description}</small></span>
+    if results.class_totals.get(choice.id) is some(total) {
+      <span
+        class="total"
+        id="total-{choice.id}"
+        data-tip="Obligations for this class, with the features that are ticked"
+      >
+        "{total}"
+      </span>
+    }
+  </label>
 }
 
 view FeatureChoice(feature: Feature) {
