@@ -37,19 +37,33 @@ fn Parser.read_line(edit self, line: Str) {
   match word {
     "draft" | "class" | "feature" => @read_preface(word, split_trimmed(rest, "|"))
     "if" | "unless" | "only" => @read_condition(word, rest)
-    "NOTE" => @add_aside(:note, rest)
-    "EXAMPLE" => @add_aside(:example, rest)
+    "NOTE" => @add_remark(:note, rest)
+    "EXAMPLE" => @add_remark(:example, rest)
     "#" => {
       (number, title) = first_word(rest)
       @add_numbered(:heading, number, title)
     }
-    else => {
-      if not is_number(word) { fail @mistake("A line can't begin with “{word}”.") }
-      [force] = wording.forces(rest)
-        else fail @mistake("{word} needs exactly one of “shall”, “should” and “may”.")
-      @add_numbered(:clause(force), word, rest)
-    }
+    else => @read_clause(word, rest)
   }
+}
+
+fn Parser.read_clause(edit self, number: Str, text: Str) {
+  if not is_number(number) { fail @mistake("A line can't begin with “{number}”.") }
+
+  // Otherwise a note's “shall” could pass for the clause's own.
+  if wording.has_remark(text) {
+    fail @mistake("A note or an example needs a line of its own, with no number.")
+  }
+
+  [force] = wording.forces(text)
+    else fail @mistake("{number} needs exactly one of “shall”, “should” and “may”.")
+  if wording.says_may_not(text) {
+    fail @mistake(
+      "“May not” would be listed as a permission. To forbid something, write “shall not”."
+    )
+  }
+
+  @add_numbered(:clause(force), number, text)
 }
 
 fn Parser.read_preface(edit self, word: Str, fields: [Text]) {
@@ -104,7 +118,7 @@ fn Parser.read_ids(self, text: Str, separator: Str) -> List<Text> {
   ids
 }
 
-fn Parser.add_aside(edit self, kind: Kind, text: Str) {
+fn Parser.add_remark(edit self, kind: Kind, text: Str) {
   if @current is none {
     fail @mistake("A note or an example has to follow a heading or a clause.")
   }

@@ -52,6 +52,13 @@ test "a mistake is reported with its line" {
     ("1.1 It shall glow.\r\n  if radio\r\n", "none"),
     ("1.1 It glows.", "4: 1.1 needs exactly one of “shall”, “should” and “may”."),
     ("1.1 It shall and may.", "4: 1.1 needs exactly one of “shall”, “should” and “may”."),
+    ("1.1 NOTE It shall glow.", "4: A note or an example needs a line of its own, with no number."),
+    ("1.1 Example: it shall.", "4: A note or an example needs a line of its own, with no number."),
+    ("1.1 It may note the time, for example.", "none"),
+    (
+      "1.1 It may not glow.",
+      "4: “May not” would be listed as a permission. To forbid something, write “shall not”.",
+    ),
     ("Note It shall glow.", "4: A line can't begin with “Note”."),
     ("1.1 It shall meet [9].\n# 2 More", "4: There is no 9 to refer to."),
     ("1.1 It shall glow ([see 9]).", "4: There is no 9 to refer to."),

@@ -25,8 +25,20 @@ pub fn plain(text: Str) -> Text { text.replace("[", "").replace("]", "") }
 
 // The forces whose verbs the text uses.
 pub fn forces(text: Str) -> List<Force> {
-  spaced = text.bytes.map(byte => if byte is 'a'..='z' | 'A'..='Z' { byte } else { ' ' })
-  Force.all.filter(force => spaced.words().any(word => word == force.verb.bytes))
+  Force.all.filter(force => spaced(text).contains(" {force.verb} "))
+}
+
+pub fn has_remark(text: Str) -> Bool {
+  ["NOTE", "EXAMPLE"].any(
+    word => spaced(text).contains(" {word} ") or spaced(text).upper_ascii().starts_with(" {word} ")
+  )
+}
+
+pub fn says_may_not(text: Str) -> Bool { spaced(text).contains(" may not ") }
+
+// The text with a space on each side of every word, in place of any punctuation.
+fn spaced(text: Str) -> List<u8> {
+  " {text} ".bytes.map(byte => if byte is 'a'..='z' | 'A'..='Z' { byte } else { ' ' })
 }
 
 expect pieces("Meet [5.2] ([see A]).")
