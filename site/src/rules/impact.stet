@@ -17,26 +17,24 @@ spec fn is_ascending(positions: [Size]) -> Bool {
   }
 }
 
+// The feature has to be one that isn't ticked yet.
 pub fn of_ticking(standard: Standard, product: Product, feature: Str) -> Impact {
-  before = shortlist.find(standard, product)
-  after = shortlist.find(standard, product.toggled(feature))
-  between(before, after, standard.entries.size)
-}
-
-fn between(before: [Finding], after: [Finding], entry_count: Size) -> Impact {
+  spec before = shortlist.find(standard, product)
+  spec after = shortlist.find(standard, product.toggled(feature))
   claim every at: Size {
-    result.added.has(at) == (at < entry_count and obliges(after, at) and not obliges(before, at))
+    result.added.has(at) == (obliges(after, at) and not obliges(before, at))
   }
 
   claim every at: Size {
-    result.lifted.has(at) == (at < entry_count and obliges(before, at) and not obliges(after, at))
+    result.lifted.has(at) == (obliges(before, at) and not obliges(after, at))
   }
 
   claim is_ascending(result.added) and is_ascending(result.lifted)
 
-  (was_obliged, is_obliged) = (obligations(before), obligations(after))
+  was_obliged = obligations(shortlist.find(standard, product))
+  is_obliged = obligations(shortlist.find(standard, product.toggled(feature)))
   var added = List<Size>(), lifted = List<Size>()
-  for at in 0..entry_count {
+  for at in 0..standard.entries.size {
     if is_obliged.has(at) and not was_obliged.has(at) { added.push(at) }
     if was_obliged.has(at) and not is_obliged.has(at) { lifted.push(at) }
   }

@@ -7,8 +7,13 @@ pub fn Product.has(self, id: Str) -> Bool {
 
 // The same product, with one feature ticked or unticked.
 pub fn Product.toggled(self, feature: Str) -> Product {
+  claim result.class == @class
+  claim every id: Text {
+    result.features.has(id) == (@features.has(id) != (id == feature))
+  }
+
   var features = @features.filter(other => other != feature)
-  if features.size == @features.size { features.push(feature) }
+  if @features.all(other => other != feature) { features.push(feature) }
   Product { class: @class, features }
 }
 
