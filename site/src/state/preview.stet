@@ -1,5 +1,6 @@
 // The unticked feature that's under the pointer or has the focus, whose effect the map shows.
 import ../rules/impact { Impact }
+import ./layout
 import ./results
 
 var pointed: Text? = none
@@ -13,7 +14,10 @@ pub live shown: Preview? = if @pointed is some(feature)
   none
 }
 
-pub fn begin(feature: Str) { @pointed = feature }
+// On a phone there's no preview, since the chooser covers the map.
+pub fn begin(feature: Str) {
+  if not layout.is_phone { @pointed = feature }
+}
 
 pub fn end(feature: Str) {
   if @pointed == feature { @pointed = none }

@@ -4,7 +4,11 @@ figcaption strong { color: var(--obligation); }
 .strip { overflow-x: auto; }
 svg { display: block; width: 100%; min-width: 50rem; max-width: none; }
 
-text { font-size: 9.5px; fill: var(--muted-foreground); cursor: pointer; }
+@media (max-width: 50rem) {
+  svg { min-width: 68rem; }
+}
+
+text { font-size: 10px; fill: var(--muted-foreground); cursor: pointer; }
 .block-number { font-size: 11px; font-weight: 700; fill: var(--foreground); }
 
 rect { fill: var(--fill); cursor: pointer; }

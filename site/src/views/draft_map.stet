@@ -5,6 +5,7 @@ import ../reports/chart { Block, Point, pitch, rows }
 import ../reports/reasons
 import ../rules/shortlist { Finding }
 import ../state/document
+import ../state/layout
 import ../state/preview
 import ../state/results
 import ../state/selection
@@ -84,6 +85,11 @@ view Caption() {
       "."
     </strong>
   } else {
-    "Each square is a clause, and each arc a reference that brings one in. Point at an unticked feature to see what it would add."
+    "Each square is a clause, and each arc a reference that brings one in. "
+    if layout.is_phone {
+      "Swipe to see the rest."
+    } else {
+      "Point at an unticked feature to see what it would add."
+    }
   }
 }
