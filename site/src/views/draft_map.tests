@@ -37,3 +37,12 @@ test "the keyboard gets the preview too" {
   tab.focus("Search the clauses")
   expect tab.count(css(".would-add")) == 0
 }
+
+test "squares run down in reading order, and each clause that needs a reference has an arc" {
+  tab = open_tab("/?class=sensor")
+  ninth = css("[data-square='2.2.3']")
+  expect tab.attribute(ninth, "x") == "15" and tab.attribute(ninth, "y") == "29"
+
+  // A.1 has four such clauses, C.1 has three, and A.2, A.3.1 and A.9 have two each.
+  expect tab.count(css(".arcs path")) == 13
+}

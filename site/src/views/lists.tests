@@ -33,6 +33,10 @@ test "a search narrows every tab, and says when it finds nothing" {
   expect tab.texts(css("[role=tab] b")) == ["2/53", "1/32", "1/20", "0/229"]
   expect tab.texts(css("[role=tabpanel] h3")) == ["6 Connections"]
   expect tab.texts(css(".numeral")) == ["6.1.2.1", "6.1.2.2"]
+  expect tab.texts(css(".words")) == [
+    "Pairing shall begin only after a physical action on the product.",
+    "Pairing shall establish keys that meet 7.2.",
+  ]
   tab.type("Search the clauses", "zeppelin ")
   expect tab.is_visible("Nothing in this list matches “zeppelin”.")
 }
