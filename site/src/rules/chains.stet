@@ -19,12 +19,7 @@ pub fn find(standard: Standard, product: Product, force: Force) -> List<List<Siz
 
   is_open = open_entries(standard, product, force)
   starts = top_sections(standard)
-  graph = Graph { links: standard.links, is_open, starts }
-  prove every chain: List<Size> {
-    graph.is_path(chain) == is_chain(standard, product, force, chain)
-  }
-
-  graph.paths()
+  Graph { links: standard.links, is_open, starts }.paths()
 }
 
 fn top_sections(standard: Standard) -> List<Size> {

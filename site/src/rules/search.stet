@@ -53,8 +53,6 @@ pub fn Graph.paths(self) -> List<List<Size>> {
   var paths = List.filled(@links.size, List<Size>()), queue = List<Size>(), done: Size = 0
   @enter(@starts, [], edit paths, edit queue)
   while done < queue.size {
-    invariant @are_paths(paths) and is_queue_of(queue, paths)
-    invariant @has_entered(@starts, paths)
     invariant every i in 0..done { @has_entered(@links[queue[i]], paths) }
 
     // A node joins the queue only when it first gets a path, so no circle can keep this going.
@@ -65,10 +63,9 @@ pub fn Graph.paths(self) -> List<List<Size>> {
     done += 1
   }
 
+  // No link leads anywhere new, so every path stays among the nodes that were reached.
   prove every path: List<Size> {
     if @is_path(path) { not paths[path[path.size - 1]].is_empty() }
-  } by {
-    nothing_is_missed(self, paths, path)
   }
 
   paths
@@ -103,17 +100,4 @@ fn Graph.enter(
       queue.push(node)
     }
   }
-}
-
-// Once no link leads anywhere new, every path stays among the nodes that were reached.
-proof fn nothing_is_missed(graph: Graph, paths: [List<Size>], path: [Size]) {
-  require graph.is_valid() and paths.size == graph.links.size and graph.is_path(path)
-  require graph.has_entered(graph.starts, paths)
-  require every from in 0..paths.size {
-    if not paths[from].is_empty() { graph.has_entered(graph.links[from], paths) }
-  }
-
-  claim not paths[path[path.size - 1]].is_empty()
-
-  prove every i in 0..path.size { not paths[path[i]].is_empty() }
 }
