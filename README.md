@@ -44,7 +44,7 @@ site/src/rules/shortlist.stet and impact.stet, and meaning.stet defines a chain.
 - Notes and examples are never listed, and are never a link in a chain.
 - Only a “shall” clause can be an obligation, and no clause is listed against an exception.
 - A clause is listed once, however many references reach it.
-- The search always ends, whatever circles the references make.
+- The search always ends with an answer, whatever circles the references make.
 - What a feature would add is exactly the obligations that the product has with it and doesn't have
   without it, each counted once. What it would lift is the reverse.
 

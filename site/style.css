@@ -57,6 +57,9 @@ main > header { display: flex; flex-wrap: wrap; align-items: center; gap: 0.6rem
 
 .sheet { border: 1px solid var(--border); border-radius: 8px; background: var(--paper); overflow-wrap: anywhere; }
 
+/* A square's tooltip lies over its neighbors, which have to stay within reach. */
+.tip { pointer-events: none; }
+
 /* A verdict has a tone for its text, and a fill for its squares. */
 .is-obligation { --tone: var(--obligation); --fill: light-dark(#c9452d, #f0806a); }
 .is-recommendation { --tone: var(--recommendation); --fill: light-dark(#4f8fd6, #5f9be0); }

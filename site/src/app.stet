@@ -56,7 +56,7 @@ view Page() {
     </main>
     <dialog.ConfirmDialog/>
     <toasts.ToastList/>
-    <tooltips.Tooltips/>
+    <tooltips.Tooltips popup_class="tip"/>
   </div>
 }
 

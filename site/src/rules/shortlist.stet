@@ -19,8 +19,9 @@ spec fn lists(findings: [Finding], at: Size, force: Force) -> Bool {
 }
 
 pub fn find(standard: Standard, product: Product) -> List<Finding> {
-  // Circular references never hang the search.
+  // Circular references never hang the search, and it always ends with an answer.
   claim terminates
+  claim never panics
 
   // Every listed clause has a chain of reasons, which the product's choices satisfy.
   claim every finding in result { finding.is_justified(standard, product) }

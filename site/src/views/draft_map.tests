@@ -1,4 +1,4 @@
-import test_tabs { css, open_tab }
+import test_tabs { css, open_tab, wait }
 
 with test_tabs
 
@@ -45,4 +45,14 @@ test "squares run down in reading order, and each clause that needs a reference 
 
   // A.1 has four such clauses, C.1 has three, and A.2, A.3.1 and A.9 have two each.
   expect tab.count(css(".arcs path")) == 13
+}
+
+test "a square can be clicked through its neighbor's tooltip" {
+  tab = open_tab("/")
+  below = css("[data-square='7.5.4']")
+  tab.hover(css("[data-square='7.5.2']"))
+  wait(1s)
+  expect tab.bounding_box(css(".tip")).y < tab.bounding_box(below).y
+  tab.click(below)
+  expect tab.is_visible("Clause 7.5.4")
 }
