@@ -32,3 +32,12 @@ test "all but four clauses apply to some product as firmly as they're worded" {
   // The draft only ever recommends its tests of range and of robustness.
   expect weaker == ["A.7.1", "A.7.2", "A.8.1", "A.8.2"]
 }
+
+test "a life-safety alarm has to meet 11.3, though that's written for other classes" {
+  standard = parser.parse(source)
+  alarm = Product { class: "sensor", features: ["battery", "radio", "alarm"] }
+  listed = shortlist.find(standard, alarm)
+    .map(finding => "{standard.entries[finding.at].number} {finding.force.name}")
+  expect listed.filter(line => line.starts_with("11.3."))
+    == ["11.3.1 obligation", "11.3.2 obligation", "11.3.3 recommendation"]
+}
