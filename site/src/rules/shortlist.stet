@@ -1,6 +1,6 @@
 // The clauses that apply to a product.
 import ./chains
-import ./meaning { is_chain, is_excepted }
+import ./meaning { is_chain, is_excepted, meets_conditions }
 import ./product { Product }
 import ./standard { Force, Standard }
 
@@ -18,6 +18,25 @@ spec fn lists(findings: [Finding], at: Size, force: Force) -> Bool {
   any finding in findings { finding.at == at and finding.force.rank >= force.rank }
 }
 
+// Whether each clause directly under a heading is listed, unless it keeps itself out or is
+// excepted. It has to be as firm as this force, if its own verb is.
+spec fn lists_section(
+  standard: Standard,
+  product: Product,
+  findings: [Finding],
+  heading: Size,
+  force: Force,
+) -> Bool {
+  every at, entry in standard.entries {
+    if entry.parent == some(heading) and entry.kind is :clause(own) {
+      lists(findings, at, if own.rank < force.rank { own } else { force })
+        or is_excepted(standard, product, at)
+        or not meets_conditions(product, entry)
+        or entry.is_by_reference
+    }
+  }
+}
+
 pub fn find(standard: Standard, product: Product) -> List<Finding> {
   // Circular references never hang the search, and it always ends with an answer.
   claim terminates
@@ -31,6 +50,15 @@ pub fn find(standard: Standard, product: Product) -> List<Finding> {
     every chain: List<Size> {
       if is_chain(standard, product, force, chain) and chain.last() is some(at) {
         standard.entries[at].kind is :heading or lists(result, at, force)
+      }
+    }
+  }
+
+  // Nobody is told to meet a section and then not shown its clauses, whoever it was written for.
+  claim every finding in result {
+    every target in standard.entries[finding.at].references {
+      if standard.entries[target].kind is :heading {
+        lists_section(standard, product, result, target, finding.force)
       }
     }
   }
