@@ -25,9 +25,14 @@ It's written in Stet, whose pages are experimental. It has been tried only in Ch
 The brief leaves this open, so these are the page's own decisions.
 
 1. A chain of reasons begins at a top section. It goes down through headings (›) and along
-   references (→). The product has to meet the conditions of everything on it.
-2. A reference passes the conditions of the headings *above* its target, but not those on or under
-   the target. That's how a coin cell brings a section for children's products to a leak sensor.
+   references (→). The product has to meet every condition on it that a reference doesn't pass.
+2. A reference passes the conditions of the headings above its target. That's how a coin cell brings
+   a section for children's products to a leak sensor.
+   - A reference to a heading passes that heading's own conditions too, even for a top section.
+     Conditions under the heading still hold, on subheadings and on clauses.
+   - A reference to a clause still needs that clause's own conditions.
+   - A heading that's reached from its parent, or that begins a chain, needs its own conditions. So
+     a section can't bring itself in by referring to itself: the chain has to come from outside.
 3. An exception always wins. One on a heading covers all that's under it, even against a reference.
 4. A chain is as firm as its weakest verb, and a clause takes its firmest chain. So a “shall” that's
    reached only through a “should” is listed as a recommendation, and says why.
@@ -41,6 +46,9 @@ site/src/rules/shortlist.stet and impact.stet, and meaning.stet defines a chain.
 
 - Every clause on the shortlist has a chain of reasons that the product's choices satisfy.
 - No clause that has a chain is missed, or listed as weaker than its firmest chain.
+- If a listed clause refers to a heading, each clause directly under that heading is listed too,
+  unless an exception, its own condition or its own “only by reference” keeps it out. It's at least
+  as firm as the weaker of the referring clause's listing and its own verb.
 - Notes and examples are never listed, and are never a link in a chain.
 - Only a “shall” clause can be an obligation, and no clause is listed against an exception.
 - A clause is listed once, however many references reach it.

@@ -9,7 +9,7 @@ test "the page opens on a battery sensor with a radio" {
     "53 obligations in a draft of 334 clauses",
     "Simple sensor + Replaceable battery + Radio link",
   ]
-  expect tab.texts(css(".added")).join(" ") == "+10 +19 +6 +18 +29 +15 +14 +6 +24 +23 +9 +20 +10"
+  expect tab.texts(css(".added")).join(" ") == "+10 +19 +6 +18 +29 +15 +14 +6 +24 +23 +9 +22 +10"
 }
 
 test "a tick adds and lifts what it said it would, and Back undoes it" {

@@ -46,6 +46,34 @@ pub const lamps_source = """
 
 pub fn lamps() -> Standard { parser.parse(lamps_source) }
 
+// A lamp is sent to a top section that's written for hubs, and that refers to itself.
+pub const relays_source = """
+  class lamp | Lamp | A light
+  class hub | Hub | A relay
+  feature mains | Mains | Power
+  feature battery | Battery | Power
+  # 1 General
+  1.1 It shall meet [2].
+  # 2 Security
+    if hub
+    unless battery
+  2.1 It shall have a key, as in [2].
+  2.2 It shall keep a log.
+    if mains
+  # 2.3 Relaying
+    if hub
+  2.3.1 It shall relay alarms.
+  """
+
+pub fn relays() -> Standard { parser.parse(relays_source) }
+
+// The same draft, with one piece of its text changed.
+pub fn relays_with(old_text: Str, new_text: Str) -> Standard {
+  require relays_source.contains(old_text)
+
+  parser.parse(relays_source.replace(old_text, new_text))
+}
+
 pub fn position(standard: Standard, number: Str) -> Size {
   standard.find(number) else panic("the test names a number that isn't in the draft")
 }

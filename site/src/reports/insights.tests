@@ -1,5 +1,5 @@
 import ../draft/parser
-import ../samples { lamp, lamps, lamps_source, position }
+import ../samples { lamp, lamps, lamps_source, position, relays_with }
 
 fn referrers(standard: Standard, number: Str, product: Product) -> List<Text> {
   findings = shortlist.find(standard, product)
@@ -24,6 +24,14 @@ fn circle_through(number: Str) -> Text? {
 
 expect circle_through("3.2") == "3.2 → 3.1 › 3.1.1 → 3.2"
 expect circle_through("2.2") is none
+
+test "a circle doesn't go down into a heading that only a reference gets past" {
+  standard = relays_with("relay alarms.", "meet [2].\n# 3 Alarms\n3.1 It shall meet [2.3].")
+  at = position(standard, "2.3.1")
+  expect circle(standard, lamp(), at) is none
+  expect circle(standard, Product { class: "hub" }, at).map(it => reasons.route(standard, it))
+    == "2.3.1 → 2 › 2.3 › 2.3.1"
+}
 
 test "a lever can be a tick or an untick" {
   found = levers(lamps(), lamp(["radio"]), position(lamps(), "3.2"))

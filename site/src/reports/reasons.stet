@@ -84,7 +84,7 @@ pub data Obstacle { key at: Size, sentences: List<Text> }
 // What keeps out a clause that doesn't apply. It looks no higher than the nearest heading that
 // applies, since a reference has already got past whatever is above that.
 pub fn obstacles(standard: Standard, product: Product, at: Size) -> List<Obstacle> {
-  reached = chains.find(standard, product, :permission)
+  reached = chains.find(standard, product, chains.open_links(standard, product), :permission)
   var found = List<Obstacle>()
   for above in standard.lineage(at) {
     if not reached[above].is_empty() {

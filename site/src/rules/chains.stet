@@ -1,11 +1,24 @@
 // Finds the chains of reasons of one force, by putting the question to the search as a graph.
-import ./meaning { carries, is_chain, is_excepted, meets_conditions }
+import ./meaning { carries, is_chain, is_excepted, is_step, meets_conditions }
 import ./product { Product }
 import ./search { Graph }
 import ./standard { Force, Standard }
 
-// Gives a chain for each entry, or an empty one if there is none of this force.
-pub fn find(standard: Standard, product: Product, force: Force) -> List<List<Size>> {
+spec fn are_open_links(standard: Standard, product: Product, links: [List<Size>]) -> Bool {
+  links.size == standard.entries.size and every from in 0..links.size {
+    every to: Size { links[from].has(to) == is_step(standard, product, from, to) }
+  }
+}
+
+// Gives a chain for each entry, or an empty one if there is none of this force. The links are the
+// same for every force, so the caller works them out once.
+pub fn find(
+  standard: Standard,
+  product: Product,
+  links: [List<Size>],
+  force: Force,
+) -> List<List<Size>> {
+  proved require are_open_links(standard, product, links)
   claim terminates
   claim result.size == standard.entries.size
   claim every at in 0..result.size {
@@ -17,22 +30,54 @@ pub fn find(standard: Standard, product: Product, force: Force) -> List<List<Siz
     if is_chain(standard, product, force, chain) { not result[chain[chain.size - 1]].is_empty() }
   }
 
+  // A reference to a heading goes on to what's directly under it.
+  claim every from in 0..result.size {
+    every heading in standard.entries[from].references {
+      every at in 0..result.size {
+        entry = standard.entries[at]
+        if not result[from].is_empty()
+            and standard.entries[heading].kind is :heading
+            and entry.parent == some(heading)
+            and carries(entry, force) {
+          not result[at].is_empty()
+            or is_excepted(standard, product, at)
+            or not meets_conditions(product, entry)
+            or entry.is_by_reference
+        }
+      }
+    }
+  }
+
   is_open = open_entries(standard, product, force)
-  starts = top_sections(standard)
-  Graph { links: standard.links, is_open, starts }.paths()
+  starts = starting_sections(standard, product)
+  Graph { links, is_open, starts }.paths()
 }
 
-fn top_sections(standard: Standard) -> List<Size> {
+// For each entry, those that a chain may go on to. Conditions are judged here and not with the
+// entries, since whether a heading's own count depends on the way in.
+pub fn open_links(standard: Standard, product: Product) -> List<List<Size>> {
+  claim are_open_links(standard, product, result)
+
+  List.filled_by(standard.entries.size, from => standard.links[from].filter(to => {
+    entry = standard.entries[to]
+    entry.covers(product) or (entry.kind is :heading and standard.entries[from].references.has(to))
+  }))
+}
+
+fn starting_sections(standard: Standard, product: Product) -> List<Size> {
   claim every at: Size {
     result.has(at)
       == (at < standard.entries.size
         and standard.entries[at].parent is none
-        and not standard.entries[at].is_by_reference)
+        and not standard.entries[at].is_by_reference
+        and meets_conditions(product, standard.entries[at]))
   }
 
   var sections = List<Size>()
   for at, entry in standard.entries {
-    if entry.parent is none and not entry.is_by_reference { sections.push(at) }
+    if entry.parent is none and not entry.is_by_reference and entry.covers(product) {
+      sections.push(at)
+    }
   }
 
   sections
@@ -42,22 +87,18 @@ fn top_sections(standard: Standard) -> List<Size> {
 fn open_entries(standard: Standard, product: Product, force: Force) -> List<Bool> {
   claim result.size == standard.entries.size
   claim every at in 0..result.size {
-    result[at]
-      == (carries(standard.entries[at], force)
-        and meets_conditions(product, standard.entries[at])
-        and not is_excepted(standard, product, at))
+    result[at] == (carries(standard.entries[at], force) and not is_excepted(standard, product, at))
   }
 
   excepted = excepted_entries(standard, product)
   List.filled_by(standard.entries.size, at => {
-    entry = standard.entries[at]
-    is_firm_enough = match entry.kind {
+    is_firm_enough = match standard.entries[at].kind {
       :heading => true
       :clause(own) => own.rank >= force.rank
       :note | :example => false
     }
 
-    is_firm_enough and entry.covers(product) and not excepted[at]
+    is_firm_enough and not excepted[at]
   })
 }
 

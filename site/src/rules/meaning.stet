@@ -28,19 +28,28 @@ pub spec fn carries(entry: Entry, force: Force) -> Bool {
   entry.kind is :heading or (entry.kind is :clause(own) and own.rank >= force.rank)
 }
 
-// A chain of reasons begins at a top section, and goes on by headings and references. The product
-// meets the conditions of each entry on it. A clause applies with some force exactly when a chain
-// of that force ends there.
+// Whether a chain may go from one entry to the next. The product has to meet the next one's
+// conditions, unless that's a heading and this is a reference to it.
+pub spec fn is_step(standard: Standard, product: Product, from: Size, to: Size) -> Bool {
+  entries = standard.entries
+  leads_to(entries, from, to)
+    and (meets_conditions(product, entries[to])
+      or (entries[to].kind is :heading and entries[from].references.has(to)))
+}
+
+// A chain of reasons begins at a top section whose conditions the product meets, and goes on by
+// headings and references. A clause applies with some force exactly when a chain of that force ends
+// there.
 pub spec fn is_chain(standard: Standard, product: Product, force: Force, chain: [Size]) -> Bool {
   entries = standard.entries
   chain.size > 0
     and (every i in 0..chain.size {
       chain[i] < entries.size
         and carries(entries[chain[i]], force)
-        and meets_conditions(product, entries[chain[i]])
         and not is_excepted(standard, product, chain[i])
     })
     and entries[chain[0]].parent is none
     and not entries[chain[0]].is_by_reference
-    and (every i in 1..chain.size { leads_to(entries, chain[i - 1], chain[i]) })
+    and meets_conditions(product, entries[chain[0]])
+    and (every i in 1..chain.size { is_step(standard, product, chain[i - 1], chain[i]) })
 }

@@ -50,6 +50,10 @@ pub fn Graph.paths(self) -> List<List<Size>> {
     if @is_path(path) { not result[path[path.size - 1]].is_empty() }
   }
 
+  claim every from in 0..result.size {
+    if not result[from].is_empty() { @has_entered(@links[from], result) }
+  }
+
   var paths = List.filled(@links.size, List<Size>()), queue = List<Size>(), done: Size = 0
   @enter(@starts, [], edit paths, edit queue)
   while done < queue.size {

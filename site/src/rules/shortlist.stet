@@ -79,9 +79,10 @@ pub fn find(standard: Standard, product: Product) -> List<Finding> {
       and not is_excepted(standard, product, finding.at)
   }
 
-  obliged = chains.find(standard, product, :obligation)
-  recommended = chains.find(standard, product, :recommendation)
-  permitted = chains.find(standard, product, :permission)
+  links = chains.open_links(standard, product)
+  obliged = chains.find(standard, product, links, :obligation)
+  recommended = chains.find(standard, product, links, :recommendation)
+  permitted = chains.find(standard, product, links, :permission)
 
   var findings = List<Finding>()
   for at, entry in standard.entries {
@@ -101,6 +102,16 @@ pub fn find(standard: Standard, product: Product) -> List<Finding> {
     } else if not permitted[at].is_empty() {
       findings.push(Finding { at, force: :permission, chain: permitted[at] })
     }
+  }
+
+  // A chain also counts for each weaker force.
+  prove every finding in findings {
+    (finding.force.rank < 3 or not obliged[finding.at].is_empty())
+      and (finding.force.rank < 2
+        or (is_chain(standard, product, :recommendation, finding.chain)
+          and not recommended[finding.at].is_empty()))
+      and is_chain(standard, product, :permission, finding.chain)
+      and not permitted[finding.at].is_empty()
   }
 
   findings

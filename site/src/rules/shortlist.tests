@@ -1,4 +1,4 @@
-import ../samples { Choice, Sketch, lamp, lamps, tangle }
+import ../samples { Choice, Sketch, lamp, lamps, relays, relays_with, tangle }
 
 fn listed(product: Product, force: Force) -> Text {
   standard = lamps()
@@ -43,6 +43,43 @@ test "a clause takes its firmest chain" {
   expect listed(lamp(["mains"]), :recommendation) == "1.2"
 }
 
+fn verbs(standard: Standard, product: Product) -> Text {
+  find(standard, product).map(it => "{standard.entries[it.at].number} {it.force.verb}").join(", ")
+}
+
+test "a reference passes a heading's own condition, but not those under it" {
+  expect verbs(relays(), lamp()) == "1.1 shall, 2.1 shall"
+  expect verbs(relays(), lamp(["mains"])) == "1.1 shall, 2.1 shall, 2.2 shall"
+  expect verbs(relays(), Product { class: "hub" }) == "1.1 shall, 2.1 shall, 2.3.1 shall"
+}
+
+test "a reference that passes a heading's condition doesn't pass its exception" {
+  expect verbs(relays(), lamp(["battery"])) == "1.1 shall"
+}
+
+test "a section is only as firm as the reference that passes its condition" {
+  expect verbs(relays_with("shall meet", "should meet"), lamp()) == "1.1 should, 2.1 should"
+}
+
+test "a weaker reference doesn't soften a section whose condition is met" {
+  expect verbs(relays_with("shall meet", "should meet"), Product { class: "hub" })
+    == "1.1 should, 2.1 shall, 2.3.1 shall"
+}
+
+test "a clause keeps its own condition, and a section can't bring itself in" {
+  expect verbs(relays_with("meet [2]", each("meet [2.2]", "meet [see 2]")), lamp()) == "1.1 shall"
+}
+
+test "a clause that's brought in from outside can refer to the rest of its own section" {
+  expect verbs(relays_with("meet [2]", "meet [2.1]"), lamp(["mains"]))
+    == "1.1 shall, 2.1 shall, 2.2 shall"
+}
+
+test "a subheading that one reference passes isn't any firmer for its parent being in" {
+  standard = relays_with("# 2 Security", "1.2 It may meet [2.3].\n# 2 Security")
+  expect verbs(standard, lamp()) == "1.1 shall, 1.2 may, 2.1 shall, 2.3.1 may"
+}
+
 // A slow model that has no search. It raises each entry's rank until none changes.
 fn model_ranks(standard: Standard, product: Product) -> List<Int> {
   entries = standard.entries
@@ -50,10 +87,10 @@ fn model_ranks(standard: Standard, product: Product) -> List<Int> {
   loop {
     before = copy ranks
     for at, entry in entries {
-      if not entry.covers(product) { continue }
+      if entry.kind is not :heading and not entry.covers(product) { continue }
       if standard.lineage(at).any(above => entries[above].excepts(product)) { continue }
       var offered = if entry.parent is some(parent) { ranks[parent] } else { 3 }
-      if entry.is_by_reference { offered = 0 }
+      if entry.is_by_reference or not entry.covers(product) { offered = 0 }
       for from, other in entries {
         if other.references.has(at) { offered = max(offered, ranks[from]) }
       }
