@@ -16,9 +16,11 @@ pub fn other_referrers(
 ) -> List<Size> {
   var entrances = List<Size>()
   for at in reverse standard.lineage(subject.at) {
-    if not standard.entries[at].covers(product) { break }
     entrances.push(at)
-    if standard.entries[at].is_by_reference { break }
+
+    // A reference can enter here, but one that enters higher up couldn't come down this far.
+    entry = standard.entries[at]
+    if entry.is_by_reference or not entry.covers(product) { break }
   }
 
   findings.map(finding => finding.at).filter(at => {

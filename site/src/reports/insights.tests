@@ -13,9 +13,16 @@ test "other referrers are those that apply, whether they name the clause or its 
   expect referrers(lamps(), "A.1", lamp()).is_empty()
 }
 
-test "a reference to a heading whose own condition fails isn't another way in" {
+test "a reference to a heading whose own condition fails is another way in" {
   standard = parser.parse(lamps_source.replace("may be blue", "may meet [3]"))
-  expect referrers(standard, "3.1.1", lamp(["radio"])) == ["2.1", "3.2"]
+  expect referrers(standard, "3.1.1", lamp(["radio"])) == ["1.3", "2.1", "3.2"]
+}
+
+test "a reference to a heading isn't a way into a subheading whose condition fails" {
+  standard =
+    relays_with("# 2 Security", "1.2 It shall meet [2.3].\n1.3 It may meet [2.3].\n# 2 Security")
+  expect referrers(standard, "2.3.1", lamp()) == ["1.3"]
+  expect referrers(standard, "2.3.1", Product { class: "hub" }) == ["1.1", "1.2", "1.3", "2.1"]
 }
 
 fn circle_through(number: Str) -> Text? {

@@ -21,7 +21,7 @@ pub fn steps(standard: Standard, chain: [Size]) -> List<Step> {
 // The names of the choices that a chain rests on. One with no conditions holds for every class, and
 // so rests on the class that was chosen.
 pub fn choices(standard: Standard, product: Product, chain: [Size]) -> List<Text> {
-  ids = Set.of(chain.flat_map(at => met_by(standard, product, at)))
+  ids = Set.of(steps(standard, chain).flat_map(step => met_by(standard, product, step)))
   if ids.is_empty() { return [label(standard, product.class)] }
   var labels = List<Text>()
   for id in ids { labels.push(label(standard, id)) }
@@ -51,7 +51,7 @@ pub fn facts(standard: Standard, product: Product, step: Step) -> List<Text> {
     sentences.push("It covers every class, and you chose {quoted(standard, [product.class], "")}.")
   }
 
-  for id in met_by(standard, product, step.at) {
+  for id in met_by(standard, product, step) {
     verb = if id == product.class { "chose" } else { "ticked" }
     sentences.push("You {verb} {quoted(standard, [id], "")}.")
   }
@@ -85,24 +85,34 @@ pub data Obstacle { key at: Size, sentences: List<Text> }
 // applies, since a reference has already got past whatever is above that.
 pub fn obstacles(standard: Standard, product: Product, at: Size) -> List<Obstacle> {
   reached = chains.find(standard, product, chains.open_links(standard, product), :permission)
+  line = standard.lineage(at)
   var found = List<Obstacle>()
-  for above in standard.lineage(at) {
+  for depth, above in line {
     if not reached[above].is_empty() {
       found.clear()
       continue
     }
 
-    sentences = objections(standard, product, above)
+    // Only an exception can have stopped a reference to this heading, or to one under it.
+    is_passed = line[depth..].any(below => is_referred_heading(standard, reached, below))
+    sentences = objections(standard, product, above, is_passed)
     if not sentences.is_empty() { found.push(Obstacle { at: above, sentences }) }
   }
 
   found
 }
 
-fn objections(standard: Standard, product: Product, at: Size) -> List<Text> {
+fn is_referred_heading(standard: Standard, reached: [List<Size>], at: Size) -> Bool {
+  standard.entries[at].kind is :heading
+    and reached.any(
+      chain => chain.last() is some(from) and standard.entries[from].references.has(at)
+    )
+}
+
+fn objections(standard: Standard, product: Product, at: Size, is_passed: Bool) -> List<Text> {
   entry = standard.entries[at]
   var sentences = List<Text>()
-  if unmet_conditions(standard, product, at) is some(audience) {
+  if not is_passed and unmet_conditions(standard, product, at) is some(audience) {
     sentences.push("It's only for {audience}.")
   }
 
@@ -131,8 +141,11 @@ pub fn scope(standard: Standard, at: Size) -> Text? {
   if sentences.is_empty() { none } else { sentences.join(" ") }
 }
 
-fn met_by(standard: Standard, product: Product, at: Size) -> List<Text> {
-  standard.entries[at].conditions.flat_map(ids => ids.filter(id => product.has(id)))
+// The choices that a step needs. A reference to a heading needs none, even if the product has them.
+fn met_by(standard: Standard, product: Product, step: Step) -> List<Text> {
+  entry = standard.entries[step.at]
+  if step.link is :reference and entry.kind is :heading { return [] }
+  entry.conditions.flat_map(ids => ids.filter(id => product.has(id)))
 }
 
 fn unmet_conditions(standard: Standard, product: Product, at: Size) -> Text? {

@@ -1,18 +1,19 @@
 import ../rules/shortlist
-import ../samples { lamp, lamps, position }
+import ../samples { lamp, lamps, position, relays, relays_with }
 
-fn finding_for(number: Str, product: Product) -> Finding {
-  shortlist.find(lamps(), product).first_where(finding => finding.at == position(lamps(), number))
+fn finding_for(number: Str, product: Product, standard: Standard = lamps()) -> Finding {
+  shortlist.find(standard, product).first_where(finding => finding.at == position(standard, number))
     else panic("the clause should apply")
 }
 
-fn told(number: Str, product: Product) -> List<List<Text>> {
-  steps(lamps(), finding_for(number, product).chain).map(step => facts(lamps(), product, step))
+fn told(number: Str, product: Product, standard: Standard = lamps()) -> List<List<Text>> {
+  chain = finding_for(number, product, standard: standard).chain
+  steps(standard, chain).map(step => facts(standard, product, step))
 }
 
-fn kept_out(number: Str, product: Product) -> List<Text> {
-  found = obstacles(lamps(), product, position(lamps(), number))
-  found.map(obstacle => "{lamps().entries[obstacle.at].number}: {obstacle.sentences.join(" ")}")
+fn kept_out(number: Str, product: Product, standard: Standard = lamps()) -> List<Text> {
+  found = obstacles(standard, product, position(standard, number))
+  found.map(obstacle => "{standard.entries[obstacle.at].number}: {obstacle.sentences.join(" ")}")
 }
 
 test "a summary names just the choices that its chain needs" {
@@ -41,6 +42,34 @@ test "a reference says which heading's condition it passes" {
   ]
 }
 
+test "a reference to a heading says that it passes that heading's own condition" {
+  expect told("2.2", lamp(["mains"]), standard: relays()) == [
+    ["It covers every class, and you chose “Lamp”."],
+    [],
+    [
+      "Section 2 is written for “Hub”, but the reference reaches into it.",
+      "Its exception for “Battery” doesn't fit your product.",
+    ],
+    ["You ticked “Mains”."],
+  ]
+}
+
+test "a chain doesn't rest on the conditions of a heading that it refers to" {
+  standard = relays_with("unless battery", each("if mains", "if mains\nonly by reference"))
+  product = lamp(["mains"])
+  expect summary(standard, product, finding_for("2.1", product, standard: standard).chain)
+    == "Lamp: 1 › 1.1 → 2 › 2.1"
+  expect told("2.1", product, standard: standard)[2]
+    == ["Section 2 is written for “Hub”, but the reference reaches into it."]
+}
+
+test "a chain rests on the conditions of a clause that it refers to" {
+  standard = relays_with("meet [2]", "meet [2.2]")
+  product = lamp(["mains"])
+  expect summary(standard, product, finding_for("2.2", product, standard: standard).chain)
+    == "Mains: 1 › 1.1 → 2.2"
+}
+
 test "a softened clause names the weak link" {
   expect softening(lamps(), finding_for("A.1", lamp()))
     == "It says “shall”, but is reached through 1.2, which only says “should”."
@@ -58,8 +87,27 @@ test "a condition that a reference has passed isn't an obstacle" {
   expect kept_out("3.1.2", lamp(["radio"])) == ["3.1.2: It's only for “Mains”."]
 }
 
+test "under a heading that's referred to, only the conditions further down are obstacles" {
+  expect kept_out("2.2", lamp(), standard: relays()) == ["2.2: It's only for “Mains”."]
+  expect kept_out("2.3.1", lamp(), standard: relays()) == ["2.3: It's only for “Hub”."]
+}
+
+test "where an exception stops a reference, the conditions that it passes aren't blamed" {
+  excepted = "2: Its exception for “Battery” lets your product off."
+  expect kept_out("2.1", lamp(["battery"]), standard: relays()) == [excepted]
+  expect kept_out("2.3.1", lamp(["battery"]), standard: relays())
+    == [excepted, "2.3: It's only for “Hub”."]
+  expect kept_out("2.3.1", lamp(["battery"]), standard: relays_with("meet [2]", "meet [2.3]"))
+    == [excepted]
+}
+
+test "a reference from a clause that doesn't apply passes nothing" {
+  expect kept_out("2.1", lamp(), standard: relays_with("meet [2]", "meet [see 2]"))
+    == ["2: It's only for “Hub”."]
+}
+
 test "a clause has an obstacle exactly when it isn't listed" {
-  standard = lamps()
+  standard = if each(true, false) { lamps() } else { relays() }
   features = [each("", "radio"), each("", "mains"), each("", "battery")].filter(id => id != "")
   product = Product { class: each("lamp", "hub"), features: features.map(id => Text(id)) }
   listed = shortlist.find(standard, product).map(finding => finding.at)
