@@ -31,6 +31,20 @@ test "another class keeps the features, and a reload keeps both" {
   expect tab.is_visible("96 obligations") and tab.is_checked("Hub") and tab.is_checked("Radio link")
 }
 
+test "an alarm gets the section on sounds, in the counts and on the map" {
+  tab = open_tab("/")
+  tab.hover("Life-safety alarm")
+  expect tab.count(css(".would-add")) == 22
+    and tab.count(css(".would-add[data-square^='11.3.']")) == 2
+  tab.click("Life-safety alarm")
+  expect tab.texts(css("[role=tab]"))
+    == ["Obligations 75", "Recommendations 33", "Permissions 17", "Left out 209"]
+  expect tab.texts(css(".total")) == ["75", "89", "116", "92", "118"]
+  expect tab.count(css("rect.is-obligation[data-square^='11.3.']")) == 2
+  tab.click(css("[data-square='11.3.1']"))
+  expect tab.count(css(".traced path")) == 1
+}
+
 test "what an address gets wrong is ignored" {
   tab = open_tab("/?class=radio&with=hub,battery,,battery,warp")
   expect tab.is_visible("40 obligations") and tab.is_visible("Simple sensor + Replaceable battery")

@@ -37,6 +37,18 @@ test "an amendment shows its effect first, and changes the page once it's applie
     and tab.is_visible("Amended by you")
 }
 
+test "an amendment's effect follows a reference into a section for other classes" {
+  tab = open_tab("/?view=amend&class=sensor&with=battery,radio,alarm")
+  replace_text(tab, bundled.source.replace(", and shall meet [11.3]", " ([see 11.3])"))
+  expect tab.texts(css("#effect"))
+    == ["With this text your product has 73 obligations, against 75 in the original."]
+  expect tab.texts(css("tbody tr")) == [
+    "11.3.1 Obligation Doesn't apply",
+    "11.3.2 Obligation Doesn't apply",
+    "11.3.3 Recommendation Doesn't apply",
+  ]
+}
+
 test "a mistake can't be applied, and the typing outlasts a reload" {
   tab = open_tab("/?view=amend")
   broken = lamps_source.replace("[A.1]", "[A.9]")

@@ -1,3 +1,4 @@
+import csv
 import test_tabs { open_tab }
 
 with test_tabs
@@ -24,4 +25,26 @@ test "the downloads follow the latest choices" {
   expect first.text().contains("## Obligations (53)")
   expect second.name == "checklist-sensor-battery.csv"
   expect second.text().lines().count(line => line.contains(",Obligation,")) == 40
+}
+
+test "both of an alarm's checklists have the section on sounds" {
+  tab = open_tab("/?class=sensor&with=battery,radio,alarm")
+  for format in ["Download as Markdown", "Download for a spreadsheet"] {
+    tab.click("Export checklist")
+    tab.click(format)
+  }
+
+  [list, sheet] = tab.downloads() else panic("there should be two files")
+  expect list.text().lines().filter(line => line.starts_with("## ") or line.contains("**11.3."))
+    == [
+      "## Obligations (75)",
+      "- [ ] **11.3.1** Every audible warning shall have a visible counterpart.",
+      "- [ ] **11.3.2** A warning shall include a tone below 1 kHz, which older ears can hear.",
+      "## Recommendations (33)",
+      "- [ ] **11.3.3** The user should be able to silence sounds that are not warnings.",
+      "## Permissions (17)",
+    ]
+  rows = csv.rows(sheet.text(), ',').filter(row => row[1].starts_with("§ 11.3."))
+  expect rows.map(row => "{row[1]} {row[2]}")
+    == ["§ 11.3.1 Obligation", "§ 11.3.2 Obligation", "§ 11.3.3 Recommendation"]
 }

@@ -88,3 +88,24 @@ test "a lever does what it says" {
   expect tab.texts(css(".verdict")) == ["Obligation"] and tab.is_checked("Made for children")
   expect tab.texts(css(".lever")) == ["Untick “Made for children” to make it a recommendation."]
 }
+
+test "an alarm's reasons say that its reference reaches into the section on sounds" {
+  tab = open_tab("/?clause=11.3.1")
+  expect tab.texts(css(".verdict")) == ["Doesn't apply"]
+  expect tab.texts(css(".lever")) == ["Tick “Life-safety alarm” to make it an obligation."]
+  tab.click("Tick “Life-safety alarm”")
+  expect tab.texts(css("[data-clause='11.3.1'] .trail"))
+    == ["Life-safety alarm 13 › 13.2 › 13.2.1 → 11.3 › 11.3.1"]
+  expect tab.texts(css(".steps .by-reference > *")) == [
+    "refers to",
+    "11.3 Sounds",
+    "Section 11.3 is written for “Appliance” or “Lock or valve”, but the reference reaches into it.",
+  ]
+}
+
+test "an appliance has the section on sounds by its class, and an alarm is another way in" {
+  tab = open_tab("/?class=appliance&with=battery,radio,alarm&clause=11.3.1")
+  expect tab.is_visible("92 obligations")
+  expect tab.texts(css("[data-clause='11.3.1'] .trail")) == ["Appliance 11 › 11.3 › 11.3.1"]
+  expect tab.texts(css("#other-ways")) == ["It's also reached from 13.2.1."]
+}
