@@ -42,7 +42,7 @@ The brief leaves this open, so these are the page's own decisions.
 ## What's proved
 
 These hold for any draft that has been read in, and any product. The claims are in
-site/src/rules/shortlist.stet and impact.stet, and meaning.stet defines a chain.
+site/src/rules/shortlist.stet, impact.stet and meaning.stet, which also defines a chain.
 
 - Every clause on the shortlist has a chain of reasons that the product's choices satisfy.
 - No clause that has a chain is missed, or listed as weaker than its firmest chain.
@@ -51,6 +51,8 @@ site/src/rules/shortlist.stet and impact.stet, and meaning.stet defines a chain.
   as firm as the weaker of the referring clause's listing and its own verb.
 - Notes and examples are never listed, and are never a link in a chain.
 - Only a “shall” clause can be an obligation, and no clause is listed against an exception.
+- No clause is listed against its own conditions. If one is listed under a heading whose conditions
+  aren't met, its chain entered that section by a reference from outside it.
 - A clause is listed once, however many references reach it.
 - The search always ends with an answer, whatever circles the references make.
 - What a feature would add is exactly the obligations that the product has with it and doesn't have

@@ -53,3 +53,36 @@ pub spec fn is_chain(standard: Standard, product: Product, force: Force, chain: 
     and meets_conditions(product, entries[chain[0]])
     and (every i in 1..chain.size { is_step(standard, product, chain[i - 1], chain[i]) })
 }
+
+spec fn is_within(standard: Standard, at: Size, section: Size) -> Bool {
+  require at < standard.entries.size
+  decreases at
+
+  at == section
+    or (standard.entries[at].parent is some(parent) and is_within(standard, parent, section))
+}
+
+// A section that's written for other products can't bring itself in. If a chain is inside it at
+// some point, then it got there by a reference from outside.
+pub proof fn enters_from_outside(
+  standard: Standard,
+  product: Product,
+  force: Force,
+  chain: [Size],
+  point: Size,
+  section: Size,
+) {
+  require is_chain(standard, product, force, chain) and point < chain.size
+  require section < standard.entries.size and is_within(standard, chain[point], section)
+  require not meets_conditions(product, standard.entries[section])
+  decreases point
+  claim any i in 0..point {
+    not is_within(standard, chain[i], section)
+      and is_within(standard, chain[i + 1], section)
+      and standard.entries[chain[i]].references.has(chain[i + 1])
+  }
+
+  if point > 0 and is_within(standard, chain[point - 1], section) {
+    enters_from_outside(standard, product, force, chain, point - 1, section)
+  }
+}

@@ -79,6 +79,9 @@ pub fn find(standard: Standard, product: Product) -> List<Finding> {
       and not is_excepted(standard, product, finding.at)
   }
 
+  // No reference gets a clause past its own conditions.
+  claim every finding in result { meets_conditions(product, standard.entries[finding.at]) }
+
   links = chains.open_links(standard, product)
   obliged = chains.find(standard, product, links, :obligation)
   recommended = chains.find(standard, product, links, :recommendation)
