@@ -20,6 +20,14 @@ It's written in Stet, whose pages are experimental. It has been tried only in Ch
     stet prove          # proves the claims
     stet release        # writes the site to site/dist
 
+## An open question
+
+Say that a reference brings in just clause 2.1, of a section that's written for other products, and
+that 2.1 itself says “shall meet [2]”. Should the rest of section 2 come in? The page lists it, since
+a listed clause refers to it and the chain came from outside. A stricter reading, in which a
+reference from inside a section never counts, would leave out clauses that 2.1 tells the maker to
+meet.
+
 ## When a clause applies
 
 The brief leaves this open, so these are the page's own decisions.

@@ -50,6 +50,7 @@ pub fn Graph.paths(self) -> List<List<Size>> {
     if @is_path(path) { not result[path[path.size - 1]].is_empty() }
   }
 
+  // Whatever is reached has had its links followed.
   claim every from in 0..result.size {
     if not result[from].is_empty() { @has_entered(@links[from], result) }
   }
