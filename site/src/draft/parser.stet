@@ -1,6 +1,7 @@
 // Reads a draft from plain text, in the notation that README.md describes. It refuses whatever it
 // would have to guess at, since a wrong guess would drop a requirement without anyone noticing.
 import ../rules/standard { Class, Entry, Feature, Kind, Preface, Standard }
+import ./remarks
 import ./wording
 
 pub data Mistake { line: Int, message: Text }
@@ -51,8 +52,14 @@ fn Parser.read_clause(edit self, number: Str, text: Str) {
   if not is_number(number) { fail @mistake("A line can't begin with “{number}”.") }
 
   // Otherwise a note's “shall” could pass for the clause's own.
-  if wording.has_remark(text) {
+  if remarks.has_label(text) or remarks.has_verb_in_aside(text) {
     fail @mistake("A note or an example needs a line of its own, with no number.")
+  }
+
+  if remarks.has_reference_in_aside(text) {
+    fail @mistake(
+      "A reference in an example would bind. Make it a pointer, as in [see 5.2], or reword the clause."
+    )
   }
 
   [force] = wording.forces(text)

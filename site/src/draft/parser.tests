@@ -84,6 +84,46 @@ test "a mistake is reported with its line" {
   }
 }
 
+test "a note or an example inside a clause is refused, however it's set off" {
+  label = each("Note", "NOTE", "note", "Notes", "Example", "example", "EXAMPLES", "Remark", "N.B.")
+  remark = each(". {label}: ", " {label} 2:", " ({label} ", "; {label} – ", ".\u{a0}{label}\t")
+  for clause in ["It shall be blue{remark}some use [1].", "It is blue{remark}it shall be matt."] {
+    expect complaint("{start}1.1 {clause}")
+      == "4: A note or an example needs a line of its own, with no number."
+  }
+}
+
+test "an aside can't hold the clause's verb" {
+  clause = each(
+    "It is blue. For example, in a kitchen, it shall be matt.",
+    "It is blue (for  instance, it shall be matt).",
+    "It is blue, e.g. it shall be matt.",
+    "It is blue, but note that it shall be matt.",
+    "It is blue. NB: it shall be matt.",
+  )
+  expect complaint("{start}1.1 {clause}")
+    == "4: A note or an example needs a line of its own, with no number."
+}
+
+test "a reference that's given as an example is refused, and a pointer isn't" {
+  lead_in = each("for example", "for instance,", "e.g.", "such as a drop, or", "an example is")
+  expect complaint("{start}1.1 It shall pass a test, {lead_in} [see 1].") == "none"
+  expect complaint("{start}1.1 It shall pass a test, {lead_in} [see 1] or [1].")
+    == "4: A reference in an example would bind. Make it a pointer, as in [see 5.2], or reword the clause."
+}
+
+test "a clause can still speak of notes and examples" {
+  clause = each(
+    "The maker shall note the result of [1].",
+    "Release notes shall give 2 examples.",
+    "A part, for example a lid, shall meet [1].",
+    "A part (e.g. a lid) shall meet [1].",
+    "Parts such as lids shall meet [1].",
+    "A notebook shall denote [1].",
+  )
+  expect complaint("{start}1.1 {clause}") == "none"
+}
+
 expect complaint("") == "1: A draft needs at least one product class."
 expect complaint("if x") == "1: A condition has to follow a heading or a clause."
 expect complaint("NOTE x") == "1: A note or an example has to follow a heading or a clause."

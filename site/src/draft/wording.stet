@@ -28,12 +28,6 @@ pub fn forces(text: Str) -> List<Force> {
   Force.all.filter(force => spaced(text).contains(" {force.verb} "))
 }
 
-pub fn has_remark(text: Str) -> Bool {
-  ["NOTE", "EXAMPLE"].any(
-    word => spaced(text).contains(" {word} ") or spaced(text).upper_ascii().starts_with(" {word} ")
-  )
-}
-
 pub fn says_may_not(text: Str) -> Bool { spaced(text).contains(" may not ") }
 
 // The text with a space on each side of every word, in place of any punctuation.

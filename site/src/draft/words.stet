@@ -1,0 +1,47 @@
+// Finds whole words in a clause's text, whatever their case and whatever stands between them.
+
+pub data Span { start: Size, end: Size }
+
+// Where any of these words stand, in reading order. They're given in small letters.
+pub fn find(text: [u8], wanted: [Str]) -> List<Span> {
+  var found = List<Span>()
+  for start in 0..text.size {
+    if start > 0 and is_letter(text[start - 1]) { continue }
+    for word in wanted {
+      if begins_at(text, start, word) { found.push(Span { start, end: start + word.size }) }
+    }
+  }
+
+  found
+}
+
+// Where one of the first words has one of the second as the next word.
+pub fn find_pairs(text: [u8], firsts: [Str], seconds: [Str]) -> List<Span> {
+  find(text, firsts).filter_map(first => {
+    start = first.end + try text[first.end..].find_where(is_letter)
+    second = try seconds.first_where(word => begins_at(text, start, word))
+    Span { start: first.start, end: start + second.size }
+  })
+}
+
+// Whether the text has this word here, and not just the beginning of a longer one.
+fn begins_at(text: [u8], start: Size, word: [u8]) -> Bool {
+  end = start + word.size
+  if end > text.size or (end < text.size and is_letter(text[end])) { return false }
+  for i, byte in word {
+    if small(text[start + i]) != byte { return false }
+  }
+
+  true
+}
+
+pub fn is_letter(byte: u8) -> Bool { byte is 'a'..='z' | 'A'..='Z' }
+
+fn small(byte: u8) -> u8 {
+  if byte is 'A'..='Z' { byte + 32 } else { byte }
+}
+
+expect find("NO, not a knot: no", ["no", "not"]).map(it => (it.start, it.end))
+  == [(0, 2), (4, 7), (16, 18)]
+
+expect find_pairs("such\u{a0} As, such ash, such", ["such"], ["as"]) == [Span { start: 0, end: 9 }]
