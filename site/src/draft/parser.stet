@@ -2,6 +2,7 @@
 // would have to guess at, since a wrong guess would drop a requirement without anyone noticing.
 import ../rules/standard { Class, Entry, Feature, Kind, Preface, Standard }
 import ./remarks
+import ./verbs { Doubt }
 import ./wording
 
 pub data Mistake { line: Int, message: Text }
@@ -51,6 +52,12 @@ fn Parser.read_line(edit self, line: Str) {
 fn Parser.read_clause(edit self, number: Str, text: Str) {
   if not is_number(number) { fail @mistake("A line can't begin with “{number}”.") }
 
+  // Text that's pasted from a word processor can have these, and they would hide a word like
+  // “never”.
+  if ["\u{ad}", "\u{200b}", "\u{2060}", "\u{feff}"].any(mark => text.contains(mark)) {
+    fail @mistake("{number} has an invisible character, such as a soft hyphen. Type it again.")
+  }
+
   // Otherwise a note's “shall” could pass for the clause's own.
   if remarks.has_label(text) or remarks.has_verb_in_aside(text) {
     fail @mistake("A note or an example needs a line of its own, with no number.")
@@ -62,15 +69,18 @@ fn Parser.read_clause(edit self, number: Str, text: Str) {
     )
   }
 
-  [force] = wording.forces(text)
-    else fail @mistake("{number} needs exactly one of “shall”, “should” and “may”.")
-  if wording.says_may_not(text) {
-    fail @mistake(
-      "“May not” would be listed as a permission. To forbid something, write “shall not”."
-    )
-  }
-
+  force = verbs.force(text) catch doubt { fail @mistake(advice(number, doubt)) }
   @add_numbered(:clause(force), number, text)
+}
+
+fn advice(number: Str, doubt: Doubt) -> Text {
+  match doubt {
+    :not_one_verb => "{number} needs exactly one of “shall”, “should” and “may”."
+    :demands(word) =>
+      "“{word}” would be listed as optional. Give it a clause of its own, with “shall” or “should”."
+    :forbids(word) =>
+      "“May” with “{word}” would be listed as a permission. To forbid something, write “shall not”."
+  }
 }
 
 fn Parser.read_preface(edit self, word: Str, fields: [Text]) {

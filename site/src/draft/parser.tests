@@ -57,7 +57,15 @@ test "a mistake is reported with its line" {
     ("1.1 It may note the time, for example.", "none"),
     (
       "1.1 It may not glow.",
-      "4: “May not” would be listed as a permission. To forbid something, write “shall not”.",
+      "4: “May” with “not” would be listed as a permission. To forbid something, write “shall not”.",
+    ),
+    (
+      "1.1 It must glow, and may beep.",
+      "4: “must” would be listed as optional. Give it a clause of its own, with “shall” or “should”.",
+    ),
+    (
+      "1.1 It may nev\u{ad}er glow.",
+      "4: 1.1 has an invisible character, such as a soft hyphen. Type it again.",
     ),
     ("Note It shall glow.", "4: A line can't begin with “Note”."),
     ("1.1 It shall meet [9].\n# 2 More", "4: There is no 9 to refer to."),

@@ -2,6 +2,8 @@
 
 pub data Span { start: Size, end: Size }
 
+pub fn Span.in_text(self, text: [u8]) -> Text { text[@start..@end].utf8_lossy() }
+
 // Where any of these words stand, in reading order. They're given in small letters.
 pub fn find(text: [u8], wanted: [Str]) -> List<Span> {
   var found = List<Span>()

@@ -1,0 +1,62 @@
+test force {
+  "It shall, if wet, stop, and shall not restart." => :obligation
+  "It SHALL glow, and must not beep."              => :obligation
+  "Should it be wet, wipe it."                     => :recommendation
+  "It should never glow before May."               => :recommendation
+  "It MAY glow."                                   => :permission
+}
+
+test "a clause needs one verb, in any case" {
+  clause = each(
+    "A shallow tray, to the mayor's dismay, in May.",
+    "It must glow.",
+    "It should beep, and may flash.",
+    "It SHALL glow, and may beep.",
+    "It Shall glow, and should beep.",
+    "It shall glow, and MAY beep.",
+  )
+  expect force(clause) fails :not_one_verb
+}
+
+test "a demand in other words can't ride on a weaker verb" {
+  demand = each("must", "MUST", "has  to", "needs to", "required to", "ought", "not allowed")
+  expect force("It {demand} glow, and {each("may", "should")} beep.") fails :demands(word)
+    and word == demand
+}
+
+test "a ban isn't a permission" {
+  clause = each(
+    "No product may exceed 60 °C.",
+    "It may never exceed 60 °C.",
+    "It may  not glow.",
+    "It may\u{a0}NOT glow.",
+    "It may, however, not glow.",
+    "It may if wet not glow.",
+    "It may glow, but can’t beep.",
+    "It may glow if wet and never otherwise.",
+    "It may glow if wet, never otherwise.",
+    "It may draw no more than 2 W.",
+    "It may be opened only with a tool.",
+    "Only an adult may open it.",
+    "Neither the lid nor the base may glow.",
+    "Under no circumstances may it glow.",
+    "If it is wet no part may glow.",
+    "A part that is hot may not glow.",
+    "The maker ensures that no part, however small, may glow.",
+    "The maker ensures that at no time may it glow.",
+  )
+  expect force(clause) fails :forbids(_)
+}
+
+test "a permission can say when or to what it applies, in negative words" {
+  clause = each(
+    "It may listen, if no sound is kept.",
+    "If it is not wet, it may glow.",
+    "Statistics that identify no household may be kept.",
+    "A part that is not live may be bare.",
+    "It may cover products that differ only in colour.",
+    "Keys may be kept in read-only memory.",
+    "A knot may be noticed.",
+  )
+  expect force(clause) == :permission
+}
