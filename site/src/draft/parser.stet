@@ -1,6 +1,7 @@
 // Reads a draft from plain text, in the notation that README.md describes. It refuses whatever it
 // would have to guess at, since a wrong guess would drop a requirement without anyone noticing.
 import ../rules/standard { Class, Entry, Feature, Kind, Preface, Standard }
+import ./reading { is_fairly_worded }
 import ./remarks
 import ./verbs { Doubt }
 import ./wording
@@ -15,8 +16,14 @@ type Parser {
   current: Size? = none,               // The latest heading or clause.
   line: Int = 1,
 }
+  claim every entry in @entries { is_fairly_worded(entry.kind, entry.text) }
 
 pub fn parse(source: Str) -> Standard {
+  // No clause is filed as weaker than its words, and none has a note or an example inside it.
+  claim if succeeds {
+    every entry in result.entries { is_fairly_worded(entry.kind, entry.text) }
+  }
+
   var parser = Parser {}
   for index, line in source.lines() {
     parser.line = index + 1
@@ -136,6 +143,8 @@ fn Parser.read_ids(self, text: Str, separator: Str) -> List<Text> {
 }
 
 fn Parser.add_remark(edit self, kind: Kind, text: Str) {
+  proved require kind is :note | :example
+
   if @current is none {
     fail @mistake("A note or an example has to follow a heading or a clause.")
   }
@@ -144,6 +153,8 @@ fn Parser.add_remark(edit self, kind: Kind, text: Str) {
 }
 
 fn Parser.add_numbered(edit self, kind: Kind, number: Str, text: Str) {
+  proved require is_fairly_worded(kind, text)
+
   if not is_number(number) {
     fail @mistake("A heading begins with a number such as 5.2 or A.1.")
   }
@@ -173,6 +184,8 @@ fn Parser.parent_of(self, number: Str) -> Size? {
 }
 
 fn Parser.add(edit self, take entry: Entry) {
+  proved require is_fairly_worded(entry.kind, entry.text)
+
   @entries.push(entry)
   @entry_lines.push(@line)
 }

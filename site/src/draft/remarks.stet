@@ -1,5 +1,6 @@
 // Spots a note or an example inside a clause, where its verb or its references would pass for the
 // clause's own.
+import ./reading { has_no_label, has_no_reference_as_example, is_verb, says_at }
 import ./words { Span }
 
 const labels: List<Str> = [
@@ -9,6 +10,8 @@ const labels: List<Str> = [
 // Such a word is an ordinary one only in small letters, straight after another word, and with no
 // colon to follow. So “It may note the time” has no label.
 pub fn has_label(text: [u8]) -> Bool {
+  claim result or has_no_label(text)
+
   words.find(text, labels).any(word => {
     before = text[..word.start].last_where(byte => byte != ' ')
     after = text[word.end..].first_where(byte => byte is not ' ' | '0'..='9')
@@ -29,18 +32,34 @@ pub fn has_verb_in_aside(text: [u8]) -> Bool {
 // Whether a reference is only given as an example. That ends at the next verb, so “A part such as a
 // lid shall meet [2]” has a reference of its own.
 pub fn has_reference_in_aside(text: [u8]) -> Bool {
-  openings = words.find(text, ["example", "examples"]) + words.find_pairs(text, ["such"], ["as"])
-  (openings + lead_ins(text)).any(opening => {
-    end = find_verbs(text).first_where(verb => verb.start >= opening.end)?.start else text.size
-    for at in opening.end..end {
-      if text[at] == '[' and not text[at..].starts_with("[see ") { return true }
-    }
+  claim result or has_no_reference_as_example(text)
 
-    false
-  })
+  openings = words.find(text, ["example", "examples"]) + words.find_pairs(text, ["such"], ["as"])
+  (openings + lead_ins(text)).any(opening => refers_before_verb(text, opening.start))
+}
+
+fn refers_before_verb(text: [u8], start: Size) -> Bool {
+  claim result or every bracket in start..text.size {
+    if text[bracket] == '[' {
+      text[bracket..].starts_with("[see ") or any verb in start..bracket { is_verb(text, verb) }
+    }
+  }
+
+  end = find_verbs(text).first_where(verb => verb.start >= start)?.start else text.size
+  for at in start..end {
+    if text[at] == '[' and not text[at..].starts_with("[see ") { return true }
+  }
+
+  false
 }
 
 fn lead_ins(text: [u8]) -> List<Span> {
+  claim every at in 0..text.size {
+    if says_at(text, at, "e.g") {
+      any it in result { it.start == at }
+    }
+  }
+
   words.find(text, ["e.g", "eg"])
     + words.find_pairs(text, ["for"], ["example", "instance"])
     + words.find_pairs(text, ["note"], ["that"])

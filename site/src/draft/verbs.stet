@@ -1,6 +1,7 @@
 // Reads how firmly a clause binds. It fails where the verb alone would understate what the clause
 // asks, as in “No product may…”.
 import ../rules/standard { Force }
+import ./reading { is_in_phrase, is_negative, is_worded_as, says, says_at }
 import ./words { Span }
 
 pub type Doubt = not_one_verb | demands(word: Text) | forbids(word: Text)
@@ -20,6 +21,11 @@ const conjunctions: List<Str> = ["if", "when", "where", "unless"]
 const pronouns: List<Str> = ["that", "which", "who"]
 
 pub fn force(text: Str) -> Force {
+  claim if succeeds { is_worded_as(text, result) }
+
+  // It doesn't keep that by refusing everything.
+  claim if says(text, "shall") and not says(text, "should") and not says(text, "may") { succeeds }
+
   [found] = Force.all.filter(it => not find_verb(text, it).is_empty()) else fail Doubt.not_one_verb
   if found is not :obligation and find_demands(text).first() is some(word) {
     fail Doubt.demands(word.in_text(text))
@@ -36,10 +42,18 @@ pub fn force(text: Str) -> Force {
 
 // With just its first letter in capitals, May is the month.
 fn find_verb(text: [u8], force: Force) -> List<Span> {
+  claim if force is :permission {
+    result.is_empty() or says(text, "may")
+  } else {
+    result.is_empty() != says(text, force.verb)
+  }
+
   words.find(text, [force.verb]).filter(word => text[word.start..word.end] != "May".bytes)
 }
 
 fn find_demands(text: [u8]) -> List<Span> {
+  claim if says(text, "must") { not result.is_empty() }
+
   words.find(text, demands)
     + words.find_pairs(text, ["has", "have", "need", "needs", "required", "obliged"], ["to"])
     + words.find_pairs(text, ["not", "never"], ["allowed", "permitted"])
@@ -47,6 +61,12 @@ fn find_demands(text: [u8]) -> List<Span> {
 
 // The words that can turn “may” into a ban. The “only” of “read-only” isn't one.
 fn find_limits(text: [u8]) -> List<Span> {
+  claim every at in 0..text.size {
+    if is_negative(text, at) {
+      any it in result { it.start == at }
+    }
+  }
+
   words.find(text, negatives) + words.find(text, ["only", "solely", "exclusively"])
     .filter(word => word.start < 2 or text[word.start - 1] != '-' or text[word.start - 2] == ' ')
 }
@@ -54,6 +74,8 @@ fn find_limits(text: [u8]) -> List<Span> {
 // Whether such a word just says when or to what a permission applies, as in “if no sound is kept”
 // and “statistics that identify no household”.
 fn only_qualifies(text: [u8], limit: Span) -> Bool {
+  claim if result { is_in_phrase(text, limit.start) }
+
   opener = words.find(text, conjunctions + pronouns).last_where(word => word.end <= limit.start)
     else return false
   between = text[opener.end..limit.start]

@@ -1,4 +1,5 @@
 // Finds whole words in a clause's text, whatever their case and whatever stands between them.
+import ./reading { says_at }
 
 pub data Span { start: Size, end: Size }
 
@@ -6,6 +7,20 @@ pub fn Span.in_text(self, text: [u8]) -> Text { text[@start..@end].utf8_lossy() 
 
 // Where any of these words stand, in reading order. They're given in small letters.
 pub fn find(text: [u8], wanted: [Str]) -> List<Span> {
+  claim every span in result {
+    any word in wanted {
+      says_at(text, span.start, word) and span.end == span.start + word.size
+    }
+  }
+
+  claim every word in wanted {
+    every start in 0..text.size {
+      if says_at(text, start, word) {
+        any span in result { span.start == start and span.end == start + word.size }
+      }
+    }
+  }
+
   var found = List<Span>()
   for start in 0..text.size {
     if start > 0 and is_letter(text[start - 1]) { continue }

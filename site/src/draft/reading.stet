@@ -1,0 +1,108 @@
+// What it means to read a clause's text fairly. Nothing here runs, and it shares no list or helper
+// with the parser, which is proved against it.
+import ../rules/standard { Force, Kind }
+
+pub spec fn is_fairly_worded(kind: Kind, text: [u8]) -> Bool {
+  opaque
+
+  if kind is :clause(force) {
+    is_worded_as(text, force) and has_no_label(text) and has_no_reference_as_example(text)
+  } else {
+    true
+  }
+}
+
+spec fn is_alphabetic(byte: u8) -> Bool { 'a' <= byte <= 'z' or 'A' <= byte <= 'Z' }
+
+// Whether a whole word stands here, in any mix of capitals and small letters.
+pub spec fn says_at(text: [u8], at: Int, word: [u8]) -> Bool {
+  0 <= at < text.size
+    and at + word.size <= text.size
+    and (every i in 0..word.size {
+      word[i] == if 'A' <= text[at + i] <= 'Z' { text[at + i] + 32 } else { text[at + i] }
+    })
+    and (at == 0 or not is_alphabetic(text[at - 1]))
+    and (at + word.size == text.size or not is_alphabetic(text[at + word.size]))
+}
+
+pub spec fn says(text: [u8], word: [u8]) -> Bool {
+  any at in 0..text.size { says_at(text, at, word) }
+}
+
+// A clause is filed under the verb that it has, and under nothing weaker than its words ask for.
+pub spec fn is_worded_as(text: [u8], force: Force) -> Bool {
+  says(text, "shall") == (force is :obligation)
+    and says(text, "should") == (force is :recommendation)
+    and (if says(text, "must") { force is :obligation })
+    and (if force is :permission { says(text, "may") and forbids_nothing(text) })
+}
+
+pub spec fn is_negative(text: [u8], at: Int) -> Bool {
+  says_at(text, at, "no")
+    or says_at(text, at, "not")
+    or says_at(text, at, "never")
+    or says_at(text, at, "neither")
+    or says_at(text, at, "nor")
+    or says_at(text, at, "none")
+    or says_at(text, at, "nothing")
+    or says_at(text, at, "nobody")
+    or says_at(text, at, "cannot")
+}
+
+pub spec fn opens_phrase(text: [u8], at: Int) -> Bool {
+  says_at(text, at, "if")
+    or says_at(text, at, "when")
+    or says_at(text, at, "where")
+    or says_at(text, at, "unless")
+    or says_at(text, at, "that")
+    or says_at(text, at, "which")
+    or says_at(text, at, "who")
+}
+
+// Whether a word comes after one like “if” or “that”, with no “may”, comma or full stop in between.
+pub spec fn is_in_phrase(text: [u8], at: Int) -> Bool {
+  at <= text.size and any start in 0..at {
+    opens_phrase(text, start) and every i in start..at {
+      text[i] != ',' and text[i] != '.' and not says_at(text, i, "may")
+    }
+  }
+}
+
+// This rules out “No product may” and “may never”, however they're spaced.
+pub spec fn forbids_nothing(text: [u8]) -> Bool {
+  every at in 0..text.size {
+    if is_negative(text, at) { is_in_phrase(text, at) }
+  }
+}
+
+// A label has a capital, or a colon after it, or no word before it in its sentence or its brackets.
+pub spec fn is_label(text: [u8], at: Int, word: [u8]) -> Bool {
+  says_at(text, at, word)
+    and (text[at] != word.first()
+      or text.get(at + word.size) == ':'
+      or at == 0
+      or any stop in 0..at {
+        text[stop] is '.' | ';' | '(' and every i in stop + 1..at { text[i] == ' ' }
+      })
+}
+
+pub spec fn has_no_label(text: [u8]) -> Bool {
+  every at in 0..text.size {
+    not is_label(text, at, "note") and not is_label(text, at, "example")
+  }
+}
+
+pub spec fn is_verb(text: [u8], at: Int) -> Bool {
+  says_at(text, at, "shall") or says_at(text, at, "should") or says_at(text, at, "may")
+}
+
+// After “example” or “e.g.”, a square bracket opens a pointer, unless a verb has come first.
+pub spec fn has_no_reference_as_example(text: [u8]) -> Bool {
+  every at in 0..text.size {
+    every bracket in at..text.size {
+      if (says_at(text, at, "example") or says_at(text, at, "e.g")) and text[bracket] == '[' {
+        text[bracket..].starts_with("[see ") or any verb in at..bracket { is_verb(text, verb) }
+      }
+    }
+  }
+}
