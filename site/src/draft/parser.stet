@@ -1,7 +1,7 @@
 // Reads a draft from plain text, in the notation that README.md describes. It refuses whatever it
 // would have to guess at, since a wrong guess would drop a requirement without anyone noticing.
 import ../rules/standard { Class, Entry, Feature, Kind, Preface, Standard }
-import ./reading { is_fairly_worded }
+import ./reading { has_clause_for, is_fairly_worded, is_numbered, is_read_from }
 import ./remarks
 import ./verbs { Doubt }
 import ./wording
@@ -24,8 +24,28 @@ pub fn parse(source: Str) -> Standard {
     every entry in result.entries { is_fairly_worded(entry.kind, entry.text) }
   }
 
+  // Each entry is of the kind that its line says, so a note's line never becomes a clause.
+  claim if succeeds {
+    every entry in result.entries {
+      any line in source.lines() {
+        is_read_from(line.trim(), entry.kind, entry.number, entry.text)
+      }
+    }
+  }
+
+  // No clause is dropped.
+  claim if succeeds {
+    every line in source.lines() {
+      if is_numbered(line.trim()) { has_clause_for(result.entries, line.trim()) }
+    }
+  }
+
   var parser = Parser {}
   for index, line in source.lines() {
+    invariant every done in source.lines()[..index] {
+      if is_numbered(done.trim()) { has_clause_for(parser.entries, done.trim()) }
+    }
+
     parser.line = index + 1
     if not line.is_blank() { parser.read_line(line.trim()) }
   }
@@ -35,13 +55,31 @@ pub fn parse(source: Str) -> Standard {
   }
 
   // References can point forward, so they wait until every number is known.
-  for at in 0..parser.entries.size { parser.link(at) }
+  spec unlinked = parser.entries
+  for at in 0..parser.entries.size {
+    invariant parser.entries.size == unlinked.size and keeps_words(unlinked, parser.entries)
+
+    parser.line = parser.entry_lines[at]
+    parser.entries[at].references = parser.references_in(parser.entries[at])
+  }
+
   Standard(parser.preface, parser.entries)
+}
+
+spec fn keeps_words(before: [Entry], after: [Entry]) -> Bool {
+  before.size <= after.size and every at, entry in before {
+    after[at].kind == entry.kind
+      and after[at].number == entry.number
+      and after[at].text == entry.text
+  }
 }
 
 fn Parser.mistake(self, message: Str) -> Mistake { Mistake { line: @line, message } }
 
 fn Parser.read_line(edit self, line: Str) {
+  claim keeps_words(old @entries, @entries)
+  claim if succeeds and is_numbered(line) { has_clause_for(@entries, line) }
+
   (word, rest) = first_word(line)
   match word {
     "draft" | "class" | "feature" => @read_preface(word, split_trimmed(rest, "|"))
@@ -190,21 +228,23 @@ fn Parser.add(edit self, take entry: Entry) {
   @entry_lines.push(@line)
 }
 
-fn Parser.link(edit self, at: Size) {
-  @line = @entry_lines[at]
-  for piece in wording.pieces(@entries[at].text) {
+fn Parser.references_in(self, entry: Entry) -> List<Size> {
+  var targets = List<Size>()
+  for piece in wording.pieces(entry.text) {
     match piece {
       :words(words) => if words.has('[') or words.has(']') {
         fail @mistake("A square bracket has no partner.")
       }
       :pointer(number) => _ = @position_of(number)
       :reference(number) => {
-        if @entries[at].kind is :heading { fail @mistake("A heading can't make a reference.") }
+        if entry.kind is :heading { fail @mistake("A heading can't make a reference.") }
         target = @position_of(number)
-        if not @entries[at].references.has(target) { @entries[at].references.push(target) }
+        if not targets.has(target) { targets.push(target) }
       }
     }
   }
+
+  targets
 }
 
 fn Parser.position_of(self, number: Str) -> Size {

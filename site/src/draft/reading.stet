@@ -1,6 +1,6 @@
-// What it means to read a clause's text fairly. Nothing here runs, and it shares no list or helper
+// What it means to read a draft's text fairly. Nothing here runs, and it shares no list or helper
 // with the parser, which is proved against it.
-import ../rules/standard { Force, Kind }
+import ../rules/standard { Entry, Force, Kind }
 
 pub spec fn is_fairly_worded(kind: Kind, text: [u8]) -> Bool {
   opaque
@@ -104,5 +104,26 @@ pub spec fn has_no_reference_as_example(text: [u8]) -> Bool {
         text[bracket..].starts_with("[see ") or any verb in at..bracket { is_verb(text, verb) }
       }
     }
+  }
+}
+
+// Whether an entry is what a line says it is, with all the rest of that line as its text.
+pub spec fn is_read_from(line: [u8], kind: Kind, number: [u8], text: [u8]) -> Bool {
+  (word, rest) = line.cut(' ')
+  match kind {
+    :heading => word == "#"
+    :note => word == "NOTE"
+    :example => word == "EXAMPLE"
+    :clause(_) =>
+      word == number and word != "NOTE" and word != "EXAMPLE" and text == (rest else []).trim()
+  }
+}
+
+// Whether a line begins as 5.2.1 or A.1 does.
+pub spec fn is_numbered(line: [u8]) -> Bool { line is ['0'..='9', ..] | ['A'..='Z', '.', ..] }
+
+pub spec fn has_clause_for(entries: [Entry], line: [u8]) -> Bool {
+  any entry in entries {
+    entry.kind is :clause(_) and is_read_from(line, entry.kind, entry.number, entry.text)
   }
 }
