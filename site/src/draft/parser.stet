@@ -1,7 +1,9 @@
 // Reads a draft from plain text, in the notation that README.md describes. It refuses whatever it
 // would have to guess at, since a wrong guess would drop a requirement without anyone noticing.
 import ../rules/standard { Class, Entry, Feature, Kind, Preface, Standard }
-import ./reading { has_clause_for, is_fairly_worded, is_numbered, is_read_from }
+import ./reading {
+  could_be_number, has_clause_for, is_fairly_worded, is_numbered, is_read_from, refers_as_written,
+}
 import ./remarks
 import ./verbs { Doubt }
 import ./wording
@@ -17,6 +19,13 @@ type Parser {
   line: Int = 1,
 }
   claim every entry in @entries { is_fairly_worded(entry.kind, entry.text) }
+  claim every number, at in @positions {
+    could_be_number(number)
+      and at < @entries.size
+      and not @entries[at].is_informative()
+      and @entries[at].number == number
+  }
+  claim every at, entry in @entries { entry.is_informative() or @positions.get(entry.number) == at }
 
 pub fn parse(source: Str) -> Standard {
   // No clause is filed as weaker than its words, and none has a note or an example inside it.
@@ -40,6 +49,18 @@ pub fn parse(source: Str) -> Standard {
     }
   }
 
+  // No reference is missed or made up, and a pointer is never one.
+  claim if succeeds {
+    every entry in result.entries {
+      refers_as_written(result.entries, entry.text, entry.references)
+    }
+  }
+
+  // No two headings or clauses share a number, so a clause that's listed once is seen once.
+  claim if succeeds {
+    every at, entry in result.entries { entry.is_informative() or result.find(entry.number) == at }
+  }
+
   var parser = Parser {}
   for index, line in source.lines() {
     invariant every done in source.lines()[..index] {
@@ -58,6 +79,9 @@ pub fn parse(source: Str) -> Standard {
   spec unlinked = parser.entries
   for at in 0..parser.entries.size {
     invariant parser.entries.size == unlinked.size and keeps_words(unlinked, parser.entries)
+    invariant every done in 0..at {
+      refers_as_written(unlinked, unlinked[done].text, parser.entries[done].references)
+    }
 
     parser.line = parser.entry_lines[at]
     parser.entries[at].references = parser.references_in(parser.entries[at])
@@ -204,7 +228,6 @@ fn Parser.add_numbered(edit self, kind: Kind, number: Str, text: Str) {
   }
 
   @current = @entries.size
-  @positions[number] = @entries.size
   @add(Entry { kind, number, text, parent })
 }
 
@@ -223,14 +246,26 @@ fn Parser.parent_of(self, number: Str) -> Size? {
 
 fn Parser.add(edit self, take entry: Entry) {
   proved require is_fairly_worded(entry.kind, entry.text)
+  proved require entry.is_informative()
+    or (could_be_number(entry.number) and not @positions.has(entry.number))
 
+  if not entry.is_informative() { @positions[entry.number] = @entries.size }
   @entries.push(entry)
   @entry_lines.push(@line)
 }
 
 fn Parser.references_in(self, entry: Entry) -> List<Size> {
+  claim if succeeds { refers_as_written(@entries, entry.text, result) }
+
   var targets = List<Size>()
-  for piece in wording.pieces(entry.text) {
+  pieces = wording.pieces(entry.text)
+  for i, piece in pieces {
+    invariant every done in pieces[..i] {
+      (if done is :reference(number) {
+        @positions.get(number) is some(target) and targets.has(target)
+      }) and (if done is :reference(number) | :pointer(number) { could_be_number(number) })
+    }
+
     match piece {
       :words(words) => if words.has('[') or words.has(']') {
         fail @mistake("A square bracket has no partner.")
@@ -266,6 +301,8 @@ fn is_id(word: Str) -> Bool {
 
 // Each part of a number is some digits, or the one capital letter of an annex.
 fn is_number(word: Str) -> Bool {
+  claim if result { could_be_number(word) }
+
   word.split('.').all(
     part => part.bytes is ['A'..='Z']
       or (not part.is_empty() and part.bytes.all(byte => byte.is_digit()))

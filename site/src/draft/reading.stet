@@ -127,3 +127,28 @@ pub spec fn has_clause_for(entries: [Entry], line: [u8]) -> Bool {
     entry.kind is :clause(_) and is_read_from(line, entry.kind, entry.number, entry.text)
   }
 }
+
+// Whether the text has just this between a pair of square brackets.
+pub spec fn cites(text: [u8], number: [u8]) -> Bool {
+  any open in 0..text.size { cites_at(text, open, number) }
+}
+
+pub spec fn cites_at(text: [u8], open: Int, number: [u8]) -> Bool {
+  close = open + 1 + number.size
+  0 <= open
+    and close < text.size
+    and text[open] == '['
+    and text[close] == ']'
+    and text[open + 1..close] == number
+}
+
+// Whether an entry refers to exactly the headings and clauses whose numbers it has in brackets.
+pub spec fn refers_as_written(entries: [Entry], text: [u8], references: [Size]) -> Bool {
+  every at, target in entries {
+    references.has(at) == (target.kind is :heading | :clause(_) and cites(text, target.number))
+  }
+}
+
+pub spec fn could_be_number(word: [u8]) -> Bool {
+  every byte in word { byte is '0'..='9' | 'A'..='Z' | '.' }
+}

@@ -1,12 +1,36 @@
 // The numbers in square brackets among a clause's words.
+import ./reading { cites, cites_at, could_be_number }
 
 // [5.2] is a reference, which brings 5.2 in. [see 5.2] is a pointer, which only helps the reader.
 pub type Piece = words(Text) | reference(Text) | pointer(Text)
 
 // A bracket that's never closed stays among the words.
 pub fn pieces(text: Str) -> List<Piece> {
+  claim every piece in result {
+    if piece is :reference(number) { cites(text, number) }
+  }
+
+  claim every number: Text {
+    if could_be_number(number) and cites(text, number) { accounts_for(result, number) }
+  }
+
   var found = List<Piece>(), rest = text
   while rest.cut('[') is (before, some(opened)) and opened.cut(']') is (inside, some(after)) {
+    invariant rest.size <= text.size and rest.bytes == text.bytes[text.size - rest.size..]
+    invariant every number: Text {
+      if could_be_number(number) and cites(text, number) {
+        accounts_for(found, number) or cites(rest, number)
+      }
+    }
+
+    prove every number: Text {
+      if could_be_number(number) and cites(rest, number) {
+        number == inside or inside.has('[') or cites(after, number)
+      }
+    } by {
+      first_brackets(rest, before.size, inside.size, number)
+    }
+
     if inside.strip_prefix("see ") is some(number) {
       found += [:words("{before}see "), :pointer(number)]
     } else {
@@ -17,6 +41,29 @@ pub fn pieces(text: Str) -> List<Piece> {
   }
 
   found + [:words(rest)]
+}
+
+// A number in brackets is only missed inside another bracket, as in “[5 [6]”.
+pub spec fn accounts_for(found: [Piece], number: Text) -> Bool {
+  found.has(:reference(number)) or any piece in found {
+    piece is :reference(inside) | :pointer(inside) and inside.has('[')
+  }
+}
+
+// A number in brackets is the first pair's, or begins inside that pair, or comes after it.
+proof fn first_brackets(text: [u8], open: Size, size: Size, number: [u8]) {
+  require open + size + 1 < text.size and text[open + size + 1] == ']'
+  require not text[..open].has('[') and not text[open + 1..open + size + 1].has(']')
+  require could_be_number(number) and cites(text, number)
+
+  spec inside = text[open + 1..open + size + 1]
+  claim number == inside or inside.has('[') or cites(text[open + size + 2..], number)
+
+  prove every at in open + size + 2..text.size {
+    if cites_at(text, at, number) {
+      cites_at(text[open + size + 2..], at - (open + size + 2), number)
+    }
+  }
 }
 
 // The text as it would be printed, without its brackets.
