@@ -1,3 +1,5 @@
+import ../generated
+
 const start = "class lamp | Lamp | It glows.\nfeature radio | Radio | Links\n# 1 General\n"
 
 test "a draft is read into its preface and its entries" {
@@ -40,6 +42,11 @@ test "a draft is read into its preface and its entries" {
     Entry { kind: :heading, number: "A", text: "Tests", is_by_reference: true },
     Entry { kind: :example, text: "As in [1.1].", parent: 3, references: [1] },
   ]
+}
+
+test "any outline reads back with its parents, conditions and references" (seed: u32) {
+  entries = generated.outline(seed)
+  expect parse(generated.source_of(entries)).entries == entries
 }
 
 fn complaint(source: Str) -> Text {

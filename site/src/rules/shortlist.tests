@@ -1,3 +1,4 @@
+import ../generated
 import ../samples { Choice, Sketch, lamp, lamps, relays, relays_with, tangle }
 
 fn listed(product: Product, force: Force) -> Text {
@@ -114,4 +115,40 @@ test "any tangle gives what the slow model does" (sketches: List<Sketch>, choice
   }
 
   expect find(standard, product).map(finding => (finding.at, finding.force.rank)) == expected
+}
+
+// How many entries the shortest chain of one force has, for each entry that has such a chain.
+fn model_lengths(standard: Standard, product: Product, force: Force) -> List<Int?> {
+  entries = standard.entries
+  var lengths = List.filled<Int?>(entries.size, none)
+  loop {
+    before = copy lengths
+    for at, entry in entries {
+      is_firm = entry.kind is :heading or (entry.kind is :clause(own) and own.rank >= force.rank)
+      if not is_firm or (entry.is_clause() and not entry.covers(product)) { continue }
+      if standard.lineage(at).any(above => entries[above].excepts(product)) { continue }
+      var offers = List<Int?>()
+      if entry.covers(product) and not entry.is_by_reference {
+        offers.push(if entry.parent is some(parent) { lengths[parent] } else { 0 })
+      }
+
+      for from, other in entries {
+        if other.references.has(at) { offers.push(lengths[from]) }
+      }
+
+      lengths[at] = offers.filter_map(offer => offer).min().map(least => least + 1)
+    }
+
+    if lengths == before { return lengths }
+  }
+}
+
+test "in any draft, a clause's chain is a shortest one of its force" (seed: u32) {
+  standard = generated.draft(seed)
+  for product in generated.products() {
+    lengths = Force.all.map(force => model_lengths(standard, product, force))
+    for finding in find(standard, product) {
+      expect lengths[Int(finding.force)][finding.at] == finding.chain.size
+    }
+  }
 }
