@@ -45,6 +45,11 @@ view Page() {
         if layout.is_phone { <ChooserButton/> }
         <ExportMenu/>
       </header>
+      if document.is_set_aside {
+        <p class="alert warning" id="set-aside" role="status">
+          "Your amended draft can't be read, so this is the original. The Amend screen says why."
+        </p>
+      }
       <DraftMap/>
       match screens.current {
         :shortlist => <div class="workspace"><Lists/><ReasonsPanel><Welcome/></ReasonsPanel></div>

@@ -9,11 +9,12 @@ live applied = storage.slot<Text?>("applied-draft", none)
 
 pub live original = try_parse(bundled.source) else panic("the bundled draft is tested")
 
-// A saved text could have been changed by hand, so it may not parse.
+// A saved text may not parse, if it was changed by hand or applied when the parser refused less.
 live amended: Standard? = if @applied.value is some(text) { try_parse(text) } else { none }
 
 pub live standard = @amended else @original
 pub live is_amended = @amended is not none
+pub live is_set_aside = @applied.value is not none and @amended is none
 pub live source: Text = @applied.value else bundled.source
 
 pub fn apply(text: Str) {

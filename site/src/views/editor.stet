@@ -74,7 +74,7 @@ pub view Editor() {
 
 view Buttons() {
   can_apply = @reading is :sound(_) and @typed != document.source
-  can_restore = document.is_amended or @typed != bundled.source
+  can_restore = document.source != bundled.source or @typed != bundled.source
 
   <div class="row">
     <button class="primary" disabled={not can_apply} on.click={apply()}>"Apply to the page"</button>

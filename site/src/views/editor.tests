@@ -1,3 +1,4 @@
+import json
 import test_tabs { BrowserTab, css, open_tab }
 import ../samples { lamps_source }
 
@@ -92,6 +93,22 @@ test "a saved draft that can't be read gives way to the original" {
   tab.store(:local, "applied-draft", `"nonsense"`)
   tab.reload()
   expect tab.is_visible("53 obligations") and not tab.is_visible("Amended by you")
+}
+
+test "a draft that was applied with a note inside a clause is set aside, and the page says so" {
+  tab = open_tab("/")
+  expect tab.count(css("#set-aside")) == 0
+  text = json.encode(lamps_source.replace("may be blue.", "shall be blue. Note: some use [A.1]."))
+  tab.store(:local, "applied-draft", text)
+  tab.store(:local, "typed-draft", text)
+  tab.reload()
+  expect tab.is_visible("53 obligations") and tab.count(css("#set-aside")) == 1
+  tab.click("Amend")
+  expect tab.texts(css("aside .alert"))
+    == ["Line 11: A note or an example needs a line of its own, with no number."]
+  tab.click("Restore the original")
+  tab.click("Discard")
+  expect tab.count(css("#set-aside")) == 0
 }
 
 test "a checklist says that its draft was amended" {
