@@ -31,7 +31,7 @@ pub fn other_referrers(
 // The shortest way from a listed clause back to itself, among the entries that apply.
 pub fn circle(standard: Standard, product: Product, at: Size) -> List<Size>? {
   links = chains.open_links(standard, product)
-  is_open = chains.find(standard, product, links, :permission).map(chain => not chain.is_empty())
+  is_open = chains.applying(standard, product, links)
   way_back = Graph { links, is_open, starts: links[at] }.paths()[at]
   if way_back.is_empty() { none } else { [at] + way_back }
 }

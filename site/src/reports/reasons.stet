@@ -1,5 +1,5 @@
 // Puts a chain of reasons into words, or else what stands in a clause's way.
-import ../rules/chains
+import ../rules/obstacles { Obstacle }
 import ../rules/product { Product }
 import ../rules/shortlist { Finding }
 import ../rules/standard { Standard }
@@ -79,40 +79,10 @@ pub fn softening(standard: Standard, finding: Finding) -> Text? {
   "It says “{own.verb}”, but is reached through {standard.entries[weakest].number}, which only says “{finding.force.verb}”."
 }
 
-pub data Obstacle { key at: Size, sentences: List<Text> }
-
-// What keeps out a clause that doesn't apply. It looks no higher than the nearest heading that
-// applies, since a reference has already got past whatever is above that.
-pub fn obstacles(standard: Standard, product: Product, at: Size) -> List<Obstacle> {
-  reached = chains.find(standard, product, chains.open_links(standard, product), :permission)
-  line = standard.lineage(at)
-  var found = List<Obstacle>()
-  for depth, above in line {
-    if not reached[above].is_empty() {
-      found.clear()
-      continue
-    }
-
-    // Only an exception can have stopped a reference to this heading, or to one under it.
-    is_passed = line[depth..].any(below => is_referred_heading(standard, reached, below))
-    sentences = objections(standard, product, above, is_passed)
-    if not sentences.is_empty() { found.push(Obstacle { at: above, sentences }) }
-  }
-
-  found
-}
-
-fn is_referred_heading(standard: Standard, reached: [List<Size>], at: Size) -> Bool {
-  standard.entries[at].kind is :heading
-    and reached.any(
-      chain => chain.last() is some(from) and standard.entries[from].references.has(at)
-    )
-}
-
-fn objections(standard: Standard, product: Product, at: Size, is_passed: Bool) -> List<Text> {
-  entry = standard.entries[at]
+pub fn objections(standard: Standard, product: Product, obstacle: Obstacle) -> List<Text> {
+  entry = standard.entries[obstacle.at]
   var sentences = List<Text>()
-  if not is_passed and unmet_conditions(standard, product, at) is some(audience) {
+  if obstacle.is_for_others and unmet_conditions(standard, product, obstacle.at) is some(audience) {
     sentences.push("It's only for {audience}.")
   }
 
@@ -121,7 +91,7 @@ fn objections(standard: Standard, product: Product, at: Size, is_passed: Bool) -
     sentences.push("Its exception for {quoted(standard, ids, " with ")} lets your product off.")
   }
 
-  if entry.is_by_reference {
+  if obstacle.awaits_reference {
     sentences.push("It applies only as far as a reference brings it in.")
   }
 

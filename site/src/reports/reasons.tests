@@ -12,8 +12,10 @@ fn told(number: Str, product: Product, standard: Standard = lamps()) -> List<Lis
 }
 
 fn kept_out(number: Str, product: Product, standard: Standard = lamps()) -> List<Text> {
-  found = obstacles(standard, product, position(standard, number))
-  found.map(obstacle => "{standard.entries[obstacle.at].number}: {obstacle.sentences.join(" ")}")
+  found = obstacles.find(standard, product, position(standard, number))
+  found.map(
+    obstacle => "{standard.entries[obstacle.at].number}: {objections(standard, product, obstacle).join(" ")}"
+  )
 }
 
 test "a summary names just the choices that its chain needs" {
@@ -92,6 +94,20 @@ test "under a heading that's referred to, only the conditions further down are o
   expect kept_out("2.3.1", lamp(), standard: relays()) == ["2.3: It's only for “Hub”."]
 }
 
+test "a reference to a clause passes the headings over it, so only its own condition is blamed" {
+  standard = relays_with("meet [2]", "meet [2.2]")
+  expect kept_out("2.2", lamp(), standard: standard) == ["2.2: It's only for “Mains”."]
+  expect kept_out("2.1", lamp(), standard: standard) == ["2: It's only for “Hub”."]
+  expect kept_out("2.2", lamp(["mains", "battery"]), standard: standard)
+    == ["2: Its exception for “Battery” lets your product off."]
+}
+
+test "a section that has its reference isn't said to be waiting for one" {
+  standard = relays_with("unless battery", "unless battery\nonly by reference")
+  expect kept_out("2.1", lamp(["battery"]), standard: standard)
+    == ["2: Its exception for “Battery” lets your product off."]
+}
+
 test "where an exception stops a reference, the conditions that it passes aren't blamed" {
   excepted = "2: Its exception for “Battery” lets your product off."
   expect kept_out("2.1", lamp(["battery"]), standard: relays()) == [excepted]
@@ -113,7 +129,7 @@ test "a clause has an obstacle exactly when it isn't listed" {
   listed = shortlist.find(standard, product).map(finding => finding.at)
   for at, entry in standard.entries {
     if entry.is_clause() {
-      expect obstacles(standard, product, at).is_empty() == listed.has(at)
+      expect obstacles.find(standard, product, at).is_empty() == listed.has(at)
     }
   }
 }

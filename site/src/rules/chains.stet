@@ -53,6 +53,13 @@ pub fn find(
   Graph { links, is_open, starts }.paths()
 }
 
+// Says of each entry whether it has a chain of any force.
+pub fn applying(standard: Standard, product: Product, links: [List<Size>]) -> List<Bool> {
+  proved require are_open_links(standard, product, links)
+
+  find(standard, product, links, :permission).map(chain => not chain.is_empty())
+}
+
 // For each entry, those that a chain may go on to. Conditions are judged here and not with the
 // entries, since whether a heading's own count depends on the way in.
 pub fn open_links(standard: Standard, product: Product) -> List<List<Size>> {

@@ -2,6 +2,7 @@
 import icons { Icon }
 import widgets/dialog
 import ../reports/reasons { Link }
+import ../rules/obstacles
 import ../rules/shortlist { Finding }
 import ../state/choices
 import ../state/document
@@ -87,9 +88,13 @@ view Chain(finding: Finding) {
 view Obstacles(at: Size) {
   <h3>"Why it doesn't apply"</h3>
   <ul class="obstacles">
-    for obstacle in reasons.obstacles(document.standard, choices.product, at) {
+    for obstacle in obstacles.find(document.standard, choices.product, at) {
       <li>
-        <StepText at={obstacle.at} is_subject={obstacle.at == at} sentences={obstacle.sentences}/>
+        <StepText
+          at={obstacle.at}
+          is_subject={obstacle.at == at}
+          sentences={reasons.objections(document.standard, choices.product, obstacle)}
+        />
       </li>
     }
   </ul>

@@ -1,4 +1,6 @@
+import json
 import test_tabs { css, open_tab }
+import ../samples { relays_source }
 
 with test_tabs
 
@@ -27,6 +29,14 @@ test "open reasons follow a change of product" {
   tab.click("Replaceable battery")
   expect tab.texts(css(".verdict")) == ["Doesn't apply"] and tab.count(css(".steps")) == 0
   expect tab.texts(css(".obstacles p")) == ["13.3 Children", "It's only for “Made for children”."]
+}
+
+test "the panel blames just what its lever would change, where a reference names the clause" {
+  tab = open_tab("/?class=lamp&clause=2.2")
+  tab.store(:local, "applied-draft", json.encode(relays_source.replace("meet [2]", "meet [2.2]")))
+  tab.reload()
+  expect tab.texts(css(".obstacles p")) == ["2.2, this clause", "It's only for “Mains”."]
+  expect tab.texts(css(".lever")) == ["Tick “Mains” to make it an obligation."]
 }
 
 test "a reference opens its section, and Back returns to the clause" {
