@@ -1,6 +1,6 @@
 // Reads a draft from plain text, in the notation that README.md describes. It refuses whatever it
 // would have to guess at, since a wrong guess would drop a requirement without anyone noticing.
-import ../rules/standard { Class, Entry, Feature, Kind, Preface, Standard }
+import ../rules/standard { Class, Entry, Feature, Kind, Preface, Standard, is_outline }
 import ./reading {
   could_be_number, has_clause_for, is_fairly_worded, is_numbered, is_read_from, refers_as_written,
 }
@@ -19,6 +19,7 @@ type Parser {
   line: Int = 1,
 }
   claim every entry in @entries { is_fairly_worded(entry.kind, entry.text) }
+  claim is_outline(@entries)
   claim every number, at in @positions {
     could_be_number(number)
       and at < @entries.size
@@ -41,6 +42,8 @@ pub fn parse(source: Str) -> Standard {
       }
     }
   }
+
+  claim if succeeds { is_outline(result.entries) }
 
   // No clause is dropped.
   claim if succeeds {
@@ -246,6 +249,11 @@ fn Parser.parent_of(self, number: Str) -> Size? {
 
 fn Parser.add(edit self, take entry: Entry) {
   proved require is_fairly_worded(entry.kind, entry.text)
+  proved require entry.is_informative()
+    or (if entry.parent is some(parent) {
+      parent < @entries.size and @entries[parent].kind is :heading
+    })
+
   proved require entry.is_informative()
     or (could_be_number(entry.number) and not @positions.has(entry.number))
 

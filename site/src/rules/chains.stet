@@ -1,5 +1,7 @@
 // Finds the chains of reasons of one force, by putting the question to the search as a graph.
-import ./meaning { carries, is_chain, is_excepted, is_step, meets_conditions }
+import ./meaning {
+  applies, carries, is_chain, is_excepted, is_followed_through, is_step, meets_conditions,
+}
 import ./product { Product }
 import ./search { Graph }
 import ./standard { Force, Standard }
@@ -30,6 +32,15 @@ pub fn find(
     if is_chain(standard, product, force, chain) { not result[chain[chain.size - 1]].is_empty() }
   }
 
+  // Whatever is reached has had its links followed.
+  claim every from in 0..result.size {
+    every to in links[from] {
+      if not result[from].is_empty() and carries(standard.entries[to], force) {
+        not result[to].is_empty() or is_excepted(standard, product, to)
+      }
+    }
+  }
+
   // A reference to a heading goes on to what's directly under it.
   claim every from in 0..result.size {
     every heading in standard.entries[from].references {
@@ -56,6 +67,9 @@ pub fn find(
 // Says of each entry whether it has a chain of any force.
 pub fn applying(standard: Standard, product: Product, links: [List<Size>]) -> List<Bool> {
   proved require are_open_links(standard, product, links)
+  claim result.size == standard.entries.size
+  claim every at in 0..result.size { result[at] == applies(standard, product, at) }
+  claim is_followed_through(standard, product)
 
   find(standard, product, links, :permission).map(chain => not chain.is_empty())
 }

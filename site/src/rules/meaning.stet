@@ -12,15 +12,20 @@ pub spec fn meets_conditions(product: Product, entry: Entry) -> Bool {
   }
 }
 
+pub spec fn meets_exception(product: Product, entry: Entry) -> Bool {
+  any ids in entry.exceptions {
+    every id in ids { is_chosen(product, id) }
+  }
+}
+
 // An exception on a heading covers all that's under it, however that is reached.
 pub spec fn is_excepted(standard: Standard, product: Product, at: Size) -> Bool {
   require at < standard.entries.size
   decreases at
 
   entry = standard.entries[at]
-  (any ids in entry.exceptions {
-    every id in ids { is_chosen(product, id) }
-  }) or (entry.parent is some(parent) and is_excepted(standard, product, parent))
+  meets_exception(product, entry)
+    or (entry.parent is some(parent) and is_excepted(standard, product, parent))
 }
 
 // A heading passes on any force, and a clause passes on no more than its own wording has.
@@ -54,9 +59,24 @@ pub spec fn is_chain(standard: Standard, product: Product, force: Force, chain: 
     and (every i in 1..chain.size { is_step(standard, product, chain[i - 1], chain[i]) })
 }
 
-spec fn is_within(standard: Standard, at: Size, section: Size) -> Bool {
+// Whether an entry has a chain of any force.
+pub spec fn applies(standard: Standard, product: Product, at: Size) -> Bool {
+  any chain: List<Size> {
+    is_chain(standard, product, :permission, chain) and chain.last() == some(at)
+  }
+}
+
+pub spec fn has_referrer(standard: Standard, product: Product, at: Size) -> Bool {
+  any from, entry in standard.entries {
+    applies(standard, product, from) and entry.references.has(at)
+  }
+}
+
+// Whether an entry is this section, or stands somewhere under it.
+pub spec fn is_within(standard: Standard, at: Size, section: Size) -> Bool {
   require at < standard.entries.size
   decreases at
+  claim if result { section <= at }
 
   at == section
     or (standard.entries[at].parent is some(parent) and is_within(standard, parent, section))
@@ -84,5 +104,51 @@ pub proof fn enters_from_outside(
 
   if point > 0 and is_within(standard, chain[point - 1], section) {
     enters_from_outside(standard, product, force, chain, point - 1, section)
+  }
+}
+
+// Whether all that can come next after an entry that applies does so too.
+pub spec fn is_followed_through(standard: Standard, product: Product) -> Bool {
+  every from in 0..standard.entries.size {
+    every to, entry in standard.entries {
+      if applies(standard, product, from) and is_step(standard, product, from, to) {
+        applies(standard, product, to)
+          or not carries(entry, :permission)
+          or is_excepted(standard, product, to)
+      }
+    }
+  }
+}
+
+// An entry comes in by a reference, or else with its parent or as a top section.
+pub proof fn ways_in(standard: Standard, product: Product, at: Size) {
+  require at < standard.entries.size and is_followed_through(standard, product)
+
+  spec entry = standard.entries[at]
+  spec fits = meets_conditions(product, entry)
+  spec is_start = entry.parent is none and fits and not entry.is_by_reference
+  spec is_inherited = entry.parent is some(parent)
+    and applies(standard, product, parent)
+    and fits
+    and not entry.is_by_reference
+  spec is_referred = has_referrer(standard, product, at) and (fits or entry.kind is :heading)
+  spec is_open = carries(entry, :permission) and not is_excepted(standard, product, at)
+  claim applies(standard, product, at) == (is_open and (is_start or is_inherited or is_referred))
+
+  prove every chain: List<Size> {
+    if is_chain(standard, product, :permission, chain) and chain.size > 1 {
+      is_chain(standard, product, :permission, chain[..chain.size - 1])
+        and applies(standard, product, chain[chain.size - 2])
+    }
+  }
+
+  prove if applies(standard, product, at) {
+    is_start or any from in 0..standard.entries.size {
+      applies(standard, product, from) and is_step(standard, product, from, at)
+    }
+  }
+
+  prove if is_open and is_start {
+    is_chain(standard, product, :permission, [at]) and applies(standard, product, at)
   }
 }

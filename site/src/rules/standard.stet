@@ -1,4 +1,5 @@
 // A standard is a list of entries in reading order, which name one another by their positions.
+import ./meaning { is_within }
 import ./product { Product }
 
 // How firmly a clause binds. A higher rank is firmer.
@@ -73,6 +74,15 @@ pub fn is_well_formed(entries: [Entry]) -> Bool {
   true
 }
 
+// Only notes and examples stand under anything but a heading.
+pub spec fn is_outline(entries: [Entry]) -> Bool {
+  every entry in entries {
+    if entry.parent is some(parent) and entry.kind is not :note | :example {
+      parent < entries.size and entries[parent].kind is :heading
+    }
+  }
+}
+
 // Whether one entry brings in another, as its parent or by a reference.
 pub spec fn leads_to(entries: [Entry], from: Size, to: Size) -> Bool {
   from < entries.size
@@ -111,8 +121,16 @@ pub fn Standard.new(take preface: Preface, take entries: List<Entry>) -> Standar
 
 // An entry and all that it stands under, from the top section down.
 pub fn Standard.lineage(self, at: Size) -> List<Size> {
+  require at < @entries.size
+  claim every above: Size { result.has(above) == is_within(self, at, above) }
+
   var line: List<Size> = [at], current = at
   while @entries[current].parent is some(parent) {
+    invariant current < @entries.size and line.has(current)
+    invariant every above: Size {
+      is_within(self, at, above) == (line.has(above) or is_within(self, current, above))
+    }
+
     line.push(parent)
     current = parent
   }
