@@ -1,11 +1,23 @@
 // What a committee would want to know beyond a clause's one chain.
 import ../rules/chains
+import ../rules/meaning { applies, is_step }
 import ../rules/product { Product }
 import ../rules/search { Graph }
 import ../rules/shortlist { Finding }
 import ../rules/standard { Feature, Standard }
 import ./listing { Verdict }
 import ./reasons
+
+// Whether a chain that has come to the entrance can go down from there, through headings alone.
+spec fn comes_down(standard: Standard, product: Product, entrance: Size, at: Size) -> Bool {
+  require at < standard.entries.size
+  decreases at
+
+  at == entrance
+    or (standard.entries[at].parent is some(parent)
+      and is_step(standard, product, parent, at)
+      and comes_down(standard, product, entrance, parent))
+}
 
 // The listed clauses, off this one's chain, whose references would also bring it in.
 pub fn other_referrers(
@@ -14,22 +26,53 @@ pub fn other_referrers(
   findings: [Finding],
   subject: Finding,
 ) -> List<Size> {
-  var entrances = List<Size>()
-  for at in reverse standard.lineage(subject.at) {
-    entrances.push(at)
+  require subject.at < standard.entries.size
+  claim every from in 0..standard.entries.size {
+    result.has(from)
+      == (findings.any(finding => finding.at == from)
+        and not subject.chain.has(from)
+        and any entrance in standard.entries[from].references {
+          is_step(standard, product, from, entrance)
+            and comes_down(standard, product, entrance, subject.at)
+        })
+  }
 
-    // A reference can enter here, but one that enters higher up couldn't come down this far.
-    entry = standard.entries[at]
-    if entry.is_by_reference or not entry.covers(product) { break }
+  links = chains.open_links(standard, product)
+  var entrances: List<Size> = [subject.at], top = subject.at
+  while standard.entries[top].parent is some(parent) and links[parent].has(top) {
+    invariant top < standard.entries.size and entrances.has(top)
+    invariant every at: Size {
+      comes_down(standard, product, at, subject.at)
+        == (entrances.has(at) or comes_down(standard, product, at, top))
+    }
+
+    entrances.push(parent)
+    top = parent
   }
 
   findings.map(finding => finding.at).filter(at => {
-    not subject.chain.has(at) and standard.entries[at].references.any(to => entrances.has(to))
+    not subject.chain.has(at)
+      and standard.entries[at].references.any(to => entrances.has(to) and links[at].has(to))
   })
+}
+
+// The way begins with the step after the clause, and ends back at it.
+spec fn is_way_back(standard: Standard, product: Product, at: Size, way: [Size]) -> Bool {
+  way.last() == some(at)
+    and is_step(standard, product, at, way[0])
+    and (every i in 1..way.size { is_step(standard, product, way[i - 1], way[i]) })
+    and (every i in 0..way.size { applies(standard, product, way[i]) })
 }
 
 // The shortest way from a listed clause back to itself, among the entries that apply.
 pub fn circle(standard: Standard, product: Product, at: Size) -> List<Size>? {
+  claim terminates
+  claim if result is some(round) {
+    round.first() == some(at) and is_way_back(standard, product, at, round[1..])
+  } else {
+    every way: List<Size> { not is_way_back(standard, product, at, way) }
+  }
+
   links = chains.open_links(standard, product)
   is_open = chains.applying(standard, product, links)
   way_back = Graph { links, is_open, starts: links[at] }.paths()[at]
