@@ -1,12 +1,12 @@
 // What a committee would want to know beyond a clause's one chain.
 import ../rules/chains
+import ../rules/grounds
 import ../rules/meaning { applies, is_step }
 import ../rules/product { Product }
 import ../rules/search { Graph }
 import ../rules/shortlist { Finding }
 import ../rules/standard { Feature, Standard }
 import ./listing { Verdict }
-import ./reasons
 
 // Whether a chain that has come to the entrance can go down from there, through headings alone.
 spec fn comes_down(standard: Standard, product: Product, entrance: Size, at: Size) -> Bool {
@@ -108,5 +108,5 @@ pub fn easy_to_miss(standard: Standard, findings: [Finding], limit: Size) -> Lis
 }
 
 pub fn count_references(standard: Standard, finding: Finding) -> Int {
-  reasons.steps(standard, finding.chain).count(step => step.link is :reference)
+  grounds.steps(standard, finding.chain).count(step => step.link is :reference)
 }

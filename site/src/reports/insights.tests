@@ -1,5 +1,6 @@
 import ../draft/parser
 import ../samples { lamp, lamps, lamps_source, position, relays_with }
+import ./reasons
 
 fn referrers(standard: Standard, number: Str, product: Product) -> List<Text> {
   findings = shortlist.find(standard, product)

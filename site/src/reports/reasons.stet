@@ -1,27 +1,14 @@
 // Puts a chain of reasons into words, or else what stands in a clause's way.
+import ../rules/grounds { Link, Step, steps }
 import ../rules/obstacles { Obstacle }
 import ../rules/product { Product }
 import ../rules/shortlist { Finding }
 import ../rules/standard { Standard }
 
-// How a chain comes to one of its entries.
-pub type Link = start | parent | reference
-
-pub data Step { key at: Size, link: Link }
-
-pub fn steps(standard: Standard, chain: [Size]) -> List<Step> {
-  List.filled_by(chain.size, i => {
-    entry = standard.entries[chain[i]]
-    if i == 0 { return Step { at: chain[i], link: :start } }
-    is_inherited = entry.parent == chain[i - 1] and not entry.is_by_reference
-    Step { at: chain[i], link: if is_inherited { :parent } else { :reference } }
-  })
-}
-
 // The names of the choices that a chain rests on. One with no conditions holds for every class, and
 // so rests on the class that was chosen.
 pub fn choices(standard: Standard, product: Product, chain: [Size]) -> List<Text> {
-  ids = Set.of(steps(standard, chain).flat_map(step => met_by(standard, product, step)))
+  ids = Set.of(grounds.choices(standard, product, chain))
   if ids.is_empty() { return [label(standard, product.class)] }
   var labels = List<Text>()
   for id in ids { labels.push(label(standard, id)) }
@@ -51,24 +38,23 @@ pub fn facts(standard: Standard, product: Product, step: Step) -> List<Text> {
     sentences.push("It covers every class, and you chose {quoted(standard, [product.class], "")}.")
   }
 
-  for id in met_by(standard, product, step) {
+  for id in grounds.met_by(standard, product, step) {
     verb = if id == product.class { "chose" } else { "ticked" }
     sentences.push("You {verb} {quoted(standard, [id], "")}.")
   }
 
-  if step.link is :reference { sentences += bypassed_conditions(standard, product, step.at) }
+  for section in grounds.passed_by(standard, product, step) {
+    audience = unmet_conditions(standard, product, section)
+    sentences.push(
+      "Section {standard.entries[section].number} is written for {audience}, but the reference reaches into it."
+    )
+  }
+
   for ids in entry.exceptions {
     sentences.push("Its exception for {quoted(standard, ids, " with ")} doesn't fit your product.")
   }
 
   sentences
-}
-
-fn bypassed_conditions(standard: Standard, product: Product, at: Size) -> List<Text> {
-  standard.lineage(at).filter_map(above => {
-    audience = try unmet_conditions(standard, product, above)
-    "Section {standard.entries[above].number} is written for {audience}, but the reference reaches into it."
-  })
 }
 
 // Says why a clause is listed as weaker than it's worded, if it is.
@@ -82,8 +68,8 @@ pub fn softening(standard: Standard, finding: Finding) -> Text? {
 pub fn objections(standard: Standard, product: Product, obstacle: Obstacle) -> List<Text> {
   entry = standard.entries[obstacle.at]
   var sentences = List<Text>()
-  if obstacle.is_for_others and unmet_conditions(standard, product, obstacle.at) is some(audience) {
-    sentences.push("It's only for {audience}.")
+  if obstacle.is_for_others {
+    sentences.push("It's only for {unmet_conditions(standard, product, obstacle.at)}.")
   }
 
   for ids in entry.exceptions {
@@ -111,17 +97,11 @@ pub fn scope(standard: Standard, at: Size) -> Text? {
   if sentences.is_empty() { none } else { sentences.join(" ") }
 }
 
-// The choices that a step needs. A reference to a heading needs none, even if the product has them.
-fn met_by(standard: Standard, product: Product, step: Step) -> List<Text> {
-  entry = standard.entries[step.at]
-  if step.link is :reference and entry.kind is :heading { return [] }
-  entry.conditions.flat_map(ids => ids.filter(id => product.has(id)))
-}
-
-fn unmet_conditions(standard: Standard, product: Product, at: Size) -> Text? {
-  unmet = standard.entries[at].conditions.filter(ids => not ids.any(id => product.has(id)))
-  if unmet.is_empty() { return none }
-  audience_of(standard, unmet)
+fn unmet_conditions(standard: Standard, product: Product, at: Size) -> Text {
+  audience_of(
+    standard,
+    standard.entries[at].conditions.filter(ids => not ids.any(id => product.has(id))),
+  )
 }
 
 fn audience_of(standard: Standard, conditions: [List<Text>]) -> Text {

@@ -2,7 +2,7 @@
 import ./product { Product }
 import ./standard { Entry, Force, Standard, leads_to }
 
-spec fn is_chosen(product: Product, id: Text) -> Bool {
+pub spec fn is_chosen(product: Product, id: Text) -> Bool {
   product.class == id or product.features.has(id)
 }
 

@@ -1,7 +1,8 @@
 // Says in full why the selected clause applies, or why it doesn't.
 import icons { Icon }
 import widgets/dialog
-import ../reports/reasons { Link }
+import ../reports/reasons
+import ../rules/grounds { Link }
 import ../rules/obstacles
 import ../rules/shortlist { Finding }
 import ../state/choices
@@ -71,7 +72,7 @@ table lead_in(link: Link) -> Str {
 view Chain(finding: Finding) {
   <h3>"Why it applies"</h3>
   <ol class="steps">
-    for step in reasons.steps(document.standard, finding.chain) {
+    for step in grounds.steps(document.standard, finding.chain) {
       <li class="by-{step.link.name}">
         if step.link is not :start { <span class="lead-in">{lead_in(step.link)}</span> }
         <StepText
