@@ -1,3 +1,4 @@
+import ../generated
 import ../rules/shortlist
 import ../samples { lamp, lamps, position, relays, relays_with }
 
@@ -131,5 +132,140 @@ test "a clause has an obstacle exactly when it isn't listed" {
     if entry.is_clause() {
       expect obstacles.find(standard, product, at).is_empty() == listed.has(at)
     }
+  }
+}
+
+// These read the sentences back, as a person would, and check them against a generated draft.
+
+fn ids_in(phrase: Str, separator: Str) -> List<Text> {
+  phrase.split_text(separator).map(it => it.replace("“", "").replace("”", "").lower_ascii())
+}
+
+fn inner(sentence: Str, start: Str, end: Str) -> Str? {
+  (try sentence.strip_prefix(start)).strip_suffix(end)
+}
+
+fn is_audience(phrase: Str, conditions: [List<Text>], product: Product) -> Bool {
+  phrase.split_text(", with ").map(it => ids_in(it, " or "))
+    == conditions.filter(ids => ids.all(id => not product.has(id)))
+}
+
+fn is_over(section: Str, number: Str) -> Bool { "{number}.".starts_with("{section}.") }
+
+test "in any draft, a route's signs are borne out by the text" (seed: u32, pick: u8) {
+  (standard, product) = (generated.draft(seed), generated.products()[pick % 16])
+  for finding in shortlist.find(standard, product) {
+    line = route(standard, finding.chain)
+    parts = line.words().list()
+    expect not parts[0].has('.') and parts.last() == standard.entries[finding.at].number
+    for i in 1..parts.size by 2 {
+      (from, to) = (parts[i - 1], parts[i + 1])
+      if parts[i] == "→" {
+        expect standard.entries[position(standard, from)].text.contains("[{to}]")
+      } else {
+        expect parts[i] == "›" and to.cut_last('.').0 == from
+      }
+    }
+  }
+}
+
+test "in any draft, a chain's sentences are true, and leave no condition out" (
+  seed: u32,
+  pick: u8,
+) {
+  (standard, product) = (generated.draft(seed), generated.products()[pick % 16])
+  for finding in shortlist.find(standard, product) {
+    var named = Set<Text>(), passed = List<Text>()
+    for step in steps(standard, finding.chain) {
+      entry = standard.entries[step.at]
+      var escaped = List<List<Text>>()
+      for sentence in facts(standard, product, step) {
+        if inner(sentence, "You ticked “", "”.") is some(name) {
+          expect product.features.has(name.lower_ascii())
+          named.add(name)
+        } else if inner(sentence, "You chose “", "”.") is some(name) {
+          expect product.class == name.lower_ascii()
+          named.add(name)
+        } else if inner(sentence, "Its exception for ", " doesn't fit your product.")
+            is some(names) {
+          expect ids_in(names, " with ").any(id => not product.has(id))
+          escaped.push(ids_in(names, " with "))
+        } else if inner(sentence, "Section ", ", but the reference reaches into it.")
+            is some(rest) {
+          (number, some(audience)) =
+            rest.cut_text(" is written for ") else panic("it says for whom")
+          expect step.link is :reference and is_over(number, entry.number)
+          expect is_audience(
+            audience,
+            standard.entries[position(standard, number)].conditions,
+            product,
+          )
+          passed.push(number)
+        } else {
+          expect sentence == "It covers every class, and you chose “{product.class.upper_ascii()}”."
+          expect entry.parent is none and entry.conditions.is_empty()
+        }
+      }
+
+      expect escaped == entry.exceptions
+    }
+
+    // The list's one line names the same choices as the panel.
+    if named.is_empty() { named.add(product.class.upper_ascii()) }
+    expect Set.of(choices(standard, product, finding.chain)) == named
+
+    // Each condition over the clause is either met or said to be passed.
+    for above in standard.entries {
+      if is_over(above.number, standard.entries[finding.at].number) {
+        expect above.covers(product) or passed.has(above.number)
+      }
+    }
+  }
+}
+
+test "in any draft, a softened clause names a weak link on its chain" (seed: u32, pick: u8) {
+  (standard, product) = (generated.draft(seed), generated.products()[pick % 16])
+  for finding in shortlist.find(standard, product) {
+    entry = standard.entries[finding.at]
+    if entry.kind == :clause(finding.force) {
+      expect softening(standard, finding) is none
+      continue
+    }
+
+    start = "It says “{entry.text.words().list()[1]}”, but is reached through "
+    sentence = softening(standard, finding) else panic("it's listed as weaker than it's worded")
+    number = inner(sentence, start, ", which only says “{finding.force.verb}”.")
+      else panic("it names both verbs")
+    expect finding.chain.has(position(standard, number))
+    expect standard.entries[position(standard, number)].text.starts_with("It {finding.force.verb}")
+  }
+}
+
+test "in any draft, an obstacle's sentences give each of its causes" (seed: u32, pick: u8) {
+  (standard, product) = (generated.draft(seed), generated.products()[pick % 16])
+  for obstacle in standard.clauses().flat_map(at => obstacles.find(standard, product, at)) {
+    entry = standard.entries[obstacle.at]
+    var heard = Obstacle {
+      at: obstacle.at,
+      is_for_others: false,
+      lets_off: false,
+      awaits_reference: false,
+    }
+
+    for sentence in objections(standard, product, obstacle) {
+      if inner(sentence, "It's only for ", ".") is some(audience) {
+        expect is_audience(audience, entry.conditions, product)
+        heard.is_for_others = true
+      } else if inner(sentence, "Its exception for ", " lets your product off.") is some(names) {
+        ids = ids_in(names, " with ")
+        expect entry.exceptions.has(ids) and ids.all(id => product.has(id))
+        heard.lets_off = true
+      } else {
+        expect sentence == "It applies only as far as a reference brings it in."
+        heard.awaits_reference = true
+      }
+    }
+
+    expect heard == obstacle
   }
 }
