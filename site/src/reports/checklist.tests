@@ -1,3 +1,4 @@
+import ../generated
 import ../samples { lamp, lamps }
 
 test "the Markdown has a box and a chain for each clause" {
@@ -40,5 +41,39 @@ test "the spreadsheet reads back with the obligations first" {
     "|§ 1.3|Permission|It may be blue.|Lamp: 1 › 1.3|",
   ]
 }
+
+test "in any draft, both checklists have just the shortlist, each clause with its kind and its chain" (
+  seed: u32,
+  pick: u8,
+) {
+  (standard, product) = (generated.draft(seed), generated.products()[pick % 16])
+  findings = shortlist.find(standard, product)
+  var expected = List<Text>()
+  for force in Force.all {
+    for finding in findings.filter(it => it.force == force) {
+      route = reasons.route(standard, finding.chain)
+      expected.push("{force.name} {standard.entries[finding.at].number} {route}")
+    }
+  }
+
+  rows = csv.rows(as_csv(standard, product), ',')
+  expect rows[1..].map(
+    row => "{row[2].lower_ascii()} {row[1].trim_prefix("§ ")} {route_in(row[4])}"
+  ) == expected
+
+  var kind = "", listed = List<Text>()
+  markdown = as_markdown(standard, product)
+  lines = markdown.lines()
+  for i, line in lines {
+    if line.strip_prefix("## ") is some(title) { kind = title.cut_text("s (").0.lower_ascii() }
+    if line.strip_prefix("- [ ] **") is some(item) {
+      listed.push("{kind} {item.cut('*').0} {route_in(lines[i + 1])}")
+    }
+  }
+
+  expect listed == expected
+}
+
+fn route_in(reason: Str) -> Str { (reason.cut_text(": ").1 else "").cut_text(". It says").0 }
 
 expect escaped("2*3 <b>") == `2\*3 \<b>`

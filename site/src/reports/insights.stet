@@ -6,7 +6,7 @@ import ../rules/product { Product }
 import ../rules/search { Graph }
 import ../rules/shortlist { Finding }
 import ../rules/standard { Feature, Standard }
-import ./listing { Verdict }
+import ./listing { Verdict, is_verdict }
 
 // Whether a chain that has come to the entrance can go down from there, through headings alone.
 spec fn comes_down(standard: Standard, product: Product, entrance: Size, at: Size) -> Bool {
@@ -83,6 +83,10 @@ pub data Lever { feature: Feature, verdict: Verdict }
 
 // Each feature that would change a clause's verdict, if it alone were ticked or unticked.
 pub fn levers(standard: Standard, product: Product, at: Size) -> List<Lever> {
+  claim every lever in result {
+    is_verdict(shortlist.find(standard, product.toggled(lever.feature.id)), at, lever.verdict)
+  }
+
   now = verdict_on(standard, product, at)
   standard.preface.features
     .map(feature => Lever {
@@ -93,6 +97,8 @@ pub fn levers(standard: Standard, product: Product, at: Size) -> List<Lever> {
 }
 
 fn verdict_on(standard: Standard, product: Product, at: Size) -> Verdict {
+  claim is_verdict(shortlist.find(standard, product), at, result)
+
   finding = shortlist.find(standard, product).first_where(it => it.at == at) else return :excluded
   listing.verdict_for(finding.force)
 }

@@ -1,4 +1,5 @@
 import ../draft/parser
+import ../generated
 import ../samples { lamp, lamps, lamps_source, position, relays_with }
 import ./reasons
 
@@ -45,6 +46,24 @@ test "a lever can be a tick or an untick" {
   found = levers(lamps(), lamp(["radio"]), position(lamps(), "3.2"))
   expect found.map(it => "{it.feature.id} {it.verdict.name}")
     == ["radio excluded", "battery excluded"]
+}
+
+test "in any draft, the levers are the features that change a clause's listing" (
+  seed: u32,
+  pick: u8,
+) {
+  (standard, product) = (generated.draft(seed), generated.products()[pick % 16])
+  at = standard.clauses()[seed % standard.clauses().size]
+  expected = ["radio", "mains", "battery"].filter(id => {
+    force_of(standard, product.toggled(id), at) != force_of(standard, product, at)
+  })
+
+  expect levers(standard, product, at).map(lever => lever.feature.id).join(" ")
+    == expected.map(id => Text(id)).join(" ")
+}
+
+fn force_of(standard: Standard, product: Product, at: Size) -> Text {
+  shortlist.find(standard, product).first_where(it => it.at == at)?.force.name else ""
 }
 
 test "the most remote obligation of each section is easy to miss" {

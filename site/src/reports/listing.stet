@@ -17,8 +17,34 @@ pub table verdict_for(force: Force) -> Verdict {
   :permission     => :permission
 }
 
+claim every force: Force { verdict_for(force).force == some(force) }
+
+// Whether this is how a shortlist files a clause.
+pub spec fn is_verdict(findings: [Finding], at: Size, verdict: Verdict) -> Bool {
+  if verdict.force is some(force) {
+    any finding in findings { finding.at == at and finding.force == force }
+  } else {
+    every finding in findings { finding.at != at }
+  }
+}
+
 // Gives each entry's verdict. Only a clause has one.
 pub fn verdicts(standard: Standard, findings: [Finding]) -> List<Verdict?> {
+  claim result.size == standard.entries.size
+  claim every at, entry in standard.entries {
+    if result[at] is some(verdict) {
+      is_verdict(findings, at, verdict)
+    } else {
+      entry.kind is not :clause(_)
+    }
+  }
+
+  // A note, an example or a heading gets one only from a finding, and a shortlist has none of
+  // those.
+  claim every at, entry in standard.entries {
+    entry.kind is :clause(_) or result[at] is none or any finding in findings { finding.at == at }
+  }
+
   var found: List<Verdict?> =
     standard.entries.map(entry => if entry.is_clause() { some(Verdict.excluded) } else { none })
   for finding in findings { found[finding.at] = verdict_for(finding.force) }
