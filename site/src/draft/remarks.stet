@@ -34,6 +34,7 @@ pub fn has_verb_in_aside(text: [u8]) -> Bool {
 pub fn has_reference_in_aside(text: [u8]) -> Bool {
   claim result or has_no_reference_as_example(text)
 
+  if not text.has('[') { return false }
   openings = words.find(text, ["example", "examples"]) + words.find_pairs(text, ["such"], ["as"])
   (openings + lead_ins(text)).any(opening => refers_before_verb(text, opening.start))
 }

@@ -24,7 +24,9 @@ pub fn find(text: [u8], wanted: [Str]) -> List<Span> {
   var found = List<Span>()
   for start in 0..text.size {
     if start > 0 and is_letter(text[start - 1]) { continue }
+    initial = small(text[start])
     for word in wanted {
+      if word.get(0) is some(first) and first != initial { continue }
       if begins_at(text, start, word) { found.push(Span { start, end: start + word.size }) }
     }
   }
