@@ -100,8 +100,26 @@ test "a mistake is reported with its line" {
 }
 
 test "a note or an example inside a clause is refused, however it's set off" {
-  label = each("Note", "NOTE", "note", "Notes", "Example", "example", "EXAMPLES", "Remark", "N.B.")
-  remark = each(". {label}: ", " {label} 2:", " ({label} ", "; {label} – ", ".\u{a0}{label}\t")
+  label = each(
+    "Note",
+    "NOTE",
+    "note",
+    "Notes",
+    "Example",
+    "example",
+    "EXAMPLES",
+    "Remark",
+    "Footnote",
+    "N.B.",
+  )
+  remark = each(
+    ". {label}: ",
+    " {label} 2:",
+    " {label} – ",
+    " ({label} ",
+    "; {label} – ",
+    ".\u{a0}{label}\t",
+  )
   for clause in ["It shall be blue{remark}some use [1].", "It is blue{remark}it shall be matt."] {
     expect complaint("{start}1.1 {clause}")
       == "4: A note or an example needs a line of its own, with no number."
@@ -114,6 +132,8 @@ test "an aside can't hold the clause's verb" {
     "It is blue (for  instance, it shall be matt).",
     "It is blue, e.g. it shall be matt.",
     "It is blue, but note that it shall be matt.",
+    "It is blue, and as an example it shall be matt.",
+    "It is blue, and it is noted that it shall be matt.",
     "It is blue. NB: it shall be matt.",
   )
   expect complaint("{start}1.1 {clause}")
@@ -134,6 +154,7 @@ test "a clause can still speak of notes and examples" {
     "A part, for example a lid, shall meet [1].",
     "A part (e.g. a lid) shall meet [1].",
     "Parts such as lids shall meet [1].",
+    "An instance of the app shall meet [1].",
     "A notebook shall denote [1].",
   )
   expect complaint("{start}1.1 {clause}") == "none"

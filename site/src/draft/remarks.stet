@@ -4,18 +4,20 @@ import ./reading { has_no_label, has_no_reference_as_example, is_verb, says_at }
 import ./words { Span }
 
 const labels: List<Str> = [
-  "note", "notes", "example", "examples", "remark", "remarks", "n.b", "nb:",
+  "note", "notes", "footnote", "example", "examples", "remark", "remarks", "n.b", "nb:",
 ]
 
 // Such a word is an ordinary one only in small letters, straight after another word, and with no
-// colon to follow. So “It may note the time” has no label.
+// colon or dash to follow. So “It may note the time” has no label.
 pub fn has_label(text: [u8]) -> Bool {
   claim result or has_no_label(text)
 
   words.find(text, labels).any(word => {
     before = text[..word.start].last_where(byte => byte != ' ')
-    after = text[word.end..].first_where(byte => byte is not ' ' | '0'..='9')
-    is_capital(text, word) or before is not some('a'..='z' | 'A'..='Z' | '0'..='9') or after == ':'
+    after = text[word.end..].trim_start_chars(ascii_set(" 0123456789"))
+    is_capital(text, word)
+      or before is not some('a'..='z' | 'A'..='Z' | '0'..='9')
+      or [":", "- ", "–", "—"].any(mark => after.starts_with(mark))
   })
 }
 
@@ -63,7 +65,8 @@ fn lead_ins(text: [u8]) -> List<Span> {
 
   words.find(text, ["e.g", "eg"])
     + words.find_pairs(text, ["for"], ["example", "instance"])
-    + words.find_pairs(text, ["note"], ["that"])
+    + words.find_pairs(text, ["an"], ["example"])
+    + words.find_pairs(text, ["note", "noted"], ["that"])
     + words.find_pairs(text, ["please"], ["note"])
 }
 

@@ -9,7 +9,7 @@ pub type Doubt = not_one_verb | demands(word: Text) | forbids(word: Text)
 // A word is cut at its apostrophe, so “mustn't” is found as “mustn”.
 const demands: List<Str> = [
   "must", "mustn", "shan", "shouldn", "ought", "mandatory", "compulsory", "obligatory", "forbidden",
-  "prohibited", "banned",
+  "prohibited", "banned", "disallowed",
 ]
 
 const negatives: List<Str> = [

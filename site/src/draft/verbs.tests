@@ -19,7 +19,8 @@ test "a clause needs one verb, in any case" {
 }
 
 test "a demand in other words can't ride on a weaker verb" {
-  demand = each("must", "MUST", "has  to", "needs to", "required to", "ought", "not allowed")
+  demand =
+    each("must", "MUST", "has  to", "needs to", "required to", "ought", "not allowed", "disallowed")
   expect force("It {demand} glow, and {each("may", "should")} beep.") fails :demands(word)
     and word == demand
 }
