@@ -66,6 +66,13 @@ pub fn parse(source: Str) -> Standard {
 
   var parser = Parser {}
   for index, line in source.lines() {
+    // The prover can do without this one, but only by a long search.
+    invariant every entry in parser.entries {
+      any done in source.lines() {
+        is_read_from(done.trim(), entry.kind, entry.number, entry.text)
+      }
+    }
+
     invariant every done in source.lines()[..index] {
       if is_numbered(done.trim()) { has_clause_for(parser.entries, done.trim()) }
     }
@@ -105,6 +112,10 @@ fn Parser.mistake(self, message: Str) -> Mistake { Mistake { line: @line, messag
 
 fn Parser.read_line(edit self, line: Str) {
   claim keeps_words(old @entries, @entries)
+  claim every entry in @entries[old @entries.size..] {
+    is_read_from(line, entry.kind, entry.number, entry.text)
+  }
+
   claim if succeeds and is_numbered(line) { has_clause_for(@entries, line) }
 
   (word, rest) = first_word(line)

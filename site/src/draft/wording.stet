@@ -1,5 +1,5 @@
 // The numbers in square brackets among a clause's words.
-import ./reading { cites, cites_at, could_be_number }
+import ./reading { cites, could_be_number }
 
 // [5.2] is a reference, which brings 5.2 in. [see 5.2] is a pointer, which only helps the reader.
 pub type Piece = words(Text) | reference(Text) | pointer(Text)
@@ -58,12 +58,6 @@ proof fn first_brackets(text: [u8], open: Size, size: Size, number: [u8]) {
 
   spec inside = text[open + 1..open + size + 1]
   claim number == inside or inside.has('[') or cites(text[open + size + 2..], number)
-
-  prove every at in open + size + 2..text.size {
-    if cites_at(text, at, number) {
-      cites_at(text[open + size + 2..], at - (open + size + 2), number)
-    }
-  }
 }
 
 // The text as it would be printed, without its brackets.

@@ -46,12 +46,7 @@ pub fn choices(standard: Standard, product: Product, chain: [Size]) -> List<Text
 
   taken = steps(standard, chain)
   var ids = List<Text>()
-  for i, step in taken {
-    invariant every id in ids { is_chosen(product, id) }
-    invariant every done in 0..i { is_secured(standard, product, taken[done], ids) }
-
-    ids += met_by(standard, product, step)
-  }
+  for step in taken { ids += met_by(standard, product, step) }
 
   prove every other: Product {
     if every id in ids { is_chosen(other, id) } {
@@ -65,17 +60,6 @@ pub fn choices(standard: Standard, product: Product, chain: [Size]) -> List<Text
   }
 
   ids
-}
-
-// Whether these ids have all of the product's choices that a step could need.
-spec fn is_secured(standard: Standard, product: Product, step: Step, ids: [Text]) -> Bool {
-  step.at < standard.entries.size
-    and ((step.link is :reference and standard.entries[step.at].kind is :heading)
-      or every any_of in standard.entries[step.at].conditions {
-        every id in any_of {
-          if is_chosen(product, id) { ids.has(id) }
-        }
-      })
 }
 
 // The choices that a step needs. A reference to a heading needs none, even if the product has them.

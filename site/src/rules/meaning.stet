@@ -142,12 +142,6 @@ pub proof fn ways_in(standard: Standard, product: Product, at: Size) {
     }
   }
 
-  prove if applies(standard, product, at) {
-    is_start or any from in 0..standard.entries.size {
-      applies(standard, product, from) and is_step(standard, product, from, at)
-    }
-  }
-
   prove if is_open and is_start {
     is_chain(standard, product, :permission, [at]) and applies(standard, product, at)
   }

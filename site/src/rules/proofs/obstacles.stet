@@ -21,22 +21,13 @@ proof fn applies_unless_blocked(standard: Standard, product: Product, at: Size) 
   if not is_outline(standard.entries) or entry.kind is :note | :example { return }
   meaning.ways_in(standard, product, at)
   excepted_from_above(standard, product, at)
-  prove is_passed(standard, product, at, at) == has_referrer(standard, product, at)
   if has_referrer(standard, product, at) {
     under_headings(standard, at)
-    prove every above in 0..=at { is_passed(standard, product, at, above) }
   } else if entry.parent is some(parent) {
     applies_unless_blocked(standard, product, parent)
     prove every above in 0..=parent {
       is_passed(standard, product, at, above) == is_passed(standard, product, parent, above)
     }
-
-    prove every above in 0..=parent {
-      judged(standard, product, at, above) == judged(standard, product, parent, above)
-    }
-
-    prove is_clear(standard, product, at)
-      == (is_clear(standard, product, parent) and not judged(standard, product, at, at).blocks())
   }
 }
 
