@@ -176,3 +176,19 @@ test "any text is either read or refused, with no panic" (picks: List<u8>) {
     return
   }
 }
+
+const vocabulary = [
+  "shall", "SHOULD", "may", "May", "must", "no", "not", "only", "if", "that", "and", "for",
+  "example", "e.g.", "note", "such", "as", "[1]", "[see 1]", ",", ".", ":", "(", ")", "-", "–", "é",
+  " ", " ", " ", " ", " ",
+]
+
+test "any wording is either read whole or refused, with no panic" (picks: List<u8>) {
+  text = picks.map(pick => Text(vocabulary[pick % 32])).join(each("", " "))
+  standard = parse("{start}1.1 {text}") catch mistake {
+    expect mistake.line == 4
+    return
+  }
+
+  expect standard.entries[1].text == text.trim()
+}

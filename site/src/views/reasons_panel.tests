@@ -88,6 +88,18 @@ test "a clause in a circle is listed once, and shows the circle and its other wa
   expect tab.texts(css("#circle")) == ["7.2.4 → 7.5 › 7.5.3 → 7.2 › 7.2.4"]
 }
 
+test "several other ways in are all named" {
+  tab = open_tab("/?class=lamp&clause=2.1")
+  source = relays_source.replace(
+    "# 2 Security",
+    "1.2 It should meet [2.1].\n1.3 It may meet [2].\n# 2 Security",
+  )
+  tab.store(:local, "applied-draft", json.encode(source))
+  tab.reload()
+  expect tab.texts(css("#other-ways")) == ["It's also reached from 1.2, 1.3."]
+  expect tab.texts(css("#circle")) == ["2.1 → 2 › 2.1"]
+}
+
 test "a lever does what it says" {
   tab = open_tab("/?clause=C.1.1")
   expect tab.texts(css(".lever")) == [
