@@ -41,6 +41,7 @@ test "a ban isn't a permission" {
     "Only an adult may open it.",
     "Neither the lid nor the base may glow.",
     "Under no circumstances may it glow.",
+    "Given that it is hot no part may glow.",
     "If it is wet no part may glow.",
     "A part that is hot may not glow.",
     "The maker ensures that no part, however small, may glow.",
