@@ -11,7 +11,7 @@ does. Its draft, HD 4120, is made up and has 334 clauses. It runs in the browser
 - **Amend** lets you edit the draft, or paste your own, and see what changes for your product.
 
 Your choices are in the address, so a link shares them. Amendments stay in your browser, and don't
-travel with a link.
+travel with a link. If a saved one can't be read, the page says so and shows the original.
 
 It's written in Stet, whose pages are experimental. It has been tried only in Chromium.
 
@@ -20,13 +20,17 @@ It's written in Stet, whose pages are experimental. It has been tried only in Ch
     stet prove          # proves the claims
     stet release        # writes the site to site/dist
 
-## An open question
+## Open questions
 
-Say that a reference brings in just clause 2.1, of a section that's written for other products, and
-that 2.1 itself says “shall meet [2]”. Should the rest of section 2 come in? The page lists it, since
-a listed clause refers to it and the chain came from outside. A stricter reading, in which a
-reference from inside a section never counts, would leave out clauses that 2.1 tells the maker to
-meet.
+**A reference from inside a section.** Say that a reference brings in just clause 2.1, of a section
+that's written for other products, and that 2.1 itself says “shall meet [2]”. Should the rest of
+section 2 come in? The page lists it, since a listed clause refers to it and the chain came from
+outside. A stricter reading, in which a reference from inside a section never counts, would leave
+out clauses that 2.1 tells the maker to meet.
+
+**A permission with a limit.** Is “It may draw at most 2 W” a ban on drawing more? The page lists it
+as a permission, as it does the draft's own “may fade for up to a second”. It refuses “no more than”
+and “only”.
 
 ## When a clause applies
 
@@ -46,8 +50,34 @@ The brief leaves this open, so these are the page's own decisions.
    reached only through a “should” is listed as a recommendation, and says why.
 5. A section that's “only by reference”, such as an annex of tests, starts no chain. A pointer such
    as “see 10” continues none.
+6. A clause that's left out is blamed on each exception over it, and on each unmet condition or
+   “only by reference” that no reference has passed. Only a clause that applies now counts as passing
+   one. So a tick that brings in a new reference can get past several obstacles at once.
 
 ## What's proved
+
+### Reading a draft
+
+These hold for any text that the page accepts. The claims are on `parse`, in
+site/src/draft/parser.stet, and reading.stet defines their terms by the bytes of the text.
+
+- A line that begins with NOTE or EXAMPLE never becomes a clause. A line that begins with a clause's
+  number always does, with all of its words. No two headings or clauses share a number.
+- No clause has “note” or “example” as a label: with a capital, or straight before a colon, or at
+  the start, or after a full stop, a semicolon or an opening parenthesis.
+- After “example” or “e.g.”, a clause has no reference until its verb has come.
+- A clause is read as a “shall” exactly when it has that word, in any case, and the same goes for
+  “should”. One that has “must” is never read as anything weaker.
+- In a clause that's read as a “may”, each no, not, never, neither, nor, none, nothing, nobody and
+  cannot follows a word like “if” or “that”, with no “may”, comma or full stop in between. So “may
+  never” and a clause that begins “No product may” are refused, however they're spaced.
+- A clause refers to exactly the numbers that it has in square brackets, and a pointer isn't one.
+
+These proofs are about those words, and not about English. An unmarked remark, as in “It shall be
+blue. Some makers use [A.1].”, still reads as part of its clause. A ban in words that the parser
+doesn't know, as in “It may be blue, and red is ruled out”, still reads as a permission.
+
+### The shortlist
 
 These hold for any draft that has been read in, and any product. The claims are in
 site/src/rules/shortlist.stet, impact.stet and meaning.stet, which also defines a chain.
@@ -66,14 +96,52 @@ site/src/rules/shortlist.stet, impact.stet and meaning.stet, which also defines 
 - What a feature would add is exactly the obligations that the product has with it and doesn't have
   without it, each counted once. What it would lift is the reverse.
 
+### The reasons
+
+These are proved against the same definition of a chain. The claims are in rules/grounds.stet and
+obstacles.stet, and in reports/insights.stet and listing.stet. They stop at the lists that the
+sentences are made from.
+
+- A step is called a reference exactly when the entry before it refers to it. Any other step after
+  the first goes down from its parent.
+- The choices that a chain rests on were all made, and are enough: any product with those choices
+  has the same chain, unless an exception lets it off.
+- A reference is said to reach into exactly those sections at or over its target whose conditions
+  aren't met. Every such section over a listed clause has a step that says so.
+- A clause has an obstacle exactly when it has no chain, and its obstacles are exactly those of
+  rule 6. So a heading's conditions are never blamed once a reference has passed them.
+- The other ways in are exactly the listed clauses, off its chain, that refer to it or to a heading
+  from which a chain can come down to it. That includes one which is only there through a circle.
+- A circle is found exactly when there is one among the entries that apply, and each of its steps is
+  one that a chain may take.
+- A feature that's offered under “What would change that” gives the verdict that it promises.
+- The verdict that's worked out for each clause, for the tabs and the map, is the shortlist's.
+
 ## What's only tested
 
-- Reading the draft's text: which lines are notes, which verb a clause has, and what it refers to.
-- Putting chains into words, and what's shown beside them: obstacles, other ways in and circles.
-- That the chain shown is a shortest one.
-- The checklists, the map, the search box, the address, amendments, and all that the page draws.
+On generated drafts, which are full of circles:
 
-The shortlist is also compared with a slow model, on generated drafts that are full of circles.
+- That a sound draft is accepted, and that each heading, `if`, `unless` and `only by reference` is
+  attached to the right entry.
+- That the shortlist matches a slow model, and that the chain shown is a shortest one.
+- The sentences of a chain, of a softened clause and of an obstacle, which are read back and checked
+  against the draft.
+- That striking out a clause's obstacles brings it in, and that each of them is needed.
+- That the features offered to change a verdict are just those that would.
+- That both checklists have just the shortlist, and that the lists' sections lose no clause.
+- That no text makes the parser panic.
+
+On fixed cases:
+
+- The parser's other refusals under “Writing a draft”, such as “only”, “has to”, “such as [A.1]” and
+  “…ensures that no product may”, and the ordinary wordings that it has to accept.
+- That the circle shown is a shortest one.
+- The map, the search box, the address, amendments, and all that the page draws.
+
+## What's checked as it runs
+
+A class or a feature is looked up by its id each time that it's named, and an unknown one is a panic.
+The parser and the address let none through, which is tested.
 
 ## Writing a draft
 
@@ -95,14 +163,25 @@ Each item is one line. A condition belongs to the heading or the clause above it
     A.1 The product shall survive a drop.
 
 With several `if` lines, all have to hold. With several `unless` lines, any one is enough. Both name
-classes and features, and can't depend on whether another clause applies. A clause uses just one of
-“shall”, “should” and “may”. A mistake, such as a reference to nothing, is refused with its line.
+classes and features, and can't depend on whether another clause applies. A mistake, such as a
+reference to nothing, is refused with its line. So is wording that could be listed wrongly, even
+where a person would see that it's harmless:
+
+- **Verbs.** A clause uses just one of “shall”, “should” and “may”, in any case, though “May” is the
+  month. A word like “must”, “has to” or “forbidden” needs a clause with “shall”.
+- **Bans.** A “may” clause can have a word like “no”, “never” or “only” just where it says when or to
+  what the permission applies, as in “if no sound is kept” or “parts that are not live”.
+- **Notes and examples** need a line of their own. In a clause, those words have to be in small
+  letters, straight after another word, with no colon or dash to follow. An aside such as “for
+  example…” or “note that…” can't hold the verb. After one of those or “such as”, write a pointer and
+  not a reference.
+- **Invisible characters,** such as a soft hyphen, could hide one of those words.
 
 ## The code
 
-In site/src, rules/ has the proved search, draft/ has the text and its parser, and reports/ turns
-results into words, lists and shapes. None of those has a var or a view. state/ has what the page
-remembers and derives, and views/ draws it.
+In site/src, rules/ has the search and its grounds, draft/ has the text and its parser, and reports/
+turns results into words, lists and shapes. None of those has a var or a view. state/ has what the
+page remembers and derives, and views/ draws it.
 
 The page uses Stet's look, icons, tabs, menus, dialog, toasts, tooltips, tree_view, code_view and
 data_table. It leaves these parts:
