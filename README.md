@@ -65,7 +65,7 @@ site/src/draft/parser.stet, and reading.stet defines their terms by the bytes of
   number always does, with all of its words. No two headings or clauses share a number.
 - No clause has “note” or “example” as a label: with a capital, or straight before a colon, or at
   the start, or after a full stop, a semicolon or an opening parenthesis.
-- After “example” or “e.g.”, a clause has no reference until its verb has come.
+- No clause has a reference after “example” or “e.g.”, unless its verb stands between the two.
 - A clause is read as a “shall” exactly when it has that word, in any case, and the same goes for
   “should”. One that has “must” is never read as anything weaker.
 - In a clause that's read as a “may”, each no, not, never, neither, nor, none, nothing, nobody and
