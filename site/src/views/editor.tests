@@ -5,6 +5,7 @@ import ../samples { lamps_source }
 with test_tabs
 
 const field = "The draft's text"
+const revert = "Back to the applied text"
 
 fn replace_text(tab: BrowserTab, text: Str) {
   tab.type(field, "")
@@ -109,6 +110,28 @@ test "a draft that was applied with a note inside a clause is set aside, and the
   tab.click("Restore the original")
   tab.click("Discard")
   expect tab.count(css("#set-aside")) == 0
+}
+
+test "an applied amendment can be got back after it's typed over" {
+  tab = open_tab("/?view=amend")
+  replace_text(tab, lamps_source)
+  tab.click("Apply to the page")
+  expect not tab.is_visible(revert)
+  replace_text(tab, "oops")
+  tab.reload()
+  tab.click(revert)
+  tab.click("Cancel")
+  expect tab.value(field) == "oops"
+  tab.click(revert)
+  tab.click("Discard")
+  expect tab.value(field) == lamps_source and tab.is_visible("Amended by you")
+}
+
+test "the notice says why a draft was set aside, even if the editor has moved on" {
+  tab = open_tab("/")
+  tab.store(:local, "applied-draft", json.encode(lamps_source.replace("[A.1]", "[A.9]")))
+  tab.reload()
+  expect tab.has_text(css("#set-aside"), "Line 10: There is no A.9 to refer to.")
 }
 
 test "a checklist says that its draft was amended" {
