@@ -1,6 +1,6 @@
 import json
 import test_tabs { BrowserTab, css, open_tab }
-import ../samples { lamps_source }
+import ../samples { lamps_source, relays_source }
 
 with test_tabs
 
@@ -125,6 +125,24 @@ test "an applied amendment can be got back after it's typed over" {
   tab.click(revert)
   tab.click("Discard")
   expect tab.value(field) == lamps_source and tab.is_visible("Amended by you")
+}
+
+test "whatever is applied and whatever is typed, the editor can give the applied text back" {
+  set_time_limit(120s)
+  applied = each(lamps_source, lamps_source.replace("[A.1]", "[A.9]"))
+  latest: Text? = each(none, some(""), some(relays_source), some(Text(applied)))
+  tab = open_tab("/?view=amend")
+  tab.store(:local, "applied-draft", json.encode(applied))
+  tab.store(:local, "typed-draft", json.encode(latest))
+  tab.reload()
+  if latest != applied {
+    tab.click(revert)
+    tab.click("Discard")
+  }
+
+  tab.reload()
+  expect tab.value(field) == applied
+  expect tab.stored(:local, "applied-draft") == json.encode(applied)
 }
 
 test "the notice says why a draft was set aside, even if the editor has moved on" {
