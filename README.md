@@ -11,7 +11,8 @@ does. Its draft, HD 4120, is made up and has 334 clauses. It runs in the browser
 - **Amend** lets you edit the draft, or paste your own, and see what changes for your product.
 
 Your choices are in the address, so a link shares them. Amendments stay in your browser, and don't
-travel with a link. If a saved one can't be read, the page says so and shows the original.
+travel with a link. The editor can always go back to the text that you last applied. If that can't be
+read, the page says why and shows the original.
 
 It's written in Stet, whose pages are experimental. It has been tried only in Chromium.
 

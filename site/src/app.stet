@@ -45,9 +45,9 @@ view Page() {
         if layout.is_phone { <ChooserButton/> }
         <ExportMenu/>
       </header>
-      if document.is_set_aside {
+      if document.set_aside_for is some(mistake) {
         <p class="alert warning" id="set-aside" role="status">
-          "Your amended draft can't be read, so this is the original. The Amend screen says why."
+          "Your amended draft can't be read, so this is the original. Line {mistake.line}: {mistake.message}"
         </p>
       }
       <DraftMap/>

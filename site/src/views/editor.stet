@@ -5,7 +5,6 @@ import widgets/dialog
 import widgets/toasts
 import ../draft/bundled
 import ../draft/parser { Mistake }
-import ../rules/standard { Standard }
 import ../state/document
 import ../state/selection
 import ./amendment_notes { Effect, Notation }
@@ -27,13 +26,20 @@ task save_typing {
   if wanted != @saved.value { @saved.set(wanted) }
 }
 
-type Reading = sound(Standard) | faulty(Mistake)
-
-live reading: Reading = Reading.sound(parser.parse(@typed)) catch mistake { :faulty(mistake) }
+live reading = document.reading_of(@typed)
 
 fn apply() {
   document.apply(@typed)
   toasts.show("The page now uses this text.", kind: :success)
+}
+
+action go_back() {
+  skip if running
+
+  question = "Discard what you've typed since you last applied it?"
+  if await dialog.confirm(question, accept: "Discard", is_destructive: true) {
+    @typed = document.source
+  }
 }
 
 action restore() {
@@ -74,6 +80,7 @@ pub view Editor() {
 
 view Buttons() {
   can_apply = @reading is :sound(_) and @typed != document.source
+  can_go_back = document.source != bundled.source and @typed != document.source
   can_restore = document.source != bundled.source or @typed != bundled.source
 
   <div class="row">
@@ -81,6 +88,9 @@ view Buttons() {
     <button class="ghost" disabled={not can_restore} on.click={restore()}>
       "Restore the original"
     </button>
+    if can_go_back {
+      <button class="ghost" on.click={go_back()}>"Back to the applied text"</button>
+    }
   </div>
 }
 
