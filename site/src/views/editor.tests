@@ -51,6 +51,28 @@ test "an amendment's effect follows a reference into a section for other classes
   ]
 }
 
+fn with_toys() -> Text {
+  bundled.source.replace("class sensor", "class toy | Toy | It's for play.\nclass sensor")
+}
+
+test "adding a class changes nothing for a sensor, even on a first visit" {
+  tab = open_tab("/?view=amend")
+  replace_text(tab, with_toys())
+  expect tab.texts(css("#effect"))
+    == ["With this text your product has 53 obligations, against 53 in the original."]
+  tab.click("Apply to the page")
+  expect tab.is_checked("Simple sensor")
+}
+
+test "a class that the original lacks isn't passed off as the original's first" {
+  tab = open_tab("/?view=amend&class=toy&with=battery,radio")
+  replace_text(tab, with_toys())
+  tab.click("Apply to the page")
+  expect tab.texts(css("#effect")) == [
+    "With this text your product has 57 obligations, against 53 for “Simple sensor + Replaceable battery + Radio link” in the original.",
+  ]
+}
+
 test "a mistake can't be applied, and the typing outlasts a reload" {
   tab = open_tab("/?view=amend")
   broken = lamps_source.replace("[A.1]", "[A.9]")
