@@ -1,5 +1,7 @@
 import json
 import test_tabs { BrowserTab, css, open_tab }
+import ../rules/product { Product }
+import ../rules/shortlist
 import ../samples { lamps_source, relays_source }
 
 with test_tabs
@@ -71,6 +73,33 @@ test "a class that the original lacks isn't passed off as the original's first" 
   expect tab.texts(css("#effect")) == [
     "With this text your product has 57 obligations, against 53 for “Simple sensor + Replaceable battery + Radio link” in the original.",
   ]
+}
+
+test "a count is for the product in the headline, or else it names the one that it's for" {
+  set_time_limit(120s)
+  tab = open_tab("/?view=amend&{each("", "class=hub&with=mains,radio", "class=lamp&with=mains")}")
+  tab.store(:local, "applied-draft", each("null", json.encode(lamps_source)))
+  text = each(with_toys(), Text(lamps_source), Text(relays_source))
+  tab.store(:local, "typed-draft", json.encode(text))
+  tab.reload()
+  chosen = tab.texts(css(".headline p"))[0]
+  (amended, original) = tab.texts(css("#effect"))[0].cut_text(", against ")
+  for (source, phrase) in [(text[..], amended), (bundled.source, original else "")] {
+    named = phrase.cut_text("“").1.map(rest => rest.cut_text("”").0) else chosen
+    count = phrase.words().list().filter_map(word => word.to_int()).first()
+    expect count_obligations(source, named) == some(count else panic("there should be a count"))
+  }
+}
+
+// There's none if the draft doesn't offer the product.
+fn count_obligations(source: Str, description: Str) -> Int? {
+  standard = parser.parse(source)
+  labels = description.trim_suffix(", with no optional features").split_text(" + ")
+  class = try standard.preface.classes.first_where(it => it.label == labels[0])
+  features = standard.preface.features.filter(it => labels.any(label => label == it.label))
+  if features.size != labels.size - 1 { return none }
+  product = Product { class: class.id, features: features.map(it => it.id) }
+  shortlist.find(standard, product).count(finding => finding.force is :obligation)
 }
 
 test "a mistake can't be applied, and the typing outlasts a reload" {
