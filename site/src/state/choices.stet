@@ -5,13 +5,15 @@ import ../rules/standard { Preface }
 import ./document
 
 // A first visit opens on a small, simple device.
+const first_class = "sensor"
 const first_features = "battery,radio"
 
 pub live product = product_in(document.standard.preface)
 
 // Anything that the address names and the draft doesn't have is left out.
 pub fn product_in(preface: Preface) -> Product {
-  class = preface.classes.first_where(it => router.query("class") == it.id) else preface.classes[0]
+  wanted = router.query("class") else first_class
+  class = preface.classes.first_where(it => it.id == wanted) else preface.classes[0]
   named =
     router.query("with") else (if router.query("class") is none { first_features } else { "" })
   features = preface.features.map(it => it.id).filter(id => named.split(',').any(it => it == id))

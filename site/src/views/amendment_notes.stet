@@ -1,9 +1,16 @@
 // What's shown beside the editor.
 import extra/data_table
 import ../reports/changes
+import ../reports/reasons
 import ../rules/standard { Standard }
 import ../state/choices
 import ../state/document
+
+// A draft that lacks one of the person's choices is judged for another product, which is named.
+fn stand_in(standard: Standard) -> Text? {
+  name = reasons.describe(standard, choices.product_in(standard.preface))
+  if name == reasons.describe(document.standard, choices.product) { none } else { "“{name}”" }
+}
 
 pub view Effect(proposal: Standard) {
   live before = changes.outcome(document.original, choices.product_in(document.original.preface))
@@ -17,11 +24,13 @@ pub view Effect(proposal: Standard) {
   live table = data_table.table(@rows, change => change.number, @columns, is_paged: false)
 
   <p id="effect" role="status">
-    "With this text your product has "
+    "With this text {stand_in(proposal) else "your product"} has "
     <strong>
       {@after.count((_, verdict) => verdict is :obligation).with_noun("obligation", "obligations")}
     </strong>
-    ", against {@before.count((_, verdict) => verdict is :obligation)} in the original."
+    ", against {@before.count((_, verdict) => verdict is :obligation)}"
+    if stand_in(document.original) is some(name) { " for {name}" }
+    " in the original."
   </p>
   if not @rows.is_empty() {
     <data_table.Table
