@@ -31,6 +31,11 @@ test "another class keeps the features, and a reload keeps both" {
   expect tab.is_visible("96 obligations") and tab.is_checked("Hub") and tab.is_checked("Radio link")
 }
 
+test "the figures beside the classes are explained without a pointer" {
+  tab = open_tab("/")
+  expect tab.is_visible("With the obligations that each has, given your ticks")
+}
+
 test "an alarm gets the section on sounds, in the counts and on the map" {
   tab = open_tab("/")
   tab.hover("Life-safety alarm")
