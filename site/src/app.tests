@@ -36,6 +36,14 @@ test "the figures beside the classes are explained without a pointer" {
   expect tab.is_visible("With the obligations that each has, given your ticks")
 }
 
+// What the map's tooltips say is all in the lists.
+test "no screen has a tooltip that the keyboard can't reach, apart from the map's" {
+  tab = open_tab("/?clause=7.2.4&view={each(Screen.all).name}")
+  expect tab.count(css("figure [data-tip]")) > 0
+  expect tab.count(css("[data-tip]:not(a, button, input, [tabindex='0'])"))
+    == tab.count(css("figure [data-tip]"))
+}
+
 test "an alarm gets the section on sounds, in the counts and on the map" {
   tab = open_tab("/")
   tab.hover("Life-safety alarm")
