@@ -6,7 +6,8 @@ h2 { font-size: 1.1rem; color: var(--foreground); }
 
 header { display: flex; flex-wrap: wrap; align-items: baseline; justify-content: space-between; padding: 0.4rem 0.5rem 0; }
 header p { width: 100%; margin: 0; color: var(--muted-foreground); }
-header p, header button { font-size: 0.75rem; }
+fieldset p { margin: 0 0.5rem 0.3rem; color: var(--muted-foreground); }
+p, header button { font-size: 0.75rem; }
 
 .choice {
   display: flex;

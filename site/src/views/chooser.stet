@@ -14,6 +14,7 @@ pub view Chooser() {
   <aside aria-label="Your product">
     <fieldset>
       <legend><h2>"Product class"</h2></legend>
+      <p>"With the obligations that each has, given your ticks"</p>
       for class in preface.classes {
         <ClassChoice choice={class}/>
       }
@@ -69,13 +70,7 @@ view ClassChoice(choice: Class) {
     />
     <span>{choice.label}<small>{choice.description}</small></span>
     if results.class_totals.get(choice.id) is some(total) {
-      <span
-        class="total"
-        id="total-{choice.id}"
-        data-tip="Obligations for this class, with the features that are ticked"
-      >
-        "{total}"
-      </span>
+      <span class="total" id="total-{choice.id}">"{total}"</span>
     }
   </label>
 }
