@@ -83,3 +83,13 @@ test "a label's first sign isn't taken for the start of a quotation" {
   standard = parser.parse("class big | > 100 W | It's big.\n# 1 General\n1.1 It shall stay cool.")
   expect as_markdown(standard, Product { class: "big" }).contains(`  - \> 100 W: 1 › 1.1`)
 }
+
+// These are all the ways in which CommonMark lets a line begin something other than a paragraph.
+test "no label begins a block of its own in the Markdown, and each reads back as it was" {
+  label = each(">", "#", "##", "-", "+", "*", "1.", "20)", "```", "~~~", "<p>", "[a]:") + " x"
+  standard = parser.parse("class big | {label} | It's big.\n# 1 General\n1.1 It shall stay cool.")
+  markdown = as_markdown(standard, Product { class: "big" })
+  line = markdown.lines().filter_map(it => it.strip_prefix("  - "))[0]
+  expect line.trim_start_chars(ascii_set("0123456789")).starts_with(`\`)
+  expect line.replace(`\`, "") == "{label}: 1 › 1.1"
+}
