@@ -20,7 +20,7 @@ pub fn as_markdown(standard: Standard, product: Product, is_amended: Bool = fals
     for finding in items {
       entry = standard.entries[finding.at]
       text.add("- [ ] **{entry.number}** {escaped(wording.plain(entry.text))}\n")
-      text.add("  - {escaped(why(standard, product, finding))}\n")
+      text.add("  - {as_paragraph(why(standard, product, finding))}\n")
     }
   }
 
@@ -52,6 +52,15 @@ pub fn as_csv(standard: Standard, product: Product) -> Text {
 fn why(standard: Standard, product: Product, finding: Finding) -> Text {
   summary = reasons.summary(standard, product, finding.chain)
   if reasons.softening(standard, finding) is some(note) { "{summary}. {note}" } else { summary }
+}
+
+// At the start of a line, “>”, “#” and “1.” are markup too.
+fn as_paragraph(text: Str) -> Text {
+  safe = escaped(text)
+  rest = safe.trim_start_chars(ascii_set("0123456789"))
+  digits = safe[..safe.size - rest.size]
+  marks: List<Str> = if digits.is_empty() { [">", "#", "-", "+"] } else { [". ", ") "] }
+  if marks.any(mark => rest.starts_with(mark)) { "{digits}\\{rest}" } else { safe }
 }
 
 // Keeps Markdown from taking a draft's words for markup.
