@@ -126,6 +126,18 @@ test "a note or an example inside a clause is refused, however it's set off" {
   }
 }
 
+test "a mark of direction or a joiner can't hide a word" {
+  clause = each("It shall be blue, No\u{200c}te: some use [1].", "It may nev\u{200e}er glow.")
+  expect complaint("{start}1.1 {clause}")
+    == "4: 1.1 has an invisible character, such as a soft hyphen. Type it again."
+  expect complaint("{start}1.1 It shall be marked ⚠\u{fe0f}.") == "none"
+}
+
+test "a word processor's soft line break can't hide a clause inside a note" {
+  expect complaint("{start}NOTE Hm.{each("\u{b}", "\u{2028}")}1.1 It shall glow.")
+    == "4: This line has a hidden line break or a control character. Type it again."
+}
+
 test "an aside can't hold the clause's verb" {
   clause = each(
     "It is blue. For example, in a kitchen, it shall be matt.",
