@@ -1,3 +1,4 @@
+import unicode
 import ../generated
 
 const start = "class lamp | Lamp | It glows.\nfeature radio | Radio | Links\n# 1 General\n"
@@ -136,6 +137,33 @@ test "a mark of direction or a joiner can't hide a word" {
 test "a word processor's soft line break can't hide a clause inside a note" {
   expect complaint("{start}NOTE Hm.{each("\u{b}", "\u{2028}")}1.1 It shall glow.")
     == "4: This line has a hidden line break or a control character. Type it again."
+}
+
+test "nothing that Unicode calls invisible gets a ban past the parser, wherever it stands" {
+  ban = "It may never glow."
+  for code in 0..0xe1000 {
+    mark = Char.of(u32(code)) else continue
+    if not unicode.is_default_ignorable(mark) and unicode.category(mark) is not :control {
+      continue
+    }
+
+    // These are seen, as a gap.
+    if mark is '\t' | '\n' { continue }
+    for at in 6..=12 {
+      expect complaint("{start}1.1 {ban[..at]}{mark}{ban[at..]}") != "none"
+    }
+  }
+}
+
+test "whatever Unicode breaks a line at, the clause after it is read or the draft is refused" {
+  above = each("draft X | Lamps", "# 1.1 Title", "1.1 It shall beep.", "NOTE Hm.", "EXAMPLE Hm.")
+  line_break = each("\n", "\r\n", "\r", "\u{b}", "\u{c}", "\u{85}", "\u{2028}", "\u{2029}")
+  standard = parse("{start}{above}{line_break}1.2 It shall glow.") catch _ {
+    expect not line_break.has('\n')
+    return
+  }
+
+  expect standard.find("1.2") is not none
 }
 
 test "an aside can't hold the clause's verb" {
