@@ -176,7 +176,8 @@ where a person would see that it's harmless:
   letters, straight after another word, with no colon or dash to follow. An aside such as “for
   example…” or “note that…” can't hold the verb. After one of those or “such as”, write a pointer and
   not a reference.
-- **Invisible characters,** such as a soft hyphen, could hide one of those words.
+- **Invisible characters,** such as a soft hyphen, could hide one of those words, and a soft line
+  break could hide a clause in the line before it.
 
 ## The code
 

@@ -7,6 +7,7 @@ import ./reading {
 import ./remarks
 import ./verbs { Doubt }
 import ./wording
+import ./words
 
 pub data Mistake { line: Int, message: Text }
 
@@ -118,6 +119,10 @@ fn Parser.read_line(edit self, line: Str) {
 
   claim if succeeds and is_numbered(line) { has_clause_for(@entries, line) }
 
+  if words.has_control(line) {
+    fail @mistake("This line has a hidden line break or a control character. Type it again.")
+  }
+
   (word, rest) = first_word(line)
   match word {
     "draft" | "class" | "feature" => @read_preface(word, split_trimmed(rest, "|"))
@@ -135,9 +140,7 @@ fn Parser.read_line(edit self, line: Str) {
 fn Parser.read_clause(edit self, number: Str, text: Str) {
   if not is_number(number) { fail @mistake("A line can't begin with “{number}”.") }
 
-  // Text that's pasted from a word processor can have these, and they would hide a word like
-  // “never”.
-  if ["\u{ad}", "\u{200b}", "\u{2060}", "\u{feff}"].any(mark => text.contains(mark)) {
+  if words.has_invisible(text) {
     fail @mistake("{number} has an invisible character, such as a soft hyphen. Type it again.")
   }
 
@@ -286,7 +289,7 @@ fn Parser.references_in(self, entry: Entry) -> List<Size> {
     }
 
     match piece {
-      :words(words) => if words.has('[') or words.has(']') {
+      :words(plain) => if plain.has('[') or plain.has(']') {
         fail @mistake("A square bracket has no partner.")
       }
       :pointer(number) => _ = @position_of(number)
