@@ -187,6 +187,31 @@ test "a reference that's given as an example is refused, and a pointer isn't" {
     == "4: A reference in an example would bind. Make it a pointer, as in [see 5.2], or reword the clause."
 }
 
+test "a reference is still an example with the words after it, or with a month in between" {
+  clause = each(
+    "It shall pass a suitable test ([1], for example).",
+    "It shall pass a test, and [1] is one example.",
+    "It shall pass a test, [1] for instance.",
+    "It shall pass a test, e. g. [1].",
+    "It shall pass a test such as the May 2026 edition of [1].",
+  )
+  expect complaint("{start}1.1 {clause}")
+    == "4: A reference in an example would bind. Make it a pointer, as in [see 5.2], or reword the clause."
+}
+
+test "a remark in a sentence of its own can point, and can't refer" {
+  remark = each("Some makers use", "Comment: some use", "One way is in")
+  expect complaint("{start}1.1 It shall be blue. {remark} [see 1].") == "none"
+  expect complaint("{start}1.1 It shall be blue. {remark} [1].")
+    == "4: A reference needs “shall”, “should” or “may” in its own sentence. If it isn't meant to bind, make it a pointer, as in [see 5.2]."
+}
+
+test "NB and “informative” are labels too" {
+  remark = each("NB some use", "NB:some use", "informative: some use")
+  expect complaint("{start}1.1 It shall be blue ({remark} [1]).")
+    == "4: A note or an example needs a line of its own, with no number."
+}
+
 test "a clause can still speak of notes and examples" {
   clause = each(
     "The maker shall note the result of [1].",
@@ -196,6 +221,10 @@ test "a clause can still speak of notes and examples" {
     "Parts such as lids shall meet [1].",
     "An instance of the app shall meet [1].",
     "A notebook shall denote [1].",
+    "It shall meet [1] under any load, for example a lamp.",
+    "It shall meet [1] under any load (e.g. a lamp), such as it is.",
+    "It is tested first. It shall then, at approx. 5 V, meet [1]. That takes a day.",
+    "An NB-IoT radio shall meet [1], and be informative.",
   )
   expect complaint("{start}1.1 {clause}") == "none"
 }
