@@ -199,6 +199,22 @@ test "a reference is still an example with the words after it, or with a month i
     == "4: A reference in an example would bind. Make it a pointer, as in [see 5.2], or reword the clause."
 }
 
+test "a reference that's offered as an example never binds, however it's put" {
+  offered = each("[1]", "that of [1]", "the May edition of [1]", "[see 1] or [1]")
+  before = each("for example", "for instance,", "e.g.", "e. g.", "such as", "one example is")
+  after = each(", for example", " for instance", " is an example", ", among other examples")
+  for example in ["{before} {offered}", "{offered}{after}"] {
+    for setting in [
+      ", {example}.",
+      " ({example}).",
+      " – {example} – each year.",
+      ". So {example}.",
+    ] {
+      expect complaint("{start}1.1 It shall pass a test{setting}") != "none"
+    }
+  }
+}
+
 test "a remark in a sentence of its own can point, and can't refer" {
   remark = each("Some makers use", "Comment: some use", "One way is in")
   expect complaint("{start}1.1 It shall be blue. {remark} [see 1].") == "none"

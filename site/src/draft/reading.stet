@@ -6,7 +6,11 @@ pub spec fn is_fairly_worded(kind: Kind, text: [u8]) -> Bool {
   opaque
 
   if kind is :clause(force) {
-    is_worded_as(text, force) and has_no_label(text) and has_no_reference_as_example(text)
+    is_worded_as(text, force)
+      and has_no_label(text)
+      and has_no_reference_as_example(text)
+      and has_no_reference_called_example(text)
+      and has_no_stray_reference(text)
   } else {
     true
   }
@@ -92,8 +96,16 @@ pub spec fn has_no_label(text: [u8]) -> Bool {
   }
 }
 
+// “May” is the month.
 pub spec fn is_verb(text: [u8], at: Int) -> Bool {
-  says_at(text, at, "shall") or says_at(text, at, "should") or says_at(text, at, "may")
+  says_at(text, at, "shall")
+    or says_at(text, at, "should")
+    or (says_at(text, at, "may") and text[at..at + 3] != "May".bytes)
+}
+
+// Whether a square bracket opens a reference here, and not a pointer.
+pub spec fn refers_at(text: [u8], at: Int) -> Bool {
+  0 <= at < text.size and text[at] == '[' and not text[at..].starts_with("[see ")
 }
 
 // After “example” or “e.g.”, a square bracket opens a pointer, unless a verb has come first.
@@ -102,6 +114,39 @@ pub spec fn has_no_reference_as_example(text: [u8]) -> Bool {
     every bracket in at..text.size {
       if (says_at(text, at, "example") or says_at(text, at, "e.g")) and text[bracket] == '[' {
         text[bracket..].starts_with("[see ") or any verb in at..bracket { is_verb(text, verb) }
+      }
+    }
+  }
+}
+
+// After a reference, “example” can only be in “for example”, running straight on to another word.
+pub spec fn has_no_reference_called_example(text: [u8]) -> Bool {
+  every at in 0..text.size {
+    every bracket in 0..at {
+      if says_at(text, at, "example") and refers_at(text, bracket) { runs_on(text, at, at + 7) }
+    }
+  }
+}
+
+pub spec fn runs_on(text: [u8], start: Int, end: Int) -> Bool {
+  4 <= start <= end
+    and end + 1 < text.size
+    and text[start - 4..start] == "for ".bytes
+    and text[end] == ' '
+    and is_alphabetic(text[end + 1])
+}
+
+pub spec fn ends_sentence(text: [u8], at: Int) -> Bool {
+  0 <= at < text.size - 2 and text[at] == '.' and text[at + 1] == ' ' and 'A' <= text[at + 2] <= 'Z'
+}
+
+// Each reference is in a sentence that has the clause's verb, so no remark can make one.
+pub spec fn has_no_stray_reference(text: [u8]) -> Bool {
+  every bracket in 0..text.size {
+    if refers_at(text, bracket) {
+      any verb in 0..text.size {
+        is_verb(text, verb)
+          and every at in min(verb, bracket)..max(verb, bracket) { not ends_sentence(text, at) }
       }
     }
   }
