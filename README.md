@@ -23,6 +23,16 @@ It's written in Stet, whose pages are experimental. It has been tried only in Ch
 
 ## Open questions
 
+**An unmarked remark in a clause's own sentence.** In “It shall be blue; some makers use [A.1]”, and
+in “It shall meet [7], but need not meet [A.1]”, A.1 comes in like any reference. The parser can't
+tell those from “It shall meet [7]; and [A.1] too”, so the writer has to use a pointer. Should it
+refuse every reference that follows a semicolon, a “but” or an opening parenthesis?
+
+**A demand in words that the parser doesn't know.** “It may be blue, and red is ruled out” is listed
+as a permission, and “It should be blue, and cannot be red” as a recommendation. No list of words
+can close that. Should a “may” or “should” clause be held to a single statement, with no “and” or
+“but” after a comma?
+
 **A reference from inside a section.** Say that a reference brings in just clause 2.1, of a section
 that's written for other products, and that 2.1 itself says “shall meet [2]”. Should the rest of
 section 2 come in? The page lists it, since a listed clause refers to it and the chain came from
@@ -67,6 +77,10 @@ site/src/draft/parser.stet, and reading.stet defines their terms by the bytes of
 - No clause has “note” or “example” as a label: with a capital, or straight before a colon, or at
   the start, or after a full stop, a semicolon or an opening parenthesis.
 - No clause has a reference after “example” or “e.g.”, unless its verb stands between the two.
+  The month of May isn't a verb. “Example” can follow a reference only as “for example”, running
+  straight on to another word.
+- Each of a clause's references is in a sentence that has the clause's verb. Here a sentence ends at
+  a full stop, a space and a capital.
 - A clause is read as a “shall” exactly when it has that word, in any case, and the same goes for
   “should”. One that has “must” is never read as anything weaker.
 - In a clause that's read as a “may”, each no, not, never, neither, nor, none, nothing, nobody and
@@ -74,9 +88,8 @@ site/src/draft/parser.stet, and reading.stet defines their terms by the bytes of
   never” and a clause that begins “No product may” are refused, however they're spaced.
 - A clause refers to exactly the numbers that it has in square brackets, and a pointer isn't one.
 
-These proofs are about those words, and not about English. An unmarked remark, as in “It shall be
-blue. Some makers use [A.1].”, still reads as part of its clause. A ban in words that the parser
-doesn't know, as in “It may be blue, and red is ruled out”, still reads as a permission.
+These proofs are about those words, and not about English. The first two open questions say
+what still gets past them.
 
 ### The shortlist
 
@@ -175,7 +188,8 @@ where a person would see that it's harmless:
 - **Notes and examples** need a line of their own. In a clause, those words have to be in small
   letters, straight after another word, with no colon or dash to follow. An aside such as “for
   example…” or “note that…” can't hold the verb. After one of those or “such as”, write a pointer and
-  not a reference.
+  not a reference, and likewise before the words, as in “([see A.1], for example)”.
+- **References** go in a sentence that has the clause's verb. In any other, write a pointer.
 - **Invisible characters,** such as a soft hyphen, could hide one of those words, and a soft line
   break could hide a clause in the line before it.
 

@@ -156,6 +156,12 @@ fn Parser.read_clause(edit self, number: Str, text: Str) {
   }
 
   force = verbs.force(text) catch doubt { fail @mistake(advice(number, doubt)) }
+  if remarks.has_stray_reference(text) {
+    fail @mistake(
+      "A reference needs “shall”, “should” or “may” in its own sentence. If it isn't meant to bind, make it a pointer, as in [see 5.2]."
+    )
+  }
+
   @add_numbered(:clause(force), number, text)
 }
 

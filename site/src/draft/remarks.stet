@@ -1,10 +1,13 @@
 // Spots a note or an example inside a clause, where its verb or its references would pass for the
 // clause's own.
-import ./reading { has_no_label, has_no_reference_as_example, is_verb, says_at }
+import ./reading {
+  ends_sentence, has_no_label, has_no_reference_as_example, has_no_reference_called_example,
+  has_no_stray_reference, is_verb, refers_at, says_at,
+}
 import ./words { Span }
 
 const labels: List<Str> = [
-  "note", "notes", "footnote", "example", "examples", "remark", "remarks", "n.b", "nb:",
+  "note", "notes", "footnote", "example", "examples", "remark", "remarks", "n.b", "informative",
 ]
 
 // Such a word is an ordinary one only in small letters, straight after another word, and with no
@@ -12,6 +15,8 @@ const labels: List<Str> = [
 pub fn has_label(text: [u8]) -> Bool {
   claim result or has_no_label(text)
 
+  // NB-IoT is a kind of radio.
+  if words.find(text, ["nb"]).any(word => text.get(word.end) != '-') { return true }
   words.find(text, labels).any(word => {
     before = text[..word.start].last_where(byte => byte != ' ')
     after = text[word.end..].trim_start_chars(ascii_set(" 0123456789"))
@@ -35,8 +40,10 @@ pub fn has_verb_in_aside(text: [u8]) -> Bool {
 // lid shall meet [2]” has a reference of its own.
 pub fn has_reference_in_aside(text: [u8]) -> Bool {
   claim result or has_no_reference_as_example(text)
+  claim result or has_no_reference_called_example(text)
 
   if not text.has('[') { return false }
+  if calls_reference_an_example(text) { return true }
   openings = words.find(text, ["example", "examples"]) + words.find_pairs(text, ["such"], ["as"])
   (openings + lead_ins(text)).any(opening => refers_before_verb(text, opening.start))
 }
@@ -49,11 +56,61 @@ fn refers_before_verb(text: [u8], start: Size) -> Bool {
   }
 
   end = find_verbs(text).first_where(verb => verb.start >= start)?.start else text.size
+  find_references(text).any(bracket => start <= bracket < end)
+}
+
+// “[2], for example” is an example, but “[2] under any load, for example a lamp” isn't.
+fn calls_reference_an_example(text: [u8]) -> Bool {
+  claim result or has_no_reference_called_example(text)
+
+  instances = words.find(text, ["instance"]).filter(word => text[..word.start].ends_with("for "))
+  (words.find(text, ["example", "examples"]) + instances).any(word => {
+    not introduces_example(text, word)
+      and find_references(text).any(bracket => bracket < word.start)
+  })
+}
+
+fn introduces_example(text: [u8], word: Span) -> Bool {
+  before = text[..word.start]
+  (before.ends_with(", for ") or before.ends_with("(for "))
+    and text[word.end..] is [' ', 'a'..='z' | 'A'..='Z', ..]
+}
+
+// Whether a reference is in a sentence that asks for nothing, as in “Some makers use [2].”
+pub fn has_stray_reference(text: [u8]) -> Bool {
+  claim result or has_no_stray_reference(text)
+
+  find_references(text).any(bracket => find_verbs(text).all(verb => {
+    has_full_stop(text, min(verb.start, bracket), max(verb.start, bracket))
+  }))
+}
+
+// The stops in “2.1” and “approx. 5 V” end no sentence.
+fn has_full_stop(text: [u8], start: Size, end: Size) -> Bool {
+  claim result or every at in start..end { not ends_sentence(text, at) }
+
   for at in start..end {
-    if text[at] == '[' and not text[at..].starts_with("[see ") { return true }
+    if text[at] is not '.' | '!' | '?' { continue }
+    rest = text[at + 1..]
+    next = rest.find_where(byte => words.is_letter(byte) or byte is '0'..='9' | '[') else continue
+    if next > 0 and rest[next] is 'A'..='Z' | '[' { return true }
   }
 
   false
+}
+
+// Where each reference's bracket opens.
+fn find_references(text: [u8]) -> List<Size> {
+  claim every at: Size { result.has(at) == refers_at(text, at) }
+
+  var brackets = List<Size>()
+  for at in 0..text.size {
+    invariant every done: Size { brackets.has(done) == (done < at and refers_at(text, done)) }
+
+    if text[at] == '[' and not text[at..].starts_with("[see ") { brackets.push(at) }
+  }
+
+  brackets
 }
 
 fn lead_ins(text: [u8]) -> List<Span> {
@@ -63,13 +120,17 @@ fn lead_ins(text: [u8]) -> List<Span> {
     }
   }
 
-  words.find(text, ["e.g", "eg"])
+  words.find(text, ["e.g", "e. g", "eg"])
     + words.find_pairs(text, ["for"], ["example", "instance"])
     + words.find_pairs(text, ["an"], ["example"])
     + words.find_pairs(text, ["note", "noted"], ["that"])
     + words.find_pairs(text, ["please"], ["note"])
 }
 
-fn find_verbs(text: [u8]) -> List<Span> { words.find(text, ["shall", "should", "may"]) }
+fn find_verbs(text: [u8]) -> List<Span> {
+  claim every verb in result { is_verb(text, verb.start) }
+
+  words.find(text, ["shall", "should", "may"]).filter(word => not word.is_month(text))
+}
 
 fn is_capital(text: [u8], word: Span) -> Bool { text[word.start] is 'A'..='Z' }

@@ -40,7 +40,6 @@ pub fn force(text: Str) -> Force {
   found
 }
 
-// With just its first letter in capitals, May is the month.
 fn find_verb(text: [u8], force: Force) -> List<Span> {
   claim if force is :permission {
     result.is_empty() or says(text, "may")
@@ -48,7 +47,7 @@ fn find_verb(text: [u8], force: Force) -> List<Span> {
     result.is_empty() != says(text, force.verb)
   }
 
-  words.find(text, [force.verb]).filter(word => text[word.start..word.end] != "May".bytes)
+  words.find(text, [force.verb]).filter(word => not word.is_month(text))
 }
 
 fn find_demands(text: [u8]) -> List<Span> {
