@@ -175,6 +175,11 @@ test "an aside can't hold the clause's verb" {
     "It is blue, and as an example it shall be matt.",
     "It is blue, and it is noted that it shall be matt.",
     "It is blue. NB: it shall be matt.",
+    "It is blue (for example, in a kitchen, it shall be matt).",
+    "It is blue; for example, in a kitchen, it shall be matt.",
+    "It shall be blue (for example, in a kitchen, it shall meet [1]).",
+    "It shall pass a test, such as one that shall meet [1].",
+    "A kitchen lamp shall, for example, be matt.",
   )
   expect complaint("{start}1.1 {clause}")
     == "4: A note or an example needs a line of its own, with no number."
@@ -237,6 +242,10 @@ test "a clause can still speak of notes and examples" {
     "Parts such as lids shall meet [1].",
     "An instance of the app shall meet [1].",
     "A notebook shall denote [1].",
+    "If a part, e.g. a lid, is wet, it shall meet [1].",
+    "It shall resist liquids such as water, and its lid shall meet [1].",
+    "It shall resist liquids (such as water). It shall meet [1].",
+    "It shall resist liquids (water, for example).",
     "It shall meet [1] under any load, for example a lamp.",
     "It shall meet [1] under any load (e.g. a lamp), such as it is.",
     "It is tested first. It shall then, at approx. 5 V, meet [1]. That takes a day.",
