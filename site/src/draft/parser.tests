@@ -185,6 +185,31 @@ test "an aside can't hold the clause's verb" {
     == "4: A note or an example needs a line of its own, with no number."
 }
 
+test "an example's verb never binds, wherever the example stands and whatever leads up to the verb" {
+  clause = each("It is blue", "It shall be blue")
+  lead_in = each("for example,", "for instance", "e.g.,", "as an example,")
+  run_up =
+    each("it", "in a kitchen, it", "a lid, or a door,", "a lid (if any)", "in May, a lid that")
+  example = "{lead_in} {run_up} shall be matt"
+  for setting in [" ({example}).", "; {example}.", ": {example}.", ", and {example}."] {
+    expect complaint("{start}1.1 {clause}{setting}")
+      == "4: A note or an example needs a line of its own, with no number."
+  }
+}
+
+test "a clause that calls itself an example is neither an obligation nor a recommendation" {
+  (verb, aside) = (each("shall", "should"), each("for example", "for instance"))
+  for clause in [
+    "A lamp, {aside}, {verb} be matt.",
+    "A lamp {verb}, {aside}, be matt.",
+    "A lamp {verb} {aside} be matt.",
+    "A lamp {verb} be matt, {aside}.",
+  ] {
+    expect complaint("{start}1.1 {clause}")
+      == "4: A note or an example needs a line of its own, with no number."
+  }
+}
+
 test "a reference that's given as an example is refused, and a pointer isn't" {
   lead_in = each("for example", "for instance,", "e.g.", "such as a drop, or", "an example is")
   expect complaint("{start}1.1 It shall pass a test, {lead_in} [see 1].") == "none"
