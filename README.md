@@ -187,7 +187,8 @@ where a person would see that it's harmless:
   what the permission applies, as in “if no sound is kept” or “parts that are not live”.
 - **Notes and examples** need a line of their own. In a clause, those words have to be in small
   letters, straight after another word, with no colon or dash to follow. An aside such as “for
-  example…” or “note that…” can't hold the verb. After one of those or “such as”, write a pointer and
+  example…” or “note that…” can't hold the verb, and a “shall” or a “should” can't be offered as a
+  mere example. After one of those or “such as”, write a pointer and
   not a reference, and likewise before the words, as in “([see A.1], for example)”.
 - **References** go in a sentence that has the clause's verb. In any other, write a pointer.
 - **Invisible characters,** such as a soft hyphen, could hide one of those words, and a soft line

@@ -145,16 +145,15 @@ fn Parser.read_clause(edit self, number: Str, text: Str) {
   }
 
   // Otherwise a note's “shall” could pass for the clause's own.
-  if remarks.has_label(text) or remarks.has_verb_in_aside(text) {
-    fail @mistake("A note or an example needs a line of its own, with no number.")
-  }
-
+  needs_own_line = "A note or an example needs a line of its own, with no number."
+  if remarks.has_label(text) { fail @mistake(needs_own_line) }
   if remarks.has_reference_in_aside(text) {
     fail @mistake(
       "A reference in an example would bind. Make it a pointer, as in [see 5.2], or reword the clause."
     )
   }
 
+  if remarks.has_verb_in_aside(text) { fail @mistake(needs_own_line) }
   force = verbs.force(text) catch doubt { fail @mistake(advice(number, doubt)) }
   if remarks.has_stray_reference(text) {
     fail @mistake(

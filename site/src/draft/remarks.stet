@@ -28,12 +28,49 @@ pub fn has_label(text: [u8]) -> Bool {
 
 // Whether an aside such as “for example…” is a sentence of its own, or holds the clause's verb.
 pub fn has_verb_in_aside(text: [u8]) -> Bool {
+  if calls_itself_an_example(text) { return true }
+  if (lead_ins(text) + find_such_as(text)).any(it => runs_on_to_verb(text, it)) { return true }
   lead_ins(text).any(lead_in => {
     // The comma in “for example, it shall” doesn't end the aside.
     rest = text[lead_in.end..].trim_start_chars(ascii_set(" ,."))
     aside = rest[..rest.find_in_or_end(ascii_set(",)"))]
     is_capital(text, lead_in) or not find_verbs(aside).is_empty()
   })
+}
+
+// As in “It shall, for example, be matt.” A permission binds nobody, so it may do that.
+fn calls_itself_an_example(text: [u8]) -> Bool {
+  verbs = words.find(text, ["shall", "should"])
+  words.find_pairs(text, ["for"], ["example", "instance"]).any(aside => {
+    is_last = text[aside.end..].is_empty() or text[aside.end] == '.'
+    verbs.any(
+      verb => verb.end <= aside.start
+        and (is_last or not text[verb.end..aside.start].any(words.is_letter))
+    )
+  })
+}
+
+// Whether an aside is still open at the next verb, however many commas it has had.
+fn runs_on_to_verb(text: [u8], lead_in: Span) -> Bool {
+  verb = find_verbs(text).first_where(it => it.start >= lead_in.end) else return false
+  (before, between) = (text[..lead_in.start], text[lead_in.end..verb.start])
+  if depth(before) > 0 { return depth(between) >= 0 }
+
+  // An aside that begins a statement is all of that statement.
+  opening = (before.strip_suffix("as ") else before).trim_end_chars(ascii_set(" ,"))
+  if [";", ":", ".", " and", " but", " so"].any(mark => opening.ends_with(mark)) { return true }
+
+  // After the clause's own verb, a second one is the clause's only in a statement of its own.
+  if find_verbs(before).is_empty() { return false }
+  joint = words.find(between, ["that", "which", "who", "where"]).last()?.end else 0
+  words.find(between[joint..], ["and", "but"]).is_empty()
+    and not between[joint..].has(';')
+    and not has_full_stop(text, lead_in.end + joint, verb.start)
+}
+
+// How many more parentheses are opened than closed.
+fn depth(text: [u8]) -> Int {
+  text.count(byte => byte == '(') - text.count(byte => byte == ')')
 }
 
 // Whether a reference is only given as an example. That ends at the next verb, so “A part such as a
@@ -44,7 +81,7 @@ pub fn has_reference_in_aside(text: [u8]) -> Bool {
 
   if not text.has('[') { return false }
   if calls_reference_an_example(text) { return true }
-  openings = words.find(text, ["example", "examples"]) + words.find_pairs(text, ["such"], ["as"])
+  openings = words.find(text, ["example", "examples"]) + find_such_as(text)
   (openings + lead_ins(text)).any(opening => refers_before_verb(text, opening.start))
 }
 
@@ -126,6 +163,8 @@ fn lead_ins(text: [u8]) -> List<Span> {
     + words.find_pairs(text, ["note", "noted"], ["that"])
     + words.find_pairs(text, ["please"], ["note"])
 }
+
+fn find_such_as(text: [u8]) -> List<Span> { words.find_pairs(text, ["such"], ["as"]) }
 
 fn find_verbs(text: [u8]) -> List<Span> {
   claim every verb in result { is_verb(text, verb.start) }
