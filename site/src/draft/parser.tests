@@ -258,6 +258,15 @@ test "NB and “informative” are labels too" {
     == "4: A note or an example needs a line of its own, with no number."
 }
 
+test "a section of notes or examples can't have a clause" {
+  title = each("Worked examples", "Guidance (informative)", "NOTES", "Explanatory notes", "Remarks")
+  section = "{start}1.1 It shall glow.\n# A {title}\n# A.1 A lamp\nEXAMPLE It shall be blue.\n"
+  expect complaint(section) == "none"
+  expect complaint("{section}{each("A.1.1", "A.2")} It shall be matt.")
+    == "8: The title of A says that it's informative, so begin this line with NOTE or EXAMPLE, or change that title."
+  expect complaint("{section}# B Release notes\nB.1 They shall be dated.") == "none"
+}
+
 test "a clause can still speak of notes and examples" {
   clause = each(
     "The maker shall note the result of [1].",
