@@ -81,8 +81,9 @@ pub fn has_reference_in_aside(text: [u8]) -> Bool {
 
   if not text.has('[') { return false }
   if calls_reference_an_example(text) { return true }
-  openings = words.find(text, ["example", "examples"]) + find_such_as(text)
-  (openings + lead_ins(text)).any(opening => refers_before_verb(text, opening.start))
+  words.find(text, ["example", "examples"]).any(it => refers_before_verb(text, it.start))
+    or lead_ins(text).any(it => refers_before_verb(text, it.start))
+    or find_such_as(text).any(it => refers_before_verb(text, it.start))
 }
 
 fn refers_before_verb(text: [u8], start: Size) -> Bool {
