@@ -2,7 +2,8 @@
 // would have to guess at, since a wrong guess would drop a requirement without anyone noticing.
 import ../rules/standard { Class, Entry, Feature, Kind, Preface, Standard, is_outline }
 import ./reading {
-  could_be_number, has_clause_for, is_fairly_worded, is_numbered, is_read_from, refers_as_written,
+  could_be_number, has_clause_for, is_fairly_worded, is_in_informative_section, is_numbered,
+  is_read_from, refers_as_written,
 }
 import ./remarks
 import ./verbs { Doubt }
@@ -41,6 +42,13 @@ pub fn parse(source: Str) -> Standard {
       any line in source.lines() {
         is_read_from(line.trim(), entry.kind, entry.number, entry.text)
       }
+    }
+  }
+
+  // Nothing in a section of notes or examples becomes a clause either.
+  claim if succeeds {
+    every at, entry in result.entries {
+      if entry.kind is :clause(_) { not is_in_informative_section(result, at) }
     }
   }
 

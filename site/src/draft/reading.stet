@@ -1,6 +1,7 @@
 // What it means to read a draft's text fairly. Nothing here runs, and it shares no list or helper
 // with the parser, which is proved against it.
-import ../rules/standard { Entry, Force, Kind }
+import ../rules/meaning { is_within }
+import ../rules/standard { Entry, Force, Kind, Standard }
 
 pub spec fn is_fairly_worded(kind: Kind, text: [u8]) -> Bool {
   opaque
@@ -149,6 +150,23 @@ pub spec fn has_no_stray_reference(text: [u8]) -> Bool {
           and every at in min(verb, bracket)..max(verb, bracket) { not ends_sentence(text, at) }
       }
     }
+  }
+}
+
+pub spec fn is_titled_informative(title: [u8]) -> Bool {
+  says(title, "example")
+    or says(title, "examples")
+    or says(title, "informative")
+    or says_at(title, 0, "note")
+    or says_at(title, 0, "notes")
+}
+
+// Whether an entry stands under such a title, however far down.
+pub spec fn is_in_informative_section(standard: Standard, at: Size) -> Bool {
+  require at < standard.entries.size
+
+  any above in 0..at {
+    is_within(standard, at, above) and is_titled_informative(standard.entries[above].text)
   }
 }
 
