@@ -74,6 +74,8 @@ site/src/draft/parser.stet, and reading.stet defines their terms by the bytes of
 
 - A line that begins with NOTE or EXAMPLE never becomes a clause. A line that begins with a clause's
   number always does, with all of its words. No two headings or clauses share a number.
+- No clause stands under a heading, however far up, that has “example”, “examples” or “informative”
+  in its title, or that begins with “note” or “notes”.
 - No clause has “note” or “example” as a label: with a capital, or straight before a colon, or at
   the start, or after a full stop, a semicolon or an opening parenthesis.
 - No clause has a reference after “example” or “e.g.”, unless its verb stands between the two.
@@ -191,6 +193,8 @@ where a person would see that it's harmless:
   mere example. After one of those or “such as”, write a pointer and
   not a reference, and likewise before the words, as in “([see A.1], for example)”.
 - **References** go in a sentence that has the clause's verb. In any other, write a pointer.
+- **Headings.** A section whose title speaks of notes, remarks or examples, or says “informative”,
+  can have only NOTE and EXAMPLE lines. “Release notes” is an ordinary title.
 - **Invisible characters,** such as a soft hyphen, could hide one of those words, and a soft line
   break could hide a clause in the line before it.
 

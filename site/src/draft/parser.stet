@@ -106,7 +106,30 @@ pub fn parse(source: Str) -> Standard {
     parser.entries[at].references = parser.references_in(parser.entries[at])
   }
 
-  Standard(parser.preface, parser.entries)
+  standard = Standard(parser.preface, parser.entries)
+  check_sections(standard, parser.entry_lines)
+  standard
+}
+
+fn check_sections(standard: Standard, lines: [Int]) {
+  claim if succeeds {
+    every at, entry in standard.entries {
+      if entry.kind is :clause(_) { not is_in_informative_section(standard, at) }
+    }
+  }
+
+  is_informative = standard.entries.map(
+    entry => entry.kind is :heading and remarks.is_informative_title(entry.text)
+  )
+  for at, entry in standard.entries {
+    if entry.is_clause()
+        and standard.lineage(at).first_where(it => is_informative[it]) is some(above) {
+      fail Mistake {
+        line: lines[at],
+        message: "The title of {standard.entries[above].number} says that it's informative, so begin this line with NOTE or EXAMPLE, or change that title.",
+      }
+    }
+  }
 }
 
 spec fn keeps_words(before: [Entry], after: [Entry]) -> Bool {

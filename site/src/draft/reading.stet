@@ -166,7 +166,9 @@ pub spec fn is_in_informative_section(standard: Standard, at: Size) -> Bool {
   require at < standard.entries.size
 
   any above in 0..at {
-    is_within(standard, at, above) and is_titled_informative(standard.entries[above].text)
+    is_within(standard, at, above)
+      and standard.entries[above].kind is :heading
+      and is_titled_informative(standard.entries[above].text)
   }
 }
 

@@ -2,7 +2,7 @@
 // clause's own.
 import ./reading {
   ends_sentence, has_no_label, has_no_reference_as_example, has_no_reference_called_example,
-  has_no_stray_reference, is_verb, refers_at, says_at,
+  has_no_stray_reference, is_titled_informative, is_verb, refers_at, says_at,
 }
 import ./words { Span }
 
@@ -24,6 +24,16 @@ pub fn has_label(text: [u8]) -> Bool {
       or before is not some('a'..='z' | 'A'..='Z' | '0'..='9')
       or [":", "- ", "–", "—"].any(mark => after.starts_with(mark))
   })
+}
+
+// Whether a heading says that its section binds nobody. Release notes are a thing to be supplied.
+pub fn is_informative_title(title: [u8]) -> Bool {
+  claim result or not is_titled_informative(title)
+
+  not words.find(title, ["example", "examples", "informative", "remark", "remarks"]).is_empty()
+    or words.find(title, ["note", "notes"]).any(word => {
+      word.start == 0 or not title[..word.start].lower_ascii().ends_with("release ")
+    })
 }
 
 // Whether an aside such as “for example…” is a sentence of its own, or holds the clause's verb.
