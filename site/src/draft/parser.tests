@@ -258,6 +258,14 @@ test "NB and “informative” are labels too" {
     == "4: A note or an example needs a line of its own, with no number."
 }
 
+test "a requirement can't be dropped by being made a heading" {
+  expect complaint("{start}# 1.1 It {each("shall", "SHOULD", "must")} glow.\n1.1.1 It may blink.")
+    == "4: A heading is never listed, so what it asks for needs a clause of its own."
+  expect complaint("{start}# 1.1 It sh\u{ad}all glow.")
+    == "4: 1.1 has an invisible character, such as a soft hyphen. Type it again."
+  expect complaint("{start}# 1.1 Parts that may be touched") == "none"
+}
+
 test "a section of notes or examples can't have a clause" {
   title = each("Worked examples", "Guidance (informative)", "NOTES", "Explanatory notes", "Remarks")
   section = "{start}1.1 It shall glow.\n# A {title}\n# A.1 A lamp\nEXAMPLE It shall be blue.\n"
