@@ -13,7 +13,8 @@ pub spec fn is_fairly_worded(kind: Kind, text: [u8]) -> Bool {
       and has_no_reference_called_example(text)
       and has_no_stray_reference(text)
   } else {
-    true
+    // A heading is never listed, so it can't ask for anything.
+    kind is not :heading or not (says(text, "shall") or says(text, "should") or says(text, "must"))
   }
 }
 
