@@ -76,6 +76,7 @@ site/src/draft/parser.stet, and reading.stet defines their terms by the bytes of
   number always does, with all of its words. No two headings or clauses share a number.
 - No clause stands under a heading, however far up, that has “example”, “examples” or “informative”
   in its title, or that begins with “note” or “notes”.
+- No heading has “shall”, “should” or “must”, so none hides a requirement in those words.
 - No clause has “note” or “example” as a label: with a capital, or straight before a colon, or at
   the start, or after a full stop, a semicolon or an opening parenthesis.
 - No clause has a reference after “example” or “e.g.”, unless its verb stands between the two.
@@ -194,7 +195,8 @@ where a person would see that it's harmless:
   not a reference, and likewise before the words, as in “([see A.1], for example)”.
 - **References** go in a sentence that has the clause's verb. In any other, write a pointer.
 - **Headings.** A section whose title speaks of notes, remarks or examples, or says “informative”,
-  can have only NOTE and EXAMPLE lines. “Release notes” is an ordinary title.
+  can have only NOTE and EXAMPLE lines. “Release notes” is an ordinary title. No title can say
+  “shall”, “should” or “must”, since a heading is never listed.
 - **Invisible characters,** such as a soft hyphen, could hide one of those words, and a soft line
   break could hide a clause in the line before it.
 

@@ -160,20 +160,30 @@ fn Parser.read_line(edit self, line: Str) {
     "if" | "unless" | "only" => @read_condition(word, rest)
     "NOTE" => @add_remark(:note, rest)
     "EXAMPLE" => @add_remark(:example, rest)
-    "#" => {
-      (number, title) = first_word(rest)
-      @add_numbered(:heading, number, title)
-    }
+    "#" => @read_heading(rest)
     else => @read_clause(word, rest)
+  }
+}
+
+fn Parser.read_heading(edit self, rest: Str) {
+  (number, title) = first_word(rest)
+  @check_visible(number, title)
+  if not words.find(title, ["shall", "should", "must"]).is_empty() {
+    fail @mistake("A heading is never listed, so what it asks for needs a clause of its own.")
+  }
+
+  @add_numbered(:heading, number, title)
+}
+
+fn Parser.check_visible(self, number: Str, text: Str) {
+  if words.has_invisible(text) {
+    fail @mistake("{number} has an invisible character, such as a soft hyphen. Type it again.")
   }
 }
 
 fn Parser.read_clause(edit self, number: Str, text: Str) {
   if not is_number(number) { fail @mistake("A line can't begin with “{number}”.") }
-
-  if words.has_invisible(text) {
-    fail @mistake("{number} has an invisible character, such as a soft hyphen. Type it again.")
-  }
+  @check_visible(number, text)
 
   // Otherwise a note's “shall” could pass for the clause's own.
   needs_own_line = "A note or an example needs a line of its own, with no number."
