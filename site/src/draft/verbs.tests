@@ -45,6 +45,8 @@ test "a ban isn't a permission" {
     "If it is wet no part may glow.",
     "A part that is hot may not glow.",
     "The maker ensures that no part, however small, may glow.",
+    "Where fitted no cover, lid or door may be opened.",
+    "The maker ensures that absolutely no part may glow.",
     "The maker ensures that at no time may it glow.",
   )
   expect force(clause) fails :forbids(_)
@@ -59,6 +61,10 @@ test "a permission can say when or to what it applies, in negative words" {
     "It may cover products that differ only in colour.",
     "Keys may be kept in read-only memory.",
     "A knot may be noticed.",
+    "If no sound is kept, readings or images may be.",
+    "If the hub cannot connect, readings may be held.",
+    "If used only indoors, the lid may be left off.",
+    "Ports that supply no power may be bare.",
   )
   expect force(clause) == :permission
 }
