@@ -52,6 +52,20 @@ test "a ban isn't a permission" {
   expect force(clause) fails :forbids(_)
 }
 
+test "a negative subject makes a ban, whatever comes before it or inside it" {
+  opening = each("", "If it is wet ", "If it is wet, ", "Where fitted ", "The maker ensures that ")
+  adverb = each("", "absolutely ", "almost ", "then ")
+  negative = each("no", "not one", "none of the", "only the", "neither")
+  subject = each(
+    "part",
+    "cover, lid or door",
+    "part, however small,",
+    "loose, live part",
+    "lid, the door or the base",
+  )
+  expect force("{opening}{adverb}{negative} {subject} may glow.") fails :forbids(_)
+}
+
 test "a permission can say when or to what it applies, in negative words" {
   clause = each(
     "It may listen, if no sound is kept.",
