@@ -13,8 +13,20 @@ const demands: List<Str> = [
 ]
 
 const negatives: List<Str> = [
-  "no", "not", "never", "nor", "neither", "none", "nothing", "nobody", "nowhere", "cannot", "can't",
-  "can’t", "won't", "won’t", "mayn", "don", "doesn", "isn", "aren",
+  "no", "not", "never", "nor", "neither", "none", "nothing", "nobody", "nowhere",
+]
+
+const negative_verbs: List<Str> = [
+  "cannot", "can't", "can’t", "won't", "won’t", "mayn", "don", "doesn", "isn", "aren",
+]
+
+const auxiliaries: List<Str> = [
+  "is", "are", "was", "were", "has", "have", "do", "does", "can", "will",
+]
+
+// After “that”, these go with the negative word, as in “that at no time”.
+const non_verbs: List<Str> = [
+  "at", "by", "in", "on", "under", "almost", "even", "then", "now", "also",
 ]
 
 const conjunctions: List<Str> = ["if", "when", "where", "unless"]
@@ -66,8 +78,9 @@ fn find_limits(text: [u8]) -> List<Span> {
     }
   }
 
-  words.find(text, negatives) + words.find(text, ["only", "solely", "exclusively"])
-    .filter(word => word.start < 2 or text[word.start - 1] != '-' or text[word.start - 2] == ' ')
+  words.find(text, negatives + negative_verbs)
+    + words.find(text, ["only", "solely", "exclusively"])
+      .filter(word => word.start < 2 or text[word.start - 1] != '-' or text[word.start - 2] == ' ')
 }
 
 // Whether such a word just says when or to what a permission applies, as in “if no sound is kept”
@@ -88,7 +101,27 @@ fn only_qualifies(text: [u8], limit: Span) -> Bool {
 
   // A later “may” has to be outside the phrase, which it isn't in “…ensures that no product may”.
   may = find_verb(text, :permission).first_where(word => word.start >= limit.end) else return true
-  if words.find(text, conjunctions).has(opener) { return text[limit.end..may.start].has(',') }
-  between.words().list().size == 1
-    and words.find(between, ["at", "by", "in", "on", "under"]).is_empty()
+  if words.find(text, conjunctions).has(opener) {
+    (_, some(subject)) = text[limit.end..may.start].cut_last(',') else return false
+    return belongs_to_phrase(text, opener, limit) or is_whole_subject(subject)
+  }
+
+  [verb] = between.lower_ascii().words().list() else return false
+  is_adverb = verb.ends_with("ly") and not verb.ends_with("ply")
+  not is_adverb and words.find(verb, non_verbs).is_empty()
+}
+
+// As in “if no…”, “if it is not…” and “if it cannot…”. Elsewhere the word could begin the subject
+// of “may”, as it does in “Where fitted no cover, lid or door may”.
+fn belongs_to_phrase(text: [u8], opener: Span, limit: Span) -> Bool {
+  before = text[opener.end..limit.start].trim()
+  before.is_empty()
+    or words.find(before, auxiliaries).any(word => word.end == before.size)
+    or words.find(text, negative_verbs).has(limit)
+}
+
+// Whether the words between a comma and “may” are all of its subject, and not the end of a list.
+fn is_whole_subject(subject: [u8]) -> Bool {
+  words.find(subject.trim(), ["it", "its", "they", "the", "a", "an"]).any(word => word.start == 0)
+    and words.find(subject, ["and", "or", "nor"]).is_empty()
 }
