@@ -105,7 +105,8 @@ site/src/rules/shortlist.stet, impact.stet and meaning.stet, which also defines 
   unless an exception, its own condition or its own “only by reference” keeps it out. It's at least
   as firm as the weaker of the referring clause's listing and its own verb.
 - Notes and examples are never listed, and are never a link in a chain.
-- Only a “shall” clause can be an obligation, and no clause is listed against an exception.
+- Only a “shall” clause can be an obligation, and a “may” clause is only ever a permission. No clause
+  is listed against an exception.
 - No clause is listed against its own conditions. If one is listed under a heading whose conditions
   aren't met, its chain entered that section by a reference from outside it.
 - A clause is listed once, however many references reach it.

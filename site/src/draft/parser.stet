@@ -70,7 +70,9 @@ pub fn parse(source: Str) -> Standard {
 
   // No two headings or clauses share a number, so a clause that's listed once is seen once.
   claim if succeeds {
-    every at, entry in result.entries { entry.is_informative() or result.find(entry.number) == at }
+    every at, entry in result.entries {
+      entry.kind is :note | :example or result.find(entry.number) == at
+    }
   }
 
   var parser = Parser {}

@@ -79,6 +79,11 @@ pub fn find(standard: Standard, product: Product) -> List<Finding> {
       and not is_excepted(standard, product, finding.at)
   }
 
+  // Nobody is advised to do what a clause only permits.
+  claim every finding in result {
+    if standard.entries[finding.at].kind is :clause(:permission) { finding.force is :permission }
+  }
+
   // No reference gets a clause past its own conditions.
   claim every finding in result { meets_conditions(product, standard.entries[finding.at]) }
 
