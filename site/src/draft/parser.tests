@@ -316,11 +316,11 @@ test "any text is either read or refused, with no panic" (picks: List<u8>) {
 const vocabulary = [
   "shall", "SHOULD", "may", "May", "must", "no", "not", "only", "if", "that", "and", "for",
   "example", "e.g.", "note", "such", "as", "[1]", "[see 1]", ",", ".", ":", "(", ")", "-", "–", "é",
-  " ", " ", " ", " ", " ",
+  "instance", ";", "which", "is", "the", "cannot", "NB", "\u{fe0f}", " ", " ", " ", " ", " ",
 ]
 
 test "any wording is either read whole or refused, with no panic" (picks: List<u8>) {
-  text = picks.map(pick => Text(vocabulary[pick % 32])).join(each("", " "))
+  text = picks.map(pick => Text(vocabulary[pick % 40])).join(each("", " "))
   standard = parse("{start}1.1 {text}") catch mistake {
     expect mistake.line == 4
     return
