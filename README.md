@@ -43,6 +43,13 @@ out clauses that 2.1 tells the maker to meet.
 as a permission, as it does the draft's own “may fade for up to a second”. It refuses “no more than”
 and “only”.
 
+**A duty that comes with a permission.** After “It may have a radio that meets [6]”, rule 4 lists each
+“shall” of section 6 as a permission, even a “shall not”, with a line that says why. Should those be
+shown as duties of whoever takes up the permission? The bundled draft has no such clause.
+
+**A browser that's killed** can undo the last minute of typing in the editor. Storage that outlasts a
+crash would mean moving the amendments that people have saved. Is that worth doing?
+
 ## When a clause applies
 
 The brief leaves this open, so these are the page's own decisions.
@@ -79,10 +86,10 @@ site/src/draft/parser.stet, and reading.stet defines their terms by the bytes of
 - No heading has “shall”, “should” or “must”, so none hides a requirement in those words.
 - No clause has “note” or “example” as a label: with a capital, or straight before a colon, or at
   the start, or after a full stop, a semicolon or an opening parenthesis.
-- No clause has a reference after “example” or “e.g.”, unless its verb stands between the two.
-  The month of May isn't a verb. “Example” can follow a reference only as “for example”, running
-  straight on to another word.
-- Each of a clause's references is in a sentence that has the clause's verb. Here a sentence ends at
+- No clause has a reference after “example” or “e.g.”, unless “shall”, “should” or “may” stands
+  between the two, and the month of May doesn't count. “Example” can follow a reference only as “for
+  example”, running straight on to another word.
+- Each of a clause's references is in a sentence that has one of those verbs. Here a sentence ends at
   a full stop, a space and a capital.
 - A clause is read as a “shall” exactly when it has that word, in any case, and the same goes for
   “should”. One that has “must” is never read as anything weaker.
@@ -91,8 +98,8 @@ site/src/draft/parser.stet, and reading.stet defines their terms by the bytes of
   never” and a clause that begins “No product may” are refused, however they're spaced.
 - A clause refers to exactly the numbers that it has in square brackets, and a pointer isn't one.
 
-These proofs are about those words, and not about English. The first two open questions say
-what still gets past them.
+These proofs are about those words, and not about English. The first two open questions show
+wording that still gets past them.
 
 ### The shortlist
 
@@ -149,6 +156,12 @@ On generated drafts, which are full of circles:
 - That both checklists have just the shortlist, and that the lists' sections lose no clause.
 - That no text makes the parser panic.
 
+On wordings that are built from lists of parts:
+
+- That neither the verb nor the references of an example bind, wherever it stands in its clause.
+- That a “may” with a negative subject is refused.
+- That no invisible character hides a ban, and no kind of line break hides a clause.
+
 On fixed cases:
 
 - The parser's other refusals under “Writing a draft”, such as “only”, “has to”, “such as [A.1]” and
@@ -188,7 +201,8 @@ where a person would see that it's harmless:
 - **Verbs.** A clause uses just one of “shall”, “should” and “may”, in any case, though “May” is the
   month. A word like “must”, “has to” or “forbidden” needs a clause with “shall”.
 - **Bans.** A “may” clause can have a word like “no”, “never” or “only” just where it says when or to
-  what the permission applies, as in “if no sound is kept” or “parts that are not live”.
+  what the permission applies, as in “if no sound is kept” or “parts that are not live”. Where that
+  comes first, it has to end plainly, as in “If it needs no tool, the lid may”.
 - **Notes and examples** need a line of their own. In a clause, those words have to be in small
   letters, straight after another word, with no colon or dash to follow. An aside such as “for
   example…” or “note that…” can't hold the verb, and a “shall” or a “should” can't be offered as a
