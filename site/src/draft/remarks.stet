@@ -38,9 +38,10 @@ pub fn is_informative_title(title: [u8]) -> Bool {
 
 // Whether an aside such as “for example…” is a sentence of its own, or holds the clause's verb.
 pub fn has_verb_in_aside(text: [u8]) -> Bool {
-  if calls_itself_an_example(text) { return true }
-  if (lead_ins(text) + find_such_as(text)).any(it => runs_on_to_verb(text, it)) { return true }
-  lead_ins(text).any(lead_in => {
+  asides = lead_ins(text)
+  if not asides.is_empty() and calls_itself_an_example(text) { return true }
+  if (asides + find_such_as(text)).any(it => runs_on_to_verb(text, it)) { return true }
+  asides.any(lead_in => {
     // The comma in “for example, it shall” doesn't end the aside.
     rest = text[lead_in.end..].trim_start_chars(ascii_set(" ,."))
     aside = rest[..rest.find_in_or_end(ascii_set(",)"))]
@@ -128,6 +129,7 @@ fn introduces_example(text: [u8], word: Span) -> Bool {
 pub fn has_stray_reference(text: [u8]) -> Bool {
   claim result or has_no_stray_reference(text)
 
+  if not text.has('[') { return false }
   find_references(text).any(bracket => find_verbs(text).all(verb => {
     has_full_stop(text, min(verb.start, bracket), max(verb.start, bracket))
   }))

@@ -64,8 +64,9 @@ pub fn has_invisible(text: Str) -> Bool {
   for letter in text.chars {
     // The second half of an emoji, such as a warning sign, hides nothing.
     is_emoji = is_after_symbol and letter == '\u{fe0f}'
-    is_after_symbol = Int(letter) > 127
-    if is_after_symbol and not is_emoji and unicode.is_default_ignorable(letter) { return true }
+    is_ascii = Int(letter) < 128
+    if not is_ascii and not is_emoji and unicode.is_default_ignorable(letter) { return true }
+    is_after_symbol = not is_ascii
   }
 
   false
