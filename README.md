@@ -12,7 +12,8 @@ does. Its draft, HD 4120, is made up and has 334 clauses. It runs in the browser
 
 Your choices are in the address, so a link shares them. Amendments stay in your browser, and don't
 travel with a link. The editor can always go back to the text that you last applied. If that can't be
-read, the page says why and shows the original.
+read, the page says why and shows the original. A browser that's killed may lose the last minute of
+typing.
 
 It's written in Stet, whose pages are experimental. It has been tried only in Chromium.
 
@@ -28,31 +29,9 @@ in “It shall meet [7], but need not meet [A.1]”, A.1 comes in like any refer
 tell those from “It shall meet [7]; and [A.1] too”, so the writer has to use a pointer. Should it
 refuse every reference that follows a semicolon, a “but” or an opening parenthesis?
 
-**A demand in words that the parser doesn't know.** “It may be blue, and red is ruled out” is listed
-as a permission, and “It should be blue, and cannot be red” as a recommendation. No list of words
-can close that. Should a “may” or “should” clause be held to a single statement, with no “and” or
-“but” after a comma?
-
-**A reference from inside a section.** Say that a reference brings in just clause 2.1, of a section
-that's written for other products, and that 2.1 itself says “shall meet [2]”. Should the rest of
-section 2 come in? The page lists it, since a listed clause refers to it and the chain came from
-outside. A stricter reading, in which a reference from inside a section never counts, would leave
-out clauses that 2.1 tells the maker to meet.
-
-**A permission with a limit.** Is “It may draw at most 2 W” a ban on drawing more? The page lists it
-as a permission, as it does the draft's own “may fade for up to a second”. It refuses “no more than”
-and “only”.
-
-**A duty that comes with a permission.** After “It may have a radio that meets [6]”, rule 4 lists each
-“shall” of section 6 as a permission, even a “shall not”, with a line that says why. Should those be
-shown as duties of whoever takes up the permission? The bundled draft has no such clause.
-
-**A browser that's killed** can undo the last minute of typing in the editor. Storage that outlasts a
-crash would mean moving the amendments that people have saved. Is that worth doing?
-
 ## When a clause applies
 
-The brief leaves this open, so these are the page's own decisions.
+The brief leaves this open, so these are the page's own rules.
 
 1. A chain of reasons begins at a top section. It goes down through headings (›) and along
    references (→). The product has to meet every condition on it that a reference doesn't pass.
@@ -63,14 +42,20 @@ The brief leaves this open, so these are the page's own decisions.
    - A reference to a clause still needs that clause's own conditions.
    - A heading that's reached from its parent, or that begins a chain, needs its own conditions. So
      a section can't bring itself in by referring to itself: the chain has to come from outside.
+   - Once a chain has come from outside, a reference from inside the section counts. If just 2.1 is
+     brought in, and it says “shall meet [2]”, the rest of section 2 comes in.
 3. An exception always wins. One on a heading covers all that's under it, even against a reference.
 4. A chain is as firm as its weakest verb, and a clause takes its firmest chain. So a “shall” that's
    reached only through a “should” is listed as a recommendation, and says why.
+   - A duty that comes with a permission stays a permission, even a “shall not”, with its line that
+     says why. A draft that wants it to bind makes the option a feature.
 5. A section that's “only by reference”, such as an annex of tests, starts no chain. A pointer such
    as “see 10” continues none.
 6. A clause that's left out is blamed on each exception over it, and on each unmet condition or
    “only by reference” that no reference has passed. Only a clause that applies now counts as passing
    one. So a tick that brings in a new reference can get past several obstacles at once.
+7. A clause's verb decides its kind, whatever else it says. “It may be blue, and red is ruled out” and
+   “It may draw at most 2 W” are permissions. What has to bind is written with “shall”.
 
 ## What's proved
 
@@ -98,7 +83,7 @@ site/src/draft/parser.stet, and reading.stet defines their terms by the bytes of
   never” and a clause that begins “No product may” are refused, however they're spaced.
 - A clause refers to exactly the numbers that it has in square brackets, and a pointer isn't one.
 
-These proofs are about those words, and not about English. The first two open questions show
+These proofs are about those words, and not about English. The open question and rule 7 show
 wording that still gets past them.
 
 ### The shortlist

@@ -4,6 +4,8 @@ test force {
   "Should it be wet, wipe it."                     => :recommendation
   "It should never glow before May."               => :recommendation
   "It MAY glow."                                   => :permission
+  "It may be blue, and red is ruled out."          => :permission
+  "It may draw at most 2 W."                       => :permission
 }
 
 test "a clause needs one verb, in any case" {

@@ -79,6 +79,14 @@ test "a softened clause names the weak link" {
   expect softening(lamps(), finding_for("1.2", lamp())) is none
 }
 
+test "a duty that comes with a permission stays a permission, and says why" {
+  standard = relays_with("shall meet [2].", "may have a relay that meets [2].")
+  finding = finding_for("2.1", lamp(), standard: standard)
+  expect finding.force == :permission
+  expect softening(standard, finding)
+    == "It says “shall”, but is reached through 1.1, which only says “may”."
+}
+
 test "obstacles are conditions, exceptions and the lack of a reference" {
   expect kept_out("3.1.2", lamp()) == ["3: It's only for “Hub”.", "3.1.2: It's only for “Mains”."]
   expect kept_out("1.4", lamp(["mains"]))
