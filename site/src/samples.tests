@@ -74,6 +74,19 @@ pub fn relays_with(old_text: Str, new_text: Str) -> Standard {
   parser.parse(relays_source.replace(old_text, new_text))
 }
 
+// A.1 applies only if these words, which are on line 4, refer to it.
+pub fn small_source(clause: Str) -> Text {
+  """
+    draft T 1 | Lamps
+    class lamp | Lamp | Gives light
+    # 1 General
+    1.1 {clause}
+    # A Tests
+      only by reference
+    A.1 The product shall survive a drop.
+    """
+}
+
 pub fn position(standard: Standard, number: Str) -> Size {
   standard.find(number) else panic("the test names a number that isn't in the draft")
 }

@@ -1,7 +1,10 @@
 import unicode
 import ../generated
+import ../rules/shortlist
+import ../samples { lamp, small_source }
 
 const start = "class lamp | Lamp | It glows.\nfeature radio | Radio | Links\n# 1 General\n"
+const needs_verb = "A reference needs “shall”, “should” or “may” in its own part of its sentence, which is cut at each semicolon, “but”, “except” and “need not”. If it isn't meant to bind, make it a pointer, as in [see 5.2]. To let a product off a clause, use “unless”."
 
 test "a draft is read into its preface and its entries" {
   standard = parse("""
@@ -250,6 +253,38 @@ test "a remark in a sentence of its own can point, and can't refer" {
   expect complaint("{start}1.1 It shall be blue. {remark} [see 1].") == "none"
   expect complaint("{start}1.1 It shall be blue. {remark} [1].")
     == "4: A reference needs “shall”, “should” or “may” in its own sentence. If it isn't meant to bind, make it a pointer, as in [see 5.2]."
+}
+
+test "a waiver or a remark can't refer, and nor can harmless words that look like one" {
+  clause = each(
+    "It shall be blue; some makers use [A.1].",
+    "It shall be blue and NEED  NOT meet [A.1].",
+    "It shall be blue, except that [A.1] does not apply.",
+    "[A.1] need not be met, but it shall be blue.",
+    "It shall be light but strong enough to pass [A.1].",
+  )
+  expect complaint(small_source(clause)) == "4: {needs_verb}"
+}
+
+fn obligations(source: Str) -> List<Text> {
+  standard = parse(source)
+  found = shortlist.find(standard, lamp()).filter(it => it.force is :obligation)
+  found.map(it => standard.entries[it.at].number)
+}
+
+test "a reference binds when its own part of the sentence has the verb" {
+  clause = each(
+    "It shall be blue; it shall meet [A.1].",
+    "All parts except the lid shall meet [A.1].",
+    "A part that need not be marked shall meet [A.1].",
+    "It shall have a button that meets [A.1].",
+    "It shall pass the drop test ([A.1]).",
+  )
+  expect obligations(small_source(clause)) == ["1.1", "A.1"]
+}
+
+test "a waiver can point" {
+  expect obligations(small_source("It shall be blue, but need not meet [see A.1].")) == ["1.1"]
 }
 
 test "NB and “informative” are labels too" {

@@ -53,6 +53,20 @@ test "an amendment's effect follows a reference into a section for other classes
   ]
 }
 
+test "a waived test is refused as a reference, and left out as a pointer" {
+  tab = open_tab("/?view=amend&class=sensor&with=mains")
+  waiver = "shall be sturdy, but need not pass the drop test of [A.3.1]."
+  text = bundled.source.replace("shall pass the drop test of [A.3.1].", waiver)
+  replace_text(tab, text)
+  expect tab.is_disabled("Apply to the page")
+  expect tab.has_text(css(".alert"), "Line 84: A reference needs")
+  replace_text(tab, text.replace(waiver, waiver.replace("[", "[see ")))
+  expect tab.texts(css("#effect"))
+    == ["With this text your product has 48 obligations, against 50 in the original."]
+  expect tab.texts(css("tbody tr"))
+    == ["A.3.1.1 Obligation Doesn't apply", "A.3.1.2 Obligation Doesn't apply"]
+}
+
 fn with_toys() -> Text {
   bundled.source.replace("class sensor", "class toy | Toy | It's for play.\nclass sensor")
 }
