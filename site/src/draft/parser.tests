@@ -283,6 +283,53 @@ test "a reference binds when its own part of the sentence has the verb" {
   expect obligations(small_source(clause)) == ["1.1", "A.1"]
 }
 
+const cuts: List<Str> = [
+  "; ", ";", ", but ", " BUT ", " (but ", ", except ", " Except\tthat ", " need not ",
+  " NEED \t Not ", " need\u{a0}not ", ". It ", "! It ",
+]
+
+// Each of these looks a little like a cut, and isn't one.
+const joints: List<Str> = [
+  " and ", ", ", ": ", " (", ") ", " button ", " debut ", " exception ", " need ", " not ",
+  " need nothing ", " kneed not ", " need (not ", " need—not ", " need a not ", " approx. 5 V ",
+]
+
+const phrases: List<Str> = ["shall glow", "SHALL meet [1]", "meet [1]", "meet [see 1]", "in May"]
+
+// The clause is put together from its parts, so the answer is known without cutting it up again.
+test "a clause is accepted just when each part that refers has the verb" (
+  picks: List<(u8, u8, Bool)>,
+) {
+  var text = "It shall glow", parts: List<Text> = ["It shall glow"]
+  for (phrase_pick, link_pick, is_cut) in picks {
+    links = if is_cut { cuts } else { joints }
+    phrase = phrases[Int(phrase_pick) % phrases.size]
+    text.add("{links[Int(link_pick) % links.size]}{phrase}")
+    if is_cut { parts.push("") }
+    parts[parts.size - 1].add(phrase)
+    is_sound = parts.all(part => part.lower_ascii().contains("shall") or not part.contains("[1]"))
+    expect complaint("{start}1.1 {text}.") == if is_sound { "none" } else { "4: {needs_verb}" }
+  }
+}
+
+test "each cut parts a reference from a verb on either side of it, and nothing else does" {
+  verb = each("shall", "should")
+  for link in cuts + joints {
+    expected = if cuts.has(link) { "4: {needs_verb}" } else { "none" }
+    expect complaint("{start}1.1 It {verb} glow{link}meet [1].") == expected
+    expect complaint("{start}1.1 To meet [1]{link}it {verb} glow.") == expected
+    expect complaint("{start}1.1 It {verb} glow{link}meet [see 1].") == "none"
+  }
+}
+
+test "any of Unicode's spaces can stand in “need not”" {
+  for code in 0..=0x3000 {
+    gap = Char.of(u32(code)) else continue
+    if unicode.category(gap) is not :space_separator { continue }
+    expect complaint("{start}1.1 It shall glow and need{gap}not meet [1].") == "4: {needs_verb}"
+  }
+}
+
 test "a waiver can point" {
   expect obligations(small_source("It shall be blue, but need not meet [see A.1].")) == ["1.1"]
 }

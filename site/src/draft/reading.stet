@@ -1,5 +1,6 @@
 // What it means to read a draft's text fairly. Nothing here runs, and it shares no list or helper
 // with the parser, which is proved against it.
+import unicode
 import ../rules/meaning { is_within }
 import ../rules/standard { Entry, Force, Kind, Standard }
 
@@ -142,13 +143,36 @@ pub spec fn ends_sentence(text: [u8], at: Int) -> Bool {
   0 <= at < text.size - 2 and text[at] == '.' and text[at + 1] == ' ' and 'A' <= text[at + 2] <= 'Z'
 }
 
-// Each reference is in a sentence that has the clause's verb, so no remark can make one.
+// Whether “need not” begins here, with any kind and amount of space between its words.
+pub spec fn says_need_not(text: [u8], at: Int) -> Bool {
+  says_at(text, at, "need") and any next in at + 4..text.size {
+    says_at(text, next, "not")
+      and (every i in at + 4..next { not is_alphabetic(text[i]) })
+      and is_spacing(text[at + 4..next].utf8_lossy())
+  }
+}
+
+// No text that a program can hold is over that size.
+pub spec fn is_spacing(gap: Str) -> Bool {
+  gap.size <= Size.max_items() and unicode.trim(gap).is_empty()
+}
+
+// Whether a new part of a sentence begins here.
+pub spec fn cuts_sentence(text: [u8], at: Int) -> Bool {
+  text.get(at) == ';'
+    or says_at(text, at, "but")
+    or says_at(text, at, "except")
+    or says_need_not(text, at)
+}
+
+// Each reference has the clause's verb in its own part of its sentence.
 pub spec fn has_no_stray_reference(text: [u8]) -> Bool {
   every bracket in 0..text.size {
     if refers_at(text, bracket) {
       any verb in 0..text.size {
-        is_verb(text, verb)
-          and every at in min(verb, bracket)..max(verb, bracket) { not ends_sentence(text, at) }
+        is_verb(text, verb) and every at in min(verb, bracket)..max(verb, bracket) {
+          not ends_sentence(text, at) and not cuts_sentence(text, at)
+        }
       }
     }
   }
