@@ -22,13 +22,6 @@ It's written in Stet, whose pages are experimental. It has been tried only in Ch
     stet prove          # proves the claims
     stet release        # writes the site to site/dist
 
-## Open questions
-
-**An unmarked remark in a clause's own sentence.** In “It shall be blue; some makers use [A.1]”, and
-in “It shall meet [7], but need not meet [A.1]”, A.1 comes in like any reference. The parser can't
-tell those from “It shall meet [7]; and [A.1] too”, so the writer has to use a pointer. Should it
-refuse every reference that follows a semicolon, a “but” or an opening parenthesis?
-
 ## When a clause applies
 
 The brief leaves this open, so these are the page's own rules.
@@ -56,6 +49,8 @@ The brief leaves this open, so these are the page's own rules.
    one. So a tick that brings in a new reference can get past several obstacles at once.
 7. A clause's verb decides its kind, whatever else it says. “It may be blue, and red is ruled out” and
    “It may draw at most 2 W” are permissions. What has to bind is written with “shall”.
+8. Any reference that's accepted in a clause brings in its target, whatever the words around it say.
+   So “It shall be blue and is exempt from [A.1]” brings A.1 in.
 
 ## What's proved
 
@@ -74,8 +69,9 @@ site/src/draft/parser.stet, and reading.stet defines their terms by the bytes of
 - No clause has a reference after “example” or “e.g.”, unless “shall”, “should” or “may” stands
   between the two, and the month of May doesn't count. “Example” can follow a reference only as “for
   example”, running straight on to another word.
-- Each of a clause's references is in a sentence that has one of those verbs. Here a sentence ends at
-  a full stop, a space and a capital.
+- Each of a clause's references has one of those verbs in its own part of its sentence. Here a
+  sentence ends at a full stop, a space and a capital. It's cut into parts at each semicolon, and
+  before each “but”, “except” and “need not”, in any case and spacing.
 - A clause is read as a “shall” exactly when it has that word, in any case, and the same goes for
   “should”. One that has “must” is never read as anything weaker.
 - In a clause that's read as a “may”, each no, not, never, neither, nor, none, nothing, nobody and
@@ -83,8 +79,8 @@ site/src/draft/parser.stet, and reading.stet defines their terms by the bytes of
   never” and a clause that begins “No product may” are refused, however they're spaced.
 - A clause refers to exactly the numbers that it has in square brackets, and a pointer isn't one.
 
-These proofs are about those words, and not about English. The open question and rule 7 show
-wording that still gets past them.
+These proofs are about those words, and not about English. Rules 7 and 8 show wording that gets
+past them.
 
 ### The shortlist
 
@@ -144,6 +140,7 @@ On generated drafts, which are full of circles:
 On wordings that are built from lists of parts:
 
 - That neither the verb nor the references of an example bind, wherever it stands in its clause.
+- That a reference with a verb in its own part is accepted, and that “!” ends a sentence too.
 - That a “may” with a negative subject is refused.
 - That no invisible character hides a ban, and no kind of line break hides a clause.
 
@@ -193,7 +190,10 @@ where a person would see that it's harmless:
   example…” or “note that…” can't hold the verb, and a “shall” or a “should” can't be offered as a
   mere example. After one of those or “such as”, write a pointer and
   not a reference, and likewise before the words, as in “([see A.1], for example)”.
-- **References** go in a sentence that has the clause's verb. In any other, write a pointer.
+- **References** need “shall”, “should” or “may” in their own part of their sentence. A sentence is
+  cut into parts at every semicolon, and before every “but”, “except” and “need not”, as whole words,
+  in any case and spacing. Parentheses cut nothing. If a reference isn't meant to bind, write a
+  pointer, which can stand anywhere. To let a product off a clause, use `unless`.
 - **Headings.** A section whose title speaks of notes, remarks or examples, or says “informative”,
   can have only NOTE and EXAMPLE lines. “Release notes” is an ordinary title. No title can say
   “shall”, “should” or “must”, since a heading is never listed.

@@ -200,7 +200,7 @@ fn Parser.read_clause(edit self, number: Str, text: Str) {
   force = verbs.force(text) catch doubt { fail @mistake(advice(number, doubt)) }
   if remarks.has_stray_reference(text) {
     fail @mistake(
-      "A reference needs “shall”, “should” or “may” in its own sentence. If it isn't meant to bind, make it a pointer, as in [see 5.2]."
+      "A reference needs “shall”, “should” or “may” in its own part of its sentence, which is cut at each semicolon, “but”, “except” and “need not”. If it isn't meant to bind, make it a pointer, as in [see 5.2]. To let a product off a clause, use “unless”."
     )
   }
 

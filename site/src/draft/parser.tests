@@ -251,8 +251,7 @@ test "a reference that's offered as an example never binds, however it's put" {
 test "a remark in a sentence of its own can point, and can't refer" {
   remark = each("Some makers use", "Comment: some use", "One way is in")
   expect complaint("{start}1.1 It shall be blue. {remark} [see 1].") == "none"
-  expect complaint("{start}1.1 It shall be blue. {remark} [1].")
-    == "4: A reference needs “shall”, “should” or “may” in its own sentence. If it isn't meant to bind, make it a pointer, as in [see 5.2]."
+  expect complaint("{start}1.1 It shall be blue. {remark} [1].") == "4: {needs_verb}"
 }
 
 test "a waiver or a remark can't refer, and nor can harmless words that look like one" {
@@ -399,10 +398,11 @@ const vocabulary = [
   "shall", "SHOULD", "may", "May", "must", "no", "not", "only", "if", "that", "and", "for",
   "example", "e.g.", "note", "such", "as", "[1]", "[see 1]", ",", ".", ":", "(", ")", "-", "–", "é",
   "instance", ";", "which", "is", "the", "cannot", "NB", "\u{fe0f}", " ", " ", " ", " ", " ",
+  "but", "except", "need",
 ]
 
 test "any wording is either read whole or refused, with no panic" (picks: List<u8>) {
-  text = picks.map(pick => Text(vocabulary[pick % 40])).join(each("", " "))
+  text = picks.map(pick => Text(vocabulary[pick % 43])).join(each("", " "))
   standard = parse("{start}1.1 {text}") catch mistake {
     expect mistake.line == 4
     return

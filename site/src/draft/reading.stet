@@ -143,12 +143,12 @@ pub spec fn ends_sentence(text: [u8], at: Int) -> Bool {
   0 <= at < text.size - 2 and text[at] == '.' and text[at + 1] == ' ' and 'A' <= text[at + 2] <= 'Z'
 }
 
-// Whether “need not” begins here, with any kind and amount of space between its words.
-pub spec fn says_need_not(text: [u8], at: Int) -> Bool {
-  says_at(text, at, "need") and any next in at + 4..text.size {
-    says_at(text, next, "not")
-      and (every i in at + 4..next { not is_alphabetic(text[i]) })
-      and is_spacing(text[at + 4..next].utf8_lossy())
+// Whether a word comes next, after any kind and amount of space.
+pub spec fn says_next(text: [u8], from: Int, word: [u8]) -> Bool {
+  0 <= from and any at in from..text.size {
+    says_at(text, at, word)
+      and (every i in from..at { not is_alphabetic(text[i]) })
+      and is_spacing(text[from..at].utf8_lossy())
   }
 }
 
@@ -162,7 +162,7 @@ pub spec fn cuts_sentence(text: [u8], at: Int) -> Bool {
   text.get(at) == ';'
     or says_at(text, at, "but")
     or says_at(text, at, "except")
-    or says_need_not(text, at)
+    or (says_at(text, at, "need") and says_next(text, at + 4, "not"))
 }
 
 // Each reference has the clause's verb in its own part of its sentence.

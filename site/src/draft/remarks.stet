@@ -1,8 +1,9 @@
-// Spots a note or an example inside a clause, where its verb or its references would pass for the
-// clause's own.
+// Spots a note, an example or a waiver inside a clause, where its verb or its references would pass
+// for the clause's own.
 import ./reading {
-  ends_sentence, has_no_label, has_no_reference_as_example, has_no_reference_called_example,
-  has_no_stray_reference, is_titled_informative, is_verb, refers_at, says_at,
+  cuts_sentence, ends_sentence, has_no_label, has_no_reference_as_example,
+  has_no_reference_called_example, has_no_stray_reference, is_titled_informative, is_verb,
+  refers_at, says_at,
 }
 import ./words { Span }
 
@@ -125,14 +126,45 @@ fn introduces_example(text: [u8], word: Span) -> Bool {
     and text[word.end..] is [' ', 'a'..='z' | 'A'..='Z', ..]
 }
 
-// Whether a reference is in a sentence that asks for nothing, as in “Some makers use [2].”
+// Whether a reference is in a part of a sentence that asks for nothing, as in “Some makers use [2]”
+// or “…, but need not meet [2]”.
 pub fn has_stray_reference(text: [u8]) -> Bool {
   claim result or has_no_stray_reference(text)
 
   if not text.has('[') { return false }
-  find_references(text).any(bracket => find_verbs(text).all(verb => {
-    has_full_stop(text, min(verb.start, bracket), max(verb.start, bracket))
+  (verbs, cuts) = (find_verbs(text), find_cuts(text))
+  find_references(text).any(bracket => verbs.all(verb => {
+    is_parted(text, cuts, min(verb.start, bracket), max(verb.start, bracket))
   }))
+}
+
+fn is_parted(text: [u8], cuts: [Size], start: Size, end: Size) -> Bool {
+  claim result or every at in start..end { not ends_sentence(text, at) and not cuts.has(at) }
+
+  cuts.any(cut => start <= cut < end) or has_full_stop(text, start, end)
+}
+
+// Where each new part of a sentence begins.
+fn find_cuts(text: [u8]) -> List<Size> {
+  claim every at in 0..text.size {
+    if cuts_sentence(text, at) { result.has(at) }
+  }
+
+  waivers = words.find(text, ["need"]).filter(need => words.is_next(text, need.end, "not"))
+  find_semicolons(text) + (words.find(text, ["but", "except"]) + waivers).map(word => word.start)
+}
+
+fn find_semicolons(text: [u8]) -> List<Size> {
+  claim every at in 0..text.size {
+    if text[at] == ';' { result.has(at) }
+  }
+
+  var found = List<Size>()
+  for at, byte in text {
+    if byte == ';' { found.push(at) }
+  }
+
+  found
 }
 
 // The stops in “2.1” and “approx. 5 V” end no sentence.
@@ -180,7 +212,7 @@ fn lead_ins(text: [u8]) -> List<Span> {
 fn find_such_as(text: [u8]) -> List<Span> { words.find_pairs(text, ["such"], ["as"]) }
 
 fn find_verbs(text: [u8]) -> List<Span> {
-  claim every verb in result { is_verb(text, verb.start) }
+  claim every verb in result { verb.start < text.size and is_verb(text, verb.start) }
 
   words.find(text, ["shall", "should", "may"]).filter(word => not word.is_month(text))
 }

@@ -1,6 +1,6 @@
 // Finds whole words in a clause's text, whatever their case and whatever stands between them.
 import unicode
-import ./reading { says_at }
+import ./reading { says_at, says_next }
 
 pub data Span { start: Size, end: Size }
 
@@ -45,6 +45,14 @@ pub fn find_pairs(text: [u8], firsts: [Str], seconds: [Str]) -> List<Span> {
     second = try seconds.first_where(word => begins_at(text, start, word))
     Span { start: first.start, end: start + second.size }
   })
+}
+
+// Whether a word comes next, after nothing but spaces of any kind.
+pub fn is_next(text: [u8], from: Size, word: [u8]) -> Bool {
+  claim if says_next(text, from, word) and word is ['a'..='z', ..] { result }
+
+  start = from + (text[from..].find_where(is_letter) else return false)
+  begins_at(text, start, word) and unicode.trim(text[from..start].utf8_lossy()).is_empty()
 }
 
 // Whether the text has this word here, and not just the beginning of a longer one.
