@@ -15,6 +15,12 @@ travel with a link. The editor can always go back to the text that you last appl
 read, the page says why and shows the original. A browser that's killed may lose the last minute of
 typing.
 
+At any width, picking a clause by keyboard moves the focus to its reasons. Escape or the close button
+shuts them, and puts the focus back, in sight, on the clause, question or number that opened them,
+however far you've gone on inside them. If the clause has left the list, the focus goes to the list's
+start. Ticking or typing never loses the focus to them. If you both open and close them by pointer,
+the page doesn't scroll back.
+
 It's written in Stet, whose pages are experimental. It has been tried only in Chromium.
 
     stet run --watch    # serves the page
@@ -149,7 +155,7 @@ On fixed cases:
 - The parser's other refusals under “Writing a draft”, such as “only”, “has to”, “such as [A.1]” and
   “…ensures that no product may”, and the ordinary wordings that it has to accept.
 - That the circle shown is a shortest one.
-- The map, the search box, the address, amendments, and all that the page draws.
+- The map, the search box, the address, amendments, the focus, and all that the page draws.
 
 ## What's checked as it runs
 

@@ -57,7 +57,7 @@ fn leave(tab: BrowserTab, exit: Exit) {
 
 test "whatever the keyboard picks with, and wherever it goes in the reasons, it gets its place back" {
   set_time_limit(5m)
-  (address, width, opener) = each(
+  (address, width, control) = each(
     ("/", wide, Text("Reasons for A.3.1.1")),
     ("/", narrow, Text("Reasons for A.3.1.1")),
     ("/", 360, Text("Reasons for A.3.1.1")),
@@ -70,7 +70,7 @@ test "whatever the keyboard picks with, and wherever it goes in the reasons, it 
   )
   tab = open_at(address, width)
   for exit in Exit.all {
-    tab.press_in(opener, if exit is :escape { "enter" } else { "space" })
+    tab.press_in(control, if exit is :escape { "enter" } else { "space" })
     expect is_in_reasons(tab)
 
     // From a clause, this goes to a section, and from a section to a clause.
@@ -82,7 +82,7 @@ test "whatever the keyboard picks with, and wherever it goes in the reasons, it 
     }
 
     leave(tab, exit)
-    expect has_focus_in_sight(tab, opener)
+    expect has_focus_in_sight(tab, control)
   }
 }
 
@@ -97,6 +97,15 @@ test "if the clause has left the list, the focus goes to the list's start" {
     leave(tab, exit)
     expect has_focus_in_sight(tab, "Reasons for 2.1.1")
   }
+}
+
+test "if a question has gone but its clause is listed, the focus goes to the clause" {
+  set_time_limit(120s)
+  tab = open_at("/", wide)
+  tab.press_in(css(".question", showing: "7.5 Reset"), "enter")
+  tab.click("Read the draft")
+  leave(tab, :enter_on_button)
+  expect has_focus_in_sight(tab, "Reasons for 7.5.1")
 }
 
 test "a list with nothing left in it still takes the focus" {

@@ -11,6 +11,8 @@ p { margin: 0; }
 .clause:hover { background: color-mix(in srgb, var(--chip) 35%, transparent); }
 .clause.selected { background: color-mix(in srgb, var(--fill) 13%, transparent); box-shadow: inset 3px 0 var(--tone); }
 .numeral { position: static; background: none; color: var(--tone); font-size: 0.85rem; font-weight: 700; }
+/* When the focus comes back to a number, the rest of its row should be in sight too. */
+.numeral { scroll-margin-block: 5rem; }
 /* The number's button covers the whole row. */
 .numeral::after { content: ""; position: absolute; inset: 0; }
 .words { font: 1.03rem/1.4 var(--font-heading); }

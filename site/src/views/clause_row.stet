@@ -7,9 +7,10 @@ import ../state/document
 import ../state/results
 import ../state/selection
 
-pub view ClauseRow(at: Size) {
+pub view ClauseRow(at: Size, is_in_reasons: Bool = false) {
   entry = document.standard.entries[at]
   verdict = results.verdicts[at] else return
+  id = if is_in_reasons { none } else { some(selection.row_id(entry.number)) }
 
   <div
     class="clause is-{verdict.name}"
@@ -17,9 +18,10 @@ pub view ClauseRow(at: Size) {
     data-clause={entry.number}
   >
     <button
+      id={id}
       class="plain numeral"
       aria-label="Reasons for {entry.number}"
-      on.click={selection.select(at)}
+      on.click={selection.select(at, event, from: id)}
     >
       {entry.number}
     </button>

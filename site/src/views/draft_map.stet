@@ -54,7 +54,7 @@ view Square(at: Size, center: Point) {
     rx="2"
     data-square={entry.number}
     data-tip="{entry.number} · {verdict.label} · {wording.plain(entry.text)}"
-    on.click={selection.select(at)}
+    on.click={selection.select(at, event, from: selection.row_id(entry.number))}
   />
 }
 
@@ -67,7 +67,11 @@ view Arcs(findings: [Finding]) {
 view BlockName(block: Block) {
   entry = document.standard.entries[block.at]
 
-  <g role="presentation" data-tip={entry.title()} on.click={selection.select(block.at)}>
+  <g
+    role="presentation"
+    data-tip={entry.title()}
+    on.click={selection.select(block.at, event, from: selection.row_id(entry.number))}
+  >
     <text class="block-number" x={block.left + 1} y={rows * pitch + 12}>{entry.number}</text>
     for i, line in block.name_lines(entry.text) key i {
       <text x={block.left + 1} y={rows * pitch + 24 + i * 10}>{line}</text>

@@ -31,8 +31,9 @@ view Question(at: Size) {
   heading = document.standard.entries[at].parent else return
   origin = reasons.choices(document.standard, choices.product, finding.chain).join("” with “")
   distance = insights.count_references(document.standard, finding)
+  id: HtmlName = "question-{at}"
 
-  <button class="plain question" on.click={selection.select(at)}>
+  <button id={id} class="plain question" on.click={selection.select(at, event, from: id)}>
     <span>"How does “{origin}” lead to {document.standard.entries[heading].title()}?"</span>
     " "
     <small>"{distance.with_noun("reference", "references")} away"</small>

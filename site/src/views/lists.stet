@@ -41,7 +41,7 @@ pub view Lists() {
         </ul>
       }
       if @sections.is_empty() {
-        <p class="empty">
+        <p class="empty" id="empty-list" tabindex="-1">
           if @search.is_blank() {
             "This list is empty for your product."
           } else {

@@ -24,9 +24,9 @@ pub view Reader() {
       >
         match entry.kind {
           :heading => if entry.parent is none {
-            <h3>{entry.title()}</h3>
+            <h3 id={selection.row_id(entry.number)} tabindex="-1">{entry.title()}</h3>
           } else {
-            <h4>{entry.title()}</h4>
+            <h4 id={selection.row_id(entry.number)} tabindex="-1">{entry.title()}</h4>
           }
           :clause(_) => <ClauseRow at={at}/>
           :note | :example => <Remark at={at}/>

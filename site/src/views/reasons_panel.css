@@ -1,6 +1,7 @@
 .reasons { display: grid; grid-template-columns: minmax(0, 1fr); gap: 0.6rem; align-content: start; }
 aside { position: sticky; top: 1rem; max-height: calc(100dvh - 2rem); overflow-y: auto; padding: 0.9rem 1.1rem 1.2rem; }
 header { display: flex; align-items: center; gap: 0.6rem; }
+header h2:focus-visible { outline: 2px solid var(--ring); outline-offset: 2px; }
 header button { margin-left: auto; }
 .reasons :global(h2) { margin: 0; font-size: 1.25rem; }
 .reasons :global(h3) { margin-top: 0.6rem; font: 700 0.72rem var(--font-sans); letter-spacing: 0.06em; text-transform: uppercase; color: var(--muted-foreground); }

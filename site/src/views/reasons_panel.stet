@@ -17,11 +17,23 @@ import ./prose { Citation, Prose, Remark }
 // The children fill the panel's column while nothing is selected.
 pub view ReasonsPanel(children: view()) {
   if not layout.is_narrow {
-    <aside class="sheet reasons" id="reasons" aria-label="Reasons" tabindex="-1">
+    <aside
+      class="sheet reasons"
+      id="reasons"
+      aria-label="Reasons"
+      tabindex="-1"
+      on.keydown.escape={if selection.selected is not none { selection.close(by_keyboard: true) }}
+    >
       if selection.selected is some(at) { <Reasons at={at}/> } else { children() }
     </aside>
   } else if selection.selected is some(at) {
-    <dialog.Sheet side={:bottom} id="reasons" aria-label="Reasons" on.close={selection.close()}>
+    <dialog.Sheet
+      side={:bottom}
+      id="reasons"
+      aria-label="Reasons"
+      on.keydown.escape.prevent={selection.close(by_keyboard: true)}
+      on.close={selection.close(by_keyboard: false)}
+    >
       <div class="reasons" tabindex="-1"><Reasons at={at}/></div>
     </dialog.Sheet>
   }
@@ -37,19 +49,23 @@ view Reasons(at: Size) {
   entry = document.standard.entries[at]
 
   <header>
-    <h2>
+    <h2 id="reasons-title" tabindex="-1">
       if entry.is_clause() { "Clause {entry.number}" } else { {entry.title()} }
     </h2>
     if results.verdicts[at] is some(verdict) {
       <span class="verdict is-{verdict.name}">{verdict.label}</span>
     }
-    <button class="ghost icon small" aria-label="Close the reasons" on.click={selection.close()}>
+    <button
+      class="ghost icon small"
+      aria-label="Close the reasons"
+      on.click={selection.close(by_keyboard: selection.is_keyboard(event))}
+    >
       <Icon name={icons.x}/>
     </button>
   </header>
   if entry.is_clause() { <p class="quoted"><Prose text={entry.text}/></p> }
   for child in document.standard.links[at] if document.standard.entries[child].is_informative() {
-    <Remark at={child}/>
+    <Remark at={child} is_in_reasons={true}/>
   }
   if results.finding(at) is some(finding) {
     <Chain finding={finding}/>
@@ -122,6 +138,6 @@ view Contents(heading: Size) {
   if reasons.scope(document.standard, heading) is some(scope) { <p class="fact">{scope}</p> }
   <h3>"Clauses that apply here: {results.count_applying(clauses)} of {clauses.size}"</h3>
   <div class="contents">
-    for at in clauses { <ClauseRow at={at}/> }
+    for at in clauses { <ClauseRow at={at} is_in_reasons={true}/> }
   </div>
 }
