@@ -2,7 +2,7 @@ import json
 import test_tabs { BrowserTab, css, open_tab }
 import ../rules/product { Product }
 import ../rules/shortlist
-import ../samples { lamps_source, relays_source }
+import ../samples { lamps_source, relays_source, small_source }
 
 with test_tabs
 
@@ -226,6 +226,24 @@ test "a checklist says that its draft was amended" {
   file = tab.downloads()[0]
   expect file.name == "amended-checklist-sensor-battery-radio.md"
   expect file.text().starts_with("# Checklist for HD 4120 (amended): Small")
+}
+
+test "a draft is named by as much of a code and a title as it has" {
+  set_time_limit(120s)
+  tab = open_tab("/?view=amend")
+  for (first_line, on_page, in_checklist) in [
+    ("", "Untitled draft", "an untitled draft (amended)"),
+    ("draft T 1 |", "Draft T 1", "T 1 (amended)"),
+    ("draft | Lamps", "Draft: Lamps", "Lamps (amended)"),
+    ("draft T 1 | Lamps", "Draft T 1: Lamps", "T 1 (amended): Lamps"),
+  ] {
+    replace_text(tab, small_source("It shall glow.").replace("draft T 1 | Lamps", first_line))
+    tab.click("Apply to the page")
+    expect tab.texts(css(".masthead p")) == [on_page]
+    tab.click("Export checklist")
+    tab.click("Copy as Markdown")
+    expect (tab.copied() else "").starts_with("# Checklist for {in_checklist}\n")
+  }
 }
 
 test "the suggested amendment works as the page describes it" {
