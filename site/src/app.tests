@@ -1,4 +1,5 @@
 // The figures for the bundled draft were worked out by a separate program, from the draft's text.
+import json
 import test_tabs { css, open_tab }
 
 with test_tabs
@@ -61,6 +62,26 @@ test "an alarm gets the section on sounds, in the counts and on the map" {
 test "what an address gets wrong is ignored" {
   tab = open_tab("/?class=radio&with=hub,battery,,battery,warp")
   expect tab.is_visible("40 obligations") and tab.is_visible("Simple sensor + Replaceable battery")
+}
+
+test "every name has the parts that the draft gives, and no gap or colon for those that it doesn't" {
+  set_time_limit(120s)
+  (code, title) = (each("", "\u{a0}", "T 1"), each("", "\u{a0}", "Lamps"))
+  source = "draft {code} | {title}\nclass lamp | Lamp | It glows.\n# A {title}\nA.1 It shall glow."
+  tab = open_tab("/")
+  tab.store(:local, "applied-draft", json.encode(source))
+  tab.click("Export checklist")
+  tab.click("Copy as Markdown")
+  (masthead, annex) = (tab.texts(css(".masthead p"))[0], tab.texts(css("[role=tabpanel] h3"))[0])
+  checklist = (tab.copied() else "").lines()[0]
+  for name in [masthead, annex, Text(checklist)] {
+    spaced = "{name} ".replace("\u{a0}", " ")
+    expect not spaced.contains("  ") and not spaced.contains(" :") and not spaced.ends_with(": ")
+    expect name.contains("Lamps") == (title == "Lamps")
+  }
+
+  expect masthead.contains("T 1") == (code == "T 1")
+    and checklist.contains("T 1") == (code == "T 1")
 }
 
 test "on a phone, the product is chosen in a sheet" {
