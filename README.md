@@ -181,6 +181,10 @@ Each item is one line. A condition belongs to the heading or the clause above it
       only by reference
     A.1 The product shall survive a drop.
 
+The `draft` line is optional. An empty code or title is left out of the page's heading and the
+checklist's, with its colon, and a draft with neither is called untitled. An annex with no title has
+no colon either.
+
 With several `if` lines, all have to hold. With several `unless` lines, any one is enough. Both name
 classes and features, and can't depend on whether another clause applies. A mistake, such as a
 reference to nothing, is refused with its line. So is wording that could be listed wrongly, even

@@ -20,14 +20,12 @@ import ./views/reasons_panel { ReasonsPanel }
 const config = site.Config { base: "./" }
 
 view Page() {
-  preface = document.standard.preface
-
   <div class="page">
     <header class="masthead">
       <span class="seal" aria-hidden="true">"§"</span>
       <hgroup>
         <h1>"Clauses That Apply to Us"</h1>
-        <p>"Draft {preface.code}: {preface.title}"</p>
+        <p>{document.standard.preface.heading()}</p>
       </hgroup>
       <nav>
         for screen in Screen.all {

@@ -9,9 +9,7 @@ import ./reasons
 
 pub fn as_markdown(standard: Standard, product: Product, is_amended: Bool = false) -> Text {
   findings = shortlist.find(standard, product)
-  version = if is_amended { " (amended)" } else { "" }
-  var text =
-    "# Checklist for {escaped("{standard.preface.code}{version}: {standard.preface.title}")}\n\n"
+  var text = "# Checklist for {escaped(standard.preface.name(is_amended))}\n\n"
   text.add("Product: {escaped(reasons.describe(standard, product))}\n\n")
   text.add("In a chain of reasons, › goes down through a heading, and → follows a reference.\n")
   for force in Force.all {

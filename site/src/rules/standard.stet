@@ -1,4 +1,5 @@
 // A standard is a list of entries in reading order, which name one another by their positions.
+import unicode
 import ./meaning { is_within }
 import ./product { Product }
 
@@ -31,8 +32,15 @@ pub fn Entry.is_informative(self) -> Bool { @kind is :note | :example }
 
 // A heading as it's printed, such as "5.2 Batteries" or "Annex A: Tests".
 pub fn Entry.title(self) -> Text {
-  if @number.bytes is ['A'..='Z'] { "Annex {@number}: {@text}" } else { "{@number} {@text}" }
+  if @number.bytes is ['A'..='Z'] { titled("Annex {@number}", @text) } else { "{@number} {@text}" }
 }
+
+fn titled(name: Str, title: Str) -> Text {
+  if is_given(title) { "{name}: {title}" } else { name }
+}
+
+// Pasted text can have a no-break space where it seems to have nothing.
+fn is_given(text: Str) -> Bool { not unicode.trim(text).is_empty() }
 
 pub fn Entry.covers(self, product: Product) -> Bool {
   @conditions.all(ids => ids.any(id => product.has(id)))
@@ -51,6 +59,19 @@ pub data Preface {
   title: Text = "",
   classes: List<Class> = [],
   features: List<Feature> = [],
+}
+
+// The draft's name as a heading, such as "Draft T 1: Lamps".
+pub fn Preface.heading(self) -> Text {
+  if is_given(@code) { return titled("Draft {@code}", @title) }
+  if is_given(@title) { "Draft: {@title}" } else { "Untitled draft" }
+}
+
+// Its name within a sentence, such as "T 1 (amended): Lamps".
+pub fn Preface.name(self, is_amended: Bool) -> Text {
+  version = if is_amended { " (amended)" } else { "" }
+  if is_given(@code) { return titled("{@code}{version}", @title) }
+  if is_given(@title) { "{@title}{version}" } else { "an untitled draft{version}" }
 }
 
 // The name of a class or a feature, as people read it.
