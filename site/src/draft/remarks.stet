@@ -133,9 +133,15 @@ pub fn has_stray_reference(text: [u8]) -> Bool {
 
   if not text.has('[') { return false }
   (verbs, cuts) = (find_verbs(text), find_cuts(text))
-  find_references(text).any(bracket => verbs.all(verb => {
-    is_parted(text, cuts, min(verb.start, bracket), max(verb.start, bracket))
-  }))
+  find_references(text).any(bracket => {
+    // If any verb is in its part, the nearest on one side is.
+    before = verbs.last_where(verb => verb.start < bracket)
+    after = verbs.first_where(verb => verb.start > bracket)
+    [before, after].all(nearest => {
+      verb = nearest else return true
+      is_parted(text, cuts, min(verb.start, bracket), max(verb.start, bracket))
+    })
+  })
 }
 
 fn is_parted(text: [u8], cuts: [Size], start: Size, end: Size) -> Bool {
