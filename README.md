@@ -53,8 +53,9 @@ The brief leaves this open, so these are the page's own rules.
 6. A clause that's left out is blamed on each exception over it, and on each unmet condition or
    “only by reference” that no reference has passed. Only a clause that applies now counts as passing
    one. So a tick that brings in a new reference can get past several obstacles at once.
-7. A clause's verb decides its kind, whatever else it says. “It may be blue, and red is ruled out” and
-   “It may draw at most 2 W” are permissions. What has to bind is written with “shall”.
+7. A clause's verb decides, even where its other words make a demand or set a limit. “It may be blue,
+   and red is ruled out” and “It may draw at most 2 W” are permissions. What has to bind is written
+   with “shall”.
 8. Any reference that's accepted in a clause brings in its target, whatever the words around it say.
    So “It shall be blue and is exempt from [A.1]” brings A.1 in.
 
@@ -86,7 +87,7 @@ site/src/draft/parser.stet, and reading.stet defines their terms by the bytes of
 - A clause refers to exactly the numbers that it has in square brackets, and a pointer isn't one.
 
 These proofs are about those words, and not about English. Rules 7 and 8 show wording that gets
-past them.
+past them. A word is a run of the letters A to Z, so “début” counts as having a “but”.
 
 ### The shortlist
 
@@ -147,6 +148,7 @@ On wordings that are built from lists of parts:
 
 - That neither the verb nor the references of an example bind, wherever it stands in its clause.
 - That a reference with a verb in its own part is accepted, and that “!” ends a sentence too.
+- That each of Unicode's spaces counts as spacing in “need not”.
 - That a “may” with a negative subject is refused.
 - That no invisible character hides a ban, and no kind of line break hides a clause.
 
