@@ -59,6 +59,39 @@ The brief leaves this open, so these are the page's own rules.
 8. Any reference that's accepted in a clause brings in its target, whatever the words around it say.
    So “It shall be blue and is exempt from [A.1]” brings A.1 in.
 
+## What “Every product” counts
+
+The screen is about the applied text, whatever is ticked, and says so if the editor holds another.
+Every list, count and simplest product is what you'd get by choosing each product in turn and reading
+its shortlist. Nothing is sampled.
+
+1. A product is one class with any set of features. The **simplest** of several has the fewest
+   features, then the earliest class, then the earliest first feature, second feature and so on. The
+   order is the applied text's, then the original's for what's been dropped.
+2. Picking a simplest product chooses it, less any dropped feature, and opens the clause's reasons in
+   the shortlist if the clause still exists. Back returns to the screen.
+3. An amendment is compared with the original for the classes that both have, with the features of
+   either. Classes and features are matched by id, and clauses by number. With no class in common
+   there's nothing to compare.
+   - A text ignores a feature that it lacks, even if it has a class with that id.
+   - A clause that a text lacks is left out, even if it has a heading with that number. So a clause
+     that's added or deleted is listed only if it applies to some product that's compared.
+4. A product gains an obligation if a clause becomes one for it, and loses one if a clause stops being
+   one. It can do both.
+5. A clause is reworded if its words differ, and that alone changes no verdict. The number and kind
+   of spaces between words don't matter. Joining two words does, as in “0.5W”, and so does adding or
+   removing a reference's brackets. Notes, examples and headings are never listed.
+6. Loose ends cover the applied text's own classes and features.
+   - A clause **never has its full force** if no product has it as firmly as its own verb.
+   - A reference **leads nowhere** for a product if its clause applies, but an exception on or over
+     the target keeps that out, or the target is a clause whose own condition does. Pointers don't
+     count. One clause's targets are listed in the order that they stand in the draft.
+7. A loose end is new if the original, over its own products, has none of that kind with the same
+   number or pair of numbers. So one that has only got worse isn't new. Nothing is new when there's
+   nothing to compare.
+8. A part with over a million products says that there are too many, and gives no figures. Each part
+   is judged by itself.
+
 ## What's proved
 
 ### Reading a draft
