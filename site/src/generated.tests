@@ -3,7 +3,7 @@
 import random
 import ./draft/parser
 import ./rules/product { Product }
-import ./rules/standard { Entry, Force, Standard }
+import ./rules/standard { Entry, Force, Preface, Standard }
 
 // Each label is its id in capitals.
 const preface = """
@@ -30,6 +30,21 @@ pub fn products() -> List<Product> {
   }
 
   all
+}
+
+// A slow model of the lineup, which makes every product and then sorts the simplest to the front.
+pub fn products_of(offer: Preface) -> List<Product> {
+  var sets: List<List<Size>> = [[]]
+  for i in 0..offer.features.size { sets += sets.map(set => set + [Size(i)]) }
+  var keys = List<(Size, Size, List<Size>)>()
+  for class in 0..offer.classes.size {
+    for set in sets { keys.push((set.size, class, set)) }
+  }
+
+  keys.sorted().map(((_, class, set)) => Product {
+    class: offer.classes[class].id,
+    features: set.map(i => offer.features[i].id),
+  })
 }
 
 pub fn outline(seed: u32) -> List<Entry> {

@@ -1,3 +1,4 @@
+import ../generated
 import ./batch { Tally }
 import ./product { Product }
 import ./standard { Class }
@@ -17,21 +18,6 @@ fn unpacked(all: [Batch]) -> List<Product> {
   all.flat_map(batch => List.filled_by(batch.size, lane => batch.product(lane)))
 }
 
-// A slow model of the order. It makes every product, and sorts them by the three rules in turn.
-pub fn model_products(preface: Preface) -> List<Product> {
-  var sets: List<List<Size>> = [[]]
-  for i in 0..preface.features.size { sets += sets.map(set => set + [Size(i)]) }
-  var keys = List<(Size, Size, List<Size>)>()
-  for class in 0..preface.classes.size {
-    for set in sets { keys.push((set.size, class, set)) }
-  }
-
-  keys.sorted().map(((_, class, set)) => Product {
-    class: preface.classes[class].id,
-    features: set.map(i => preface.features[i].id),
-  })
-}
-
 test "fewer features come first, then an earlier class, and then earlier features" {
   products = unpacked(batches(offering(["y", "x"], ["d", "c", "b", "a"])))
   expect products[..18].map(it => it.class + it.features.join("")).join(" ")
@@ -40,7 +26,7 @@ test "fewer features come first, then an earlier class, and then earlier feature
 
 test "each product comes once, in order, however the batches are cut" {
   preface = numbered(each(1, 3), each(0..11))
-  expected = model_products(preface)
+  expected = generated.products_of(preface)
   expect unpacked(batches(preface, max_size: each(1, 64, batch_size))) == expected
   expect size(preface) == some(Int(expected.size))
 }

@@ -34,6 +34,18 @@ pub fn Sweep.listing(self, at: Size, force: Force?) -> BitSet {
   }
 }
 
+// The products to which a clause applies, but which an exception keeps from its target, or the
+// target's own condition does if that's a clause.
+pub fn Sweep.stopped(self, from: Size, target: Size) -> BitSet {
+  require from < @standard.entries.size and @standard.entries[from].is_clause()
+  require target < @standard.entries.size
+
+  var lanes = copy @excepted[target]
+  if @standard.entries[target].is_clause() { lanes.add_all(@unfit[target]) }
+  lanes.retain_all(@reaching(from, :permission))
+  lanes
+}
+
 fn Sweep.reaching(self, at: Size, force: Force) -> read BitSet { @reached[Int(force)][at] }
 
 fn without(take lanes: BitSet, others: BitSet) -> BitSet {
