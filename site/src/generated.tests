@@ -19,6 +19,28 @@ const ids: List<Text> = ["lamp", "hub", "radio", "mains", "battery"]
 
 pub fn draft(seed: u32) -> Standard { parser.parse(source_of(outline(seed))) }
 
+// The same draft with a few clauses changed, or at times with a new outline. Its choices come in
+// another order, one may be dropped for a new one, and a class may become a feature or the reverse.
+pub fn amendment(seed: u32, edits: u32) -> Standard {
+  var rng = random.new(edits)
+  var entries = outline(if rng.below(4) == 0 { edits } else { seed })
+  for edit entry in entries {
+    if entry.is_informative() or rng.below(8) > 0 { continue }
+    entry = with_scope(edit rng, Entry { ..entry, conditions: [], exceptions: [] })
+    if rng.below(2) == 0 { entry.text = entry.text.replace("shall", "should") }
+  }
+
+  var order = copy ids, choices = ""
+  rng.shuffle(edit order)
+  for id in order {
+    is_class = ids[..2].has(id) != (rng.below(6) == 0)
+    choices.add("{if is_class { "class" } else { "feature" }} {id} | {id.upper_ascii()} | New\n")
+  }
+
+  source = source_of(entries).replace(preface, "{choices}class fan | FAN | New\n")
+  parser.parse(if rng.below(3) == 0 { source.replace(order[0], "solar") } else { source })
+}
+
 // Every class, with every set of features.
 pub fn products() -> List<Product> {
   var all = List<Product>()
