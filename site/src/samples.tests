@@ -1,4 +1,5 @@
 // Drafts for other tests to use.
+import ./draft/bundled
 import ./draft/parser
 import ./rules/product { Product }
 import ./rules/standard { Entry, Kind, Preface, Standard }
@@ -85,6 +86,61 @@ pub fn small_source(clause: Str) -> Text {
       only by reference
     A.1 The product shall survive a drop.
     """
+}
+
+// It has no class in common with HD 4120, and a loose end of each kind.
+pub const fans_source = """
+  draft T 1 | Lamps
+  class lamp | Lamp | Gives light
+  class fan | Fan | Moves air
+  feature radio | Radio link | Extras
+  feature dim | Dimmer | Extras
+  # 1 General
+  1.1 It shall meet [2].
+    if radio or dim
+  1.2 It may be tested as in [A.1].
+  1.3 It should meet [2.2].
+  # 2 Noise
+    if fan
+    unless lamp and dim
+  2.1 It shall be quiet, as all of [2] says.
+  2.2 It shall not hum.
+    if radio
+  # A Tests
+    only by reference
+  A.1 It shall survive a drop.
+  A.2 It shall pass [A.3].
+  A.3 It shall pass [A.2].
+  """
+
+// No condition names these features.
+pub fn with_spare_features(source: Str, count: Int) -> Text {
+  source + List.filled_by(count, i => "\nfeature spare-{i} | Spare {i} | Spares").join("")
+}
+
+// HD 4120, with some pieces of its text changed.
+pub fn amended_hd(edits: [(Str, Str)]) -> Text {
+  var source = Text(bundled.source)
+  for (old_text, new_text) in edits {
+    expect source.count(old_text) == 1
+    source = source.replace(old_text, new_text)
+  }
+
+  source
+}
+
+pub fn with_pointer() -> Text {
+  amended_hd([("a home as personal data, under [9.1]", "a home as personal data, under [see 9.1]")])
+}
+
+pub fn without_displays() -> Text {
+  (_, rest) = bundled.source.cut_text("# 11.2 ")
+  section = "# 11.2 {(rest else "").cut_text("# 11.3 ").0}"
+  amended_hd([
+    ("feature display | Display | Functions\n", ""),
+    ("3.1.6 Marks may be repeated on the display.\n  if display\n", ""),
+    (section, ""),
+  ])
 }
 
 pub fn position(standard: Standard, number: Str) -> Size {
