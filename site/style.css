@@ -43,6 +43,7 @@ h1, h2, h3, h4 { font-family: var(--font-heading); letter-spacing: 0; }
 .sidebar { position: sticky; top: 0; max-height: 100dvh; overflow-y: auto; padding: 1.1rem 0.5rem 1.5rem 0.9rem; }
 
 main { display: grid; grid-template-columns: minmax(0, 1fr); gap: 0.9rem; max-width: 88rem; padding: 1.1rem 1.4rem 3rem 0.9rem; }
+main.alone { grid-column: 1 / -1; justify-self: center; width: 100%; max-width: 60rem; }
 
 main > header { display: flex; flex-wrap: wrap; align-items: center; gap: 0.6rem 1rem; }
 .headline { flex: 1 1 18rem; }
@@ -70,6 +71,7 @@ main > header { display: flex; flex-wrap: wrap; align-items: center; gap: 0.6rem
 @media (max-width: 50rem) {
   .page { grid-template-columns: minmax(0, 1fr); }
   .masthead, main { padding-inline: 0.75rem; }
+  .masthead a { padding-inline: 0.4rem; font-size: 0.85rem; }
   .headline { flex-basis: 100%; }
   .headline h2 { font-size: 1.4rem; }
 }

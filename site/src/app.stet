@@ -11,13 +11,17 @@ import ./state/screens { Screen }
 import ./views/chooser { Chooser, ChooserButton }
 import ./views/draft_map { DraftMap }
 import ./views/editor { Editor }
+import ./views/every_product { EveryProduct }
 import ./views/export_menu { ExportMenu }
 import ./views/insight_notes { Welcome }
 import ./views/lists { Lists }
 import ./views/reader { Reader, TableOfContents }
 import ./views/reasons_panel { ReasonsPanel }
 
-const config = site.Config { base: "./" }
+const config = site.Config { base: "./", wasm: ["site/src/reports/survey"] }
+
+// One product's figures would mislead on the screen that's about them all.
+live is_about_one = screens.current is not :products
 
 view Page() {
   <div class="page">
@@ -35,26 +39,29 @@ view Page() {
         }
       </nav>
     </header>
-    if not layout.is_phone { <div class="sidebar"><Chooser/></div> }
-    <main>
-      <header>
-        <Headline/>
-        if document.is_amended { <span class="badge warning">"Amended by you"</span> }
-        if layout.is_phone { <ChooserButton/> }
-        <ExportMenu/>
-      </header>
+    if not layout.is_phone and @is_about_one { <div class="sidebar"><Chooser/></div> }
+    <main class.alone={not @is_about_one}>
+      if @is_about_one {
+        <header>
+          <Headline/>
+          if document.is_amended { <span class="badge warning">"Amended by you"</span> }
+          if layout.is_phone { <ChooserButton/> }
+          <ExportMenu/>
+        </header>
+      }
       if document.set_aside_for is some(mistake) {
         <p class="alert warning" id="set-aside" role="status">
           "Your amended draft can't be read, so this is the original. Line {mistake.line}: {mistake.message}"
         </p>
       }
-      <DraftMap/>
+      if @is_about_one { <DraftMap/> }
       match screens.current {
         :shortlist => <div class="workspace"><Lists/><ReasonsPanel><Welcome/></ReasonsPanel></div>
         :read => <div class="workspace">
           <Reader/><ReasonsPanel><TableOfContents/></ReasonsPanel>
         </div>
         :amend => <div class="workspace"><Editor/></div>
+        :products => <EveryProduct/>
       }
     </main>
     <dialog.ConfirmDialog/>

@@ -1,6 +1,6 @@
 // The figures for the bundled draft were worked out by a separate program, from the draft's text.
 import json
-import test_tabs { css, open_tab }
+import test_tabs { css, open_tab, wait }
 
 with test_tabs
 
@@ -39,8 +39,10 @@ test "the figures beside the classes are explained without a pointer" {
 
 // What the map's tooltips say is all in the lists.
 test "no screen has a tooltip that the keyboard can't reach, apart from the map's" {
-  tab = open_tab("/?clause=7.2.4&view={each(Screen.all).name}")
-  expect tab.count(css("figure [data-tip]")) > 0
+  screen = each(Screen.all)
+  tab = open_tab("/?clause=7.2.4&view={screen.name}")
+  wait(1s)
+  expect (tab.count(css("figure [data-tip]")) > 0) == (screen is not :products)
   expect tab.count(css("[data-tip]:not(a, button, input, [tabindex='0'])"))
     == tab.count(css("figure [data-tip]"))
 }

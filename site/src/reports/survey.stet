@@ -2,6 +2,7 @@
 // this, so they can't differ.
 import fields
 import unicode
+import ../draft/parser
 import ../draft/wording
 import ../rules/batch { Tally }
 import ../rules/lineup
@@ -43,7 +44,14 @@ pub const explanation = "A product is one class with any set of features. The si
 
 const too_many = "There are too many products to go through: over a million."
 
-pub fn of(original: Standard, amendment: Standard?) -> Survey {
+// This runs as Wasm, which is ten times faster on sets of lanes but can't be passed a Standard.
+export fn of_texts(original: Text, amendment: Text?) -> Survey {
+  of(parser.parse(original), amendment.map(text => parser.parse(text))) catch _ {
+    panic("the page only uses texts that it has read")
+  }
+}
+
+fn of(original: Standard, amendment: Standard?) -> Survey {
   amended = amendment else return Survey {
     draft_name: original.preface.name(false),
     parts: [loose_ends_of(original, none)],
@@ -131,7 +139,7 @@ fn loose_ends_of(standard: Standard, original: read Standard?) -> Part {
   if original is some(earlier) and loose_ends.find(earlier) is some(known) { found.mark_new(known) }
   Part {
     title,
-    lead: "These are over {in_words(found.products)}.",
+    lead: "These cover {in_words(found.products)}.",
     lists: [
       ClauseList {
         title: "Clauses that never have their full force",

@@ -30,7 +30,7 @@ fn in_each_class(figures: Str) -> List<Text> {
 
 fn usual_loose_ends(products: Str, stopped: Str) -> List<Text> {
   [
-    "These are over {products} products.",
+    "These cover {products} products.",
     "A.7.1 At most a recommendation.",
     "A.7.2 At most a recommendation.",
     "A.8.1 At most a recommendation.",
@@ -132,7 +132,7 @@ test "another draft has nothing to compare, and loose ends of which none is new"
       "Not compared: Lamp (added), Fan (added), Simple sensor (dropped), Lamp or switch (dropped), Lock or valve (dropped), Appliance (dropped), Hub (dropped).",
     ],
     [
-      "These are over {products} products.",
+      "These cover {products} products.",
       "A.1 At most a permission.",
       "A.2 Applies to nobody.",
       "A.3 Applies to nobody.",
@@ -153,7 +153,7 @@ test "one part can have too many products while the other has figures" {
   source = with_spare_features(small_source("It shall glow.").replace("lamp |", "hub |"), 5)
   [changes, loose] = survey_of(source).parts.map(lines) else panic("there should be two parts")
   expect changes[0] == too_many
-    and loose[..2] == ["These are over 32 products.", "A.1 (New) Applies to nobody."]
+    and loose[..2] == ["These cover 32 products.", "A.1 (New) Applies to nobody."]
 }
 
 test "a class that becomes a feature, or the reverse, is only what each text says it is" {
@@ -174,7 +174,7 @@ test "wordings that differ only by their brackets are shown with them" {
 
 test "lists of loose ends say when they're empty" {
   expect lines(of(parser.parse(small_source("It shall pass [A.1].")), none).parts[0]) == [
-    "These are over 1 product.",
+    "These cover 1 product.",
     "There are none. Each clause has its full force for some product.",
     "There are none. Whenever a clause applies, its references bring in their targets.",
   ]

@@ -44,7 +44,8 @@ pub fn Batch.limited_to(self, preface: Preface) -> Batch {
   claim every lane in 0..@size {
     every id: Text {
       result.product(lane).features.has(id)
-        == (@product(lane).features.has(id) and any feature in preface.features { feature.id == id })
+        == (@product(lane).features.has(id)
+          and any feature in preface.features { feature.id == id })
     }
   }
 

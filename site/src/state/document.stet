@@ -16,6 +16,7 @@ pub live standard = if @amendment is some(:sound(amended)) { amended } else { @o
 pub live is_amended = @amendment is some(:sound(_))
 pub live set_aside_for: Mistake? = if @amendment is some(:faulty(mistake)) { mistake } else { none }
 pub live source: Text = @applied.value else bundled.source
+pub live source_in_use: Text = if @is_amended { @source } else { bundled.source }
 
 pub fn apply(text: Str) {
   @applied.set(if text == bundled.source { none } else { Text(text) })

@@ -5,6 +5,7 @@ pub table Screen | label: Str {
   shortlist      | "Shortlist"
   read           | "Read the draft"
   amend          | "Amend"
+  products       | "Every product"
 }
 
 pub live current = Screen.from_name(router.query("view") else "") else Screen.shortlist

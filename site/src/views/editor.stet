@@ -6,6 +6,7 @@ import widgets/toasts
 import ../draft/bundled
 import ../draft/parser { Mistake }
 import ../state/document
+import ../state/screens
 import ../state/selection
 import ./amendment_notes { Effect, Notation }
 import ./caret
@@ -27,6 +28,7 @@ task save_typing {
 }
 
 live reading = document.reading_of(@typed)
+pub live has_other_text = @typed != document.source_in_use
 
 fn apply() {
   document.apply(@typed)
@@ -74,6 +76,9 @@ pub view Editor() {
       :sound(_) if @typed == bundled.source => <Invitation/>
       :sound(proposal) => <Effect proposal={proposal}/>
     }
+    <p>
+      <a href={screens.link_to(:products)}>"See what the applied text does to every product"</a>
+    </p>
     <Notation/>
   </aside>
 }

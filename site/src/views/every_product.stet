@@ -1,0 +1,102 @@
+// What the applied text does to every product, whatever is ticked.
+import extra/data_table
+import ../reports/survey { ClassRow, ClauseList, Fact, Item, Part }
+import ../state/document
+import ../state/overview
+import ../state/screens
+import ./editor
+
+pub view EveryProduct() {
+  <header>
+    <hgroup class="headline">
+      <h2>"Every product"</h2>
+      <p>"This is about the applied text, whatever is ticked. {survey.explanation}"</p>
+    </hgroup>
+    if document.is_amended { <span class="badge warning">"Amended by you"</span> }
+  </header>
+  if editor.has_other_text {
+    <p class="alert warning" id="unapplied">
+      <span>
+        "The editor holds a different text, which isn't counted here until it's applied. "
+        <a href={screens.link_to(:amend)}>"Open the editor"</a>
+      </span>
+    </p>
+  }
+  <div id="progress" role="status">
+    match overview.progress {
+      :working => <p class="empty"><span class="spinner"></span>"Working through every product…"</p>
+      :failed => <p class="alert danger">
+        <span>
+          "The part of the page that counts products couldn't be loaded. "
+          <button class="link" on.click={overview.try_again()}>"Try again"</button>
+        </span>
+      </p>
+      :done(_) => <p class="sr-only">"The figures are ready."</p>
+    }
+  </div>
+  if overview.progress is :done(found) {
+    <div class="parts">
+      for part in found.parts key part.title { <SurveyPart part={part}/> }
+    </div>
+  }
+}
+
+view SurveyPart(part: Part) {
+  <section class="sheet" aria-label={part.title}>
+    <h3>{part.title}</h3>
+    <p class="lead">{part.lead}</p>
+    if part.remark is some(remark) { <p class="muted">{remark}</p> }
+    if not part.classes.is_empty() { <ClassTable rows={part.classes}/> }
+    for list in part.lists key list.title { <Clauses list={list}/> }
+  </section>
+}
+
+view ClassTable(rows: List<ClassRow>) {
+  live columns = [
+    data_table.column("class", "Class", sortable: false, width: 90),
+    data_table.column("gaining", "Gain an obligation", sortable: false, width: 88, numeric: true),
+    data_table.column("losing", "Lose an obligation", sortable: false, width: 88, numeric: true),
+  ]
+  live table = data_table.table(rows, row => row.id, @columns, is_paged: false)
+
+  <data_table.Table
+    table={@table}
+    label="Products that gain or lose an obligation"
+    cards={false}
+    style.max-width="30rem"
+  />
+}
+
+view Clauses(list: ClauseList) {
+  <h4>{list.title}</h4>
+  if list.items.is_empty() {
+    <p class="muted">{list.if_empty}</p>
+  } else {
+    <ul aria-label={list.title}>
+      for i, item in list.items key i { <Clause item={item}/> }
+    </ul>
+  }
+}
+
+view Clause(item: Item) {
+  <li>
+    <p class="name">
+      <b>{item.number}</b>
+      if item.mark is some(mark) { " " <span class="badge warning">{mark}</span> }
+    </p>
+    if item.earlier_words is some(earlier) {
+      <p class="words earlier"><small>"Original: "</small>{earlier}</p>
+      <p class="words"><small>"Amended: "</small>{item.words}</p>
+    } else {
+      <p class="words">{item.words}</p>
+    }
+    for fact in item.facts key fact.text { <Figure fact={fact}/> }
+  </li>
+}
+
+view Figure(fact: Fact) {
+  <p class="fact">
+    {fact.text}
+    if fact.simplest is some(simplest) { " Simplest: {simplest.name}" }
+  </p>
+}

@@ -1,0 +1,119 @@
+import json
+import test_tabs { BrowserTab, css, open_tab, wait }
+import ../draft/bundled
+import ../samples { fans_source, with_pointer, with_spare_features }
+
+with test_tabs
+
+const working = "Working through every product…"
+
+// The screen, once it has worked through a text that was typed and applied.
+fn open_with(source: Str) -> BrowserTab {
+  tab = open_tab("/?view=products")
+  for key in ["typed-draft", "applied-draft"] { tab.store(:local, key, json.encode(source)) }
+  wait(1s)
+  tab
+}
+
+fn leads(tab: BrowserTab) -> List<Text> { tab.texts(css(".lead")) }
+
+test "with no amendment there are only loose ends, whatever is ticked" {
+  tab = open_tab("/?{each("", "class=hub&with=mains,camera")}")
+  tab.click("Every product")
+  wait(1s)
+  tab.reload()
+  wait(1s)
+  expect tab.texts(css("h3")) == ["Loose ends"] and leads(tab) == ["These cover 163,840 products."]
+  expect tab.texts(css(".name")) == ["A.7.1", "A.7.2", "A.8.1", "A.8.2", "14.3.3"]
+  expect tab.texts(css(".fact"))[3..] == [
+    "At most a recommendation.",
+    "Its reference to 14.1.1 leads nowhere, for 8,192 products. Simplest: Simple sensor + Replaceable battery + Rechargeable battery",
+  ]
+}
+
+test "an amendment is counted once it's applied, and until then the screen says that it isn't" {
+  set_time_limit(120s)
+  link = "See what the applied text does to every product"
+  tab = open_tab("/?view=amend")
+  tab.type("The draft's text", "")
+  tab.paste("The draft's text", with_pointer())
+  tab.click(link)
+  wait(1s)
+  expect tab.texts(css("h3")) == ["Loose ends"] and tab.count(css("#unapplied")) == 1
+  tab.click("Open the editor")
+  tab.click("Apply to the page")
+  tab.click(link)
+  expect tab.is_visible(working) and leads(tab).is_empty()
+  wait(1s)
+  expect not tab.is_visible(working) and tab.count(css("#unapplied")) == 0
+  expect leads(tab)[0] == "Verdicts change for 2,048 of 163,840 products."
+  expect tab.texts(css("tbody tr")) == [
+    "Simple sensor 0 512",
+    "Lamp or switch 0 512",
+    "Lock or valve 0 512",
+    "Appliance 0 512",
+    "Hub 0 0",
+  ]
+  expect tab.texts(css(".name"))[..6] == ["6.4.2", "9.1.1", "9.1.2", "9.1.3", "9.1.4", "A.7.1"]
+  expect tab.texts(css("[aria-label='Changed clauses'] > :first-child p"))[1..] == [
+    "Original: The service shall treat all that it learns of a home as personal data, under 9.1, 9.2 and 9.3.",
+    "Amended: The service shall treat all that it learns of a home as personal data, under see 9.1, 9.2 and 9.3.",
+    "Reworded, for 81,920 products. Simplest: Simple sensor + Cloud service",
+  ]
+}
+
+test "texts that another tab applies in a hurry never show each other's figures" {
+  tab = open_with(with_pointer())
+  tab.store(:local, "applied-draft", json.encode(with_spare_features(fans_source, 1)))
+  expect tab.is_visible(working) and leads(tab).is_empty()
+  wait(5ms)
+  tab.store(:local, "applied-draft", json.encode(fans_source))
+  always(() => leads(tab).is_empty() or leads(tab)[1] == "These cover 8 products.", () => wait(1s))
+  expect leads(tab)
+    == ["With no class in common, there's nothing to compare.", "These cover 8 products."]
+}
+
+test "the other screens can be used meanwhile, and the figures are kept for a return" {
+  tab = open_tab("/")
+  tab.click("Every product")
+  expect tab.is_visible(working)
+  tab.click("Shortlist")
+  expect tab.is_visible("53 obligations")
+  tab.click("Every product")
+  wait(1s)
+  tab.click("Shortlist")
+  tab.click("Every product")
+  expect leads(tab) == ["These cover 163,840 products."]
+}
+
+test "new loose ends and deleted clauses are marked, and an empty list says so" {
+  tab = open_with(bundled.source.replace("5.4.5 The product shall", "NOTE The product shall"))
+  expect tab.texts(css(".name:has(.badge)")) == ["5.4.5 Deleted", "A.5.4.1 New", "A.5.4.2 New"]
+  expect open_with("{bundled.source}\nclass toy | Toy | Is played with")
+      .texts(css("section .muted"))
+    == ["Not compared: Toy (added).", "No clause is reworded or changes its verdict."]
+}
+
+test "with too many products there are no figures, and the other screens work" {
+  set_time_limit(120s)
+  tab = open_with(with_spare_features(fans_source, each(17, 70)))
+  expect leads(tab)[1].contains("too many") and tab.count(css("section li")) == 0
+  tab.click("Shortlist")
+  tab.click("Fan")
+  expect tab.is_visible("3 obligations") and tab.is_visible("Fan + Radio link")
+}
+
+test "a text that's been set aside isn't counted" {
+  tab = open_with("nonsense")
+  expect leads(tab) == ["These cover 163,840 products."]
+  expect tab.count(css("#set-aside, #unapplied")) == 2
+}
+
+test "on a phone, no figure is cut off" {
+  tab = open_with(with_pointer())
+  tab.resize(each(320, 360), 740)
+  expect not tab.overflows_horizontally(css("html"))
+  part = tab.bounding_boxes(css("section"))[0]
+  cells = tab.bounding_boxes(css("td"))
+  expect cells.size == 15 and cells.all(cell => cell.x + cell.width <= part.x + part.width)
+}
