@@ -2,6 +2,7 @@
 // is in the address, so that it can be linked to.
 import browser
 import router
+import ../rules/product { Product }
 import ./document
 
 pub live number: Text = router.query("clause") else ""
@@ -26,6 +27,28 @@ pub fn select(at: Size, click: PointerEvent, from: HtmlName?) {
   @openers[picked] = if from is some(id) { Opener { id, picked, was_keyboard } } else { @opener }
   if @selected != at { show(picked) }
   if was_keyboard { Window.focus("reasons-title") }
+}
+
+// The shortlist of a product, less any feature that the draft lacks, with a clause's reasons open
+// if the draft has that clause.
+pub fn link_to(product: Product, clause_number: Str) -> Href {
+  standard = document.standard
+  features = standard.preface.features.map(it => it.id).filter(id => product.features.has(id))
+  is_clause = standard.find(clause_number) is some(at) and standard.entries[at].is_clause()
+  "?class={product.class}&with={features.join(",")}&clause={if is_clause { clause_number } else { "" }}"
+}
+
+// Goes there now, and not after the click as a link would, so that the focus can follow. The link
+// is on another screen, so the reasons close to their own row.
+pub action follow_link(product: Product, picked: Text, was_keyboard: Bool) {
+  restart if running
+
+  @openers[picked] = Opener { id: row_id(picked), picked, was_keyboard }
+  router.push(link_to(product, picked))
+  await next_draw()
+  if was_keyboard and browser.document.get_element_by_id("reasons-title") is some(title) {
+    title.focus()
+  }
 }
 
 // Enter and the space bar click a button too.

@@ -1,9 +1,11 @@
 // What the applied text does to every product, whatever is ticked.
+import router
 import extra/data_table
 import ../reports/survey { ClassRow, ClauseList, Fact, Item, Part }
 import ../state/document
 import ../state/overview
 import ../state/screens
+import ../state/selection
 import ./editor
 
 pub view EveryProduct() {
@@ -35,19 +37,31 @@ pub view EveryProduct() {
     }
   </div>
   if overview.progress is :done(found) {
-    <div class="parts">
-      for part in found.parts key part.title { <SurveyPart part={part}/> }
-    </div>
+    <Parts parts={found.parts}/>
   }
 }
 
-view SurveyPart(part: Part) {
+// The link that was last followed from here.
+var followed: HtmlName? = none
+
+view Parts(parts: [Part]) {
+  task come_back {
+    if router.arrival is :back_forward and @followed is some(id) { Window.focus(id) }
+    @followed = none
+  }
+
+  <div class="parts">
+    for i, part in parts key i { <SurveyPart part={part} id="simplest-{i}"/> }
+  </div>
+}
+
+view SurveyPart(part: Part, id: HtmlName) {
   <section class="sheet" aria-label={part.title}>
     <h3>{part.title}</h3>
     <p class="lead">{part.lead}</p>
     if part.remark is some(remark) { <p class="muted">{remark}</p> }
     if not part.classes.is_empty() { <ClassTable rows={part.classes}/> }
-    for list in part.lists key list.title { <Clauses list={list}/> }
+    for i, list in part.lists key i { <Clauses list={list} id="{id}-{i}"/> }
   </section>
 }
 
@@ -67,18 +81,18 @@ view ClassTable(rows: List<ClassRow>) {
   />
 }
 
-view Clauses(list: ClauseList) {
+view Clauses(list: ClauseList, id: HtmlName) {
   <h4>{list.title}</h4>
   if list.items.is_empty() {
     <p class="muted">{list.if_empty}</p>
   } else {
     <ul aria-label={list.title}>
-      for i, item in list.items key i { <Clause item={item}/> }
+      for i, item in list.items key i { <Clause item={item} id="{id}-{i}"/> }
     </ul>
   }
 }
 
-view Clause(item: Item) {
+view Clause(item: Item, id: HtmlName) {
   <li>
     <p class="name">
       <b>{item.number}</b>
@@ -90,13 +104,30 @@ view Clause(item: Item) {
     } else {
       <p class="words">{item.words}</p>
     }
-    for fact in item.facts key fact.text { <Figure fact={fact}/> }
+    for i, fact in item.facts key i {
+      <Figure number={item.number} fact={fact} id="{id}-{i}"/>
+    }
   </li>
 }
 
-view Figure(fact: Fact) {
+view Figure(number: Text, fact: Fact, id: HtmlName) {
   <p class="fact">
     {fact.text}
-    if fact.simplest is some(simplest) { " Simplest: {simplest.name}" }
+    if fact.simplest is some(simplest) {
+      " Simplest: "
+      <a
+        id={id}
+        href={selection.link_to(simplest.product, number)}
+        on.click={
+          // With these keys the browser opens it elsewhere.
+          if event.ctrl or event.meta or event.shift or event.alt { return }
+          event.prevent_default()
+          @followed = id
+          selection.follow_link(simplest.product, number, selection.is_keyboard(event))
+        }
+      >
+        {simplest.name}
+      </a>
+    }
   </p>
 }

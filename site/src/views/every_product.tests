@@ -117,3 +117,52 @@ test "on a phone, no figure is cut off" {
   cells = tab.bounding_boxes(css("td"))
   expect cells.size == 15 and cells.all(cell => cell.x + cell.width <= part.x + part.width)
 }
+
+const both_batteries = "Simple sensor + Replaceable battery + Rechargeable battery"
+
+test "picking a simplest product chooses it and opens its clause's reasons, and Back returns" {
+  set_time_limit(120s)
+  tab = open_tab("/?view=products&class=hub&with=mains&clause=2.1.1")
+  tab.resize(each(1440, 360), 740)
+  wait(1s)
+  tab.click(both_batteries)
+  expect tab.texts(css(".headline p")) == [both_batteries] and tab.is_visible("Clause 14.3.3")
+  expect tab.texts(css("nav [aria-current]")) == ["Shortlist"]
+  tab.back()
+  expect leads(tab) == ["These cover 163,840 products."] and tab.count(css("dialog")) == 0
+}
+
+fn simplest_of(tab: BrowserTab, name: Str) -> Text {
+  at = tab.texts(css(".name")).find(name) else panic("the clause should be listed")
+  css("[aria-label='Changed clauses'] > :nth-child({at + 1}) a")
+}
+
+test "a dropped feature isn't ticked, and a deleted clause has no reasons to open" {
+  set_time_limit(120s)
+
+  // Either the section has gone, or the clause's number has become a heading's.
+  heading = each("", "# 11.2 Displays\n# 11.2.1 Contrast\n")
+  tab = open_with(samples.without_displays().replace("# 11.3 ", "{heading}# 11.3 "))
+  tab.visit("/?view=products&clause=2.1.1")
+  wait(1s)
+  tab.click(simplest_of(tab, "11.2.1 Deleted"))
+  expect tab.texts(css(".headline p")) == ["Simple sensor, with no optional features"]
+  expect not tab.address().contains("display") and not tab.is_visible("Close the reasons")
+  tab.back()
+  tab.click(simplest_of(tab, "A.3.2.1"))
+  expect tab.is_visible("Clause A.3.2.1") and tab.is_visible("Close the reasons")
+}
+
+test "the keyboard goes to the reasons, then to their clause, and Back returns it to its place" {
+  set_time_limit(120s)
+  tab = open_with(with_pointer())
+  tab.resize(each(1440, 900, 360), 600)
+  tab.press_in(both_batteries, "enter")
+  expect tab.is_focused(css("#reasons h2")) and tab.is_visible("Clause 14.3.3")
+  tab.back()
+  box = tab.bounding_box(both_batteries)
+  expect tab.is_focused(both_batteries) and box.y >= 0 and box.y + box.height <= 600
+  tab.press("enter")
+  tab.press("escape")
+  expect tab.is_focused("Reasons for 14.3.3")
+}
