@@ -62,7 +62,7 @@ fn as_paragraph(text: Str) -> Text {
 }
 
 // Keeps Markdown from taking a draft's words for markup.
-fn escaped(text: Str) -> Text {
+pub fn escaped(text: Str) -> Text {
   var safe = ""
   for letter in text.chars {
     if letter is '\\' | '*' | '_' | '`' | '<' | '[' | '~' | '&' { safe.push('\\') }

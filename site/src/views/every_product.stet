@@ -1,12 +1,21 @@
 // What the applied text does to every product, whatever is ticked.
+import browser
+import icons { Icon }
 import router
 import extra/data_table
+import ../reports/circular
 import ../reports/survey { ClassRow, ClauseList, Fact, Item, Part }
 import ../state/document
 import ../state/overview
 import ../state/screens
 import ../state/selection
 import ./editor
+
+fn download() {
+  :done(found) = overview.progress else return
+  name = if document.is_amended { "amended-report" } else { "report" }
+  Files.download(File([circular.as_markdown(found)], "{name}-every-product.md"))
+}
 
 pub view EveryProduct() {
   <header>
@@ -15,6 +24,9 @@ pub view EveryProduct() {
       <p>"This is about the applied text, whatever is ticked. {survey.explanation}"</p>
     </hgroup>
     if document.is_amended { <span class="badge warning">"Amended by you"</span> }
+    <button class="primary" disabled={overview.progress is not :done(_)} on.click={download()}>
+      <Icon name={icons.download}/>"Download report"
+    </button>
   </header>
   if editor.has_other_text {
     <p class="alert warning" id="unapplied">

@@ -166,3 +166,22 @@ test "the keyboard goes to the reasons, then to their clause, and Back returns i
   tab.press("escape")
   expect tab.is_focused("Reasons for 14.3.3")
 }
+
+test "the report has all that the screen has and no tick box, and waits for the latest text" {
+  tab = open_with(bundled.source)
+  tab.store(:local, "applied-draft", json.encode(with_pointer()))
+  expect tab.is_disabled("Download report")
+  wait(1s)
+  tab.press_in("Download report", "enter")
+  [file] = tab.downloads() else panic("there should be one file")
+  report = file.text()
+  expect file.name == "amended-report-every-product.md" and not report.contains("[ ]")
+  expect report.starts_with("# Report on every product for HD 4120 (amended): Small electronic")
+  expect report.contains("| Appliance | 0 | 512 |\n| Hub | 0 | 0 |")
+  var rest = report[..]
+  for shown in tab.texts(css("section :is(h3, h4, p)")) {
+    rest = rest.cut_text(shown).1 else panic("the report should have “{shown}” next")
+  }
+
+  expect rest == "\n"
+}
