@@ -19,8 +19,17 @@ pub fn shared_by(original: Preface, amended: Preface) -> Preface {
 
 // How many products there are, or none if that's too many.
 pub fn size(preface: Preface) -> Int? {
+  spec total = preface.classes.size * Int(2).power(preface.features.size)
+  claim if result is some(count) {
+    count == total and count <= 1_000_000
+  } else {
+    total > 1_000_000
+  }
+
   var count: Int = preface.classes.size
-  for _ in preface.features {
+  for done in 0..preface.features.size {
+    invariant count == preface.classes.size * Int(2).power(done)
+
     if count > max_products { return none }
     count *= 2
   }
