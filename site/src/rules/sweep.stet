@@ -140,13 +140,7 @@ fn unfit_for(entry: Entry, batch: Batch) -> BitSet {
   }
 
   var unfit = BitSet()
-  for i, ids in entry.conditions {
-    invariant every lane in 0..batch.size {
-      unfit.has(lane) == any done in entry.conditions[..i] {
-        every id in done { not is_chosen(batch.product(lane), id) }
-      }
-    }
-
+  for ids in entry.conditions {
     var having_none = batch.all()
     for j, id in ids {
       invariant every lane in 0..batch.size {
@@ -168,13 +162,7 @@ fn let_off_by(entry: Entry, batch: Batch) -> BitSet {
   }
 
   var let_off = BitSet()
-  for i, ids in entry.exceptions {
-    invariant every lane in 0..batch.size {
-      let_off.has(lane) == any done in entry.exceptions[..i] {
-        every id in done { is_chosen(batch.product(lane), id) }
-      }
-    }
-
+  for ids in entry.exceptions {
     var having_all = batch.all()
     for j, id in ids {
       invariant every lane in 0..batch.size {
@@ -244,8 +232,6 @@ fn reach(
     spec room_before = room(reached, batch.size)
     round = replace(edit grown, Set()).keys()
     for i, from in round {
-      invariant are_justified(standard, batch, force, reached)
-        and has_starts(standard, batch, force, reached)
       invariant every at in grown { at < reached.size }
       invariant every at in 0..reached.size {
         grown.has(at) or round[i..].has(at) or is_spread(standard, batch, force, reached, at)
