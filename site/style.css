@@ -16,7 +16,7 @@
   --chip: light-dark(#efe9db, #37332c);
 }
 
-body { background: var(--desk); }
+body { min-height: 100dvh; background: var(--desk); }
 h1, h2, h3, h4 { font-family: var(--font-heading); letter-spacing: 0; }
 
 .page { display: grid; grid-template-columns: 19.5rem minmax(0, 1fr); align-items: start; }
@@ -71,7 +71,8 @@ main > header { display: flex; flex-wrap: wrap; align-items: center; gap: 0.6rem
 @media (max-width: 50rem) {
   .page { grid-template-columns: minmax(0, 1fr); }
   .masthead, main { padding-inline: 0.75rem; }
-  .masthead a { padding-inline: 0.4rem; font-size: 0.85rem; }
+  .masthead nav { gap: 0; }
+  .masthead a { padding-inline: 0.35rem; font-size: 0.82rem; }
   .headline { flex-basis: 100%; }
   .headline h2 { font-size: 1.4rem; }
 }

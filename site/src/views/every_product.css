@@ -4,7 +4,11 @@ h3 { margin: 0; font-size: 1.45rem; }
 h4 { margin: 0.7rem 0 0; font-size: 1.1rem; }
 p { margin: 0; }
 .lead { font: 1.15rem/1.35 var(--font-heading); }
+section :global(:is(table, thead, tbody, tr, th, td, div)) { background: none; }
 section :global(:is(th, th *, td)) { white-space: normal; }
+/* The columns' own widths are only the least that a phone needs. */
+section :global(:is(col, th)) { width: 33% !important; }
+.spinner { margin-right: 0.5rem; vertical-align: middle; }
 
 ul { margin: 0; padding: 0; list-style: none; }
 li { display: grid; grid-template-columns: 5rem minmax(0, 1fr); gap: 0.25rem 0.5rem; margin: 0; padding: 0.6rem 0; border-top: 1px solid var(--border); }
