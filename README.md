@@ -9,6 +9,8 @@ does. Its draft, HD 4120, is made up and has 334 clauses. It runs in the browser
 - **Export checklist** gives the whole shortlist as Markdown, or as CSV for a spreadsheet.
 - **Read the draft** shows all of it, with what doesn't apply faded.
 - **Amend** lets you edit the draft, or paste your own, and see what changes for your product.
+- **Every product** shows what the applied amendment changes for all products, and the draft's loose
+  ends. **Download report** gives that as Markdown.
 
 Your choices are in the address, so a link shares them. Amendments stay in your browser, and don't
 travel with a link. The editor can always go back to the text that you last applied. If that can't be
@@ -63,13 +65,14 @@ The brief leaves this open, so these are the page's own rules.
 
 The screen is about the applied text, whatever is ticked, and says so if the editor holds another.
 Every list, count and simplest product is what you'd get by choosing each product in turn and reading
-its shortlist. Nothing is sampled.
+its shortlist. Nothing is sampled. It leaves out the chooser and the map, which are about one product.
 
 1. A product is one class with any set of features. The **simplest** of several has the fewest
    features, then the earliest class, then the earliest first feature, second feature and so on. The
    order is the applied text's, then the original's for what's been dropped.
 2. Picking a simplest product chooses it, less any dropped feature, and opens the clause's reasons in
-   the shortlist if the clause still exists. Back returns to the screen.
+   the shortlist if the clause still exists. They close to the clause's row there. Back returns to the
+   screen, with the focus on what was picked.
 3. An amendment is compared with the original for the classes that both have, with the features of
    either. Classes and features are matched by id, and clauses by number. With no class in common
    there's nothing to compare.
@@ -91,6 +94,10 @@ its shortlist. Nothing is sampled.
    nothing to compare.
 8. A part with over a million products says that there are too many, and gives no figures. Each part
    is judged by itself.
+
+The counting runs in a worker, as Wasm, which is fetched when the screen is first opened. If that
+fails, the screen says so and offers to try again. Timed by hand in Chromium, an amended HD 4120 with
+917,504 products takes under a second, and 20,000 clauses with 524,288 products take about six.
 
 ## What's proved
 
@@ -163,6 +170,20 @@ sentences are made from.
 - A feature that's offered under “What would change that” gives the verdict that it promises.
 - The verdict that's worked out for each clause, for the tabs and the map, is the shortlist's.
 
+### Every product
+
+Products are judged in batches. These hold for any draft that has been read in, and any batch. The
+claims are in rules/sweep.stet, batch.stet and lineup.stet. Making the batches, adding up their
+answers and picking the simplest product are only tested.
+
+- Each product in a batch gets just the verdict on each clause that its own shortlist gives, once the
+  features that the text lacks are unticked.
+- A reference is said to lead nowhere for exactly the products of rule 6 under “What ‘Every product’
+  counts”, and its target is never on such a product's shortlist.
+- Judging a batch always ends, whatever circles the references make.
+- The number of products is the classes times the sets of features, and it's refused exactly when
+  that's over a million.
+
 ## What's only tested
 
 On generated drafts, which are full of circles:
@@ -176,6 +197,8 @@ On generated drafts, which are full of circles:
 - That the features offered to change a verdict are just those that would.
 - That both checklists have just the shortlist, and that the lists' sections lose no clause.
 - That no text makes the parser panic.
+- That the lists, counts and simplest products of Every product match slow models, which choose each
+  product in turn and read its shortlist. The amendments reorder, add and drop choices too.
 
 On wordings that are built from lists of parts:
 
@@ -190,6 +213,8 @@ On fixed cases:
 - The parser's other refusals under “Writing a draft”, such as “only”, “has to”, “such as [A.1]” and
   “…ensures that no product may”, and the ordinary wordings that it has to accept.
 - That the circle shown is a shortest one.
+- That the batches have each product once, from the simplest on, for up to ten features.
+- Every product's figures for amendments to HD 4120, its marks on new loose ends, and its report.
 - The map, the search box, the address, amendments, the focus, and all that the page draws.
 
 ## What's checked as it runs
@@ -247,9 +272,9 @@ where a person would see that it's harmless:
 
 ## The code
 
-In site/src, rules/ has the search and its grounds, draft/ has the text and its parser, and reports/
-turns results into words, lists and shapes. None of those has a var or a view. state/ has what the
-page remembers and derives, and views/ draws it.
+In site/src, rules/ has the search, its grounds and the sweep over many products, draft/ has the text
+and its parser, and reports/ turns results into words, lists and shapes. None of those has a var or a
+view. state/ has what the page remembers and derives, and views/ draws it.
 
 The page uses Stet's look, icons, tabs, menus, dialog, toasts, tooltips, tree_view, code_view and
 data_table. It leaves these parts:
@@ -257,5 +282,6 @@ data_table. It leaves these parts:
 - **panes,** since the page scrolls as one document, and its columns become sheets on a phone.
 - **zoomable,** since the map is a thin strip that fits a desktop and only needs to slide on a phone.
 - **diff_view,** since what matters in an amendment is which verdicts change, and a table shows that.
+  Every product gives both wordings of a clause whole, as its report does, where diff_view merges them.
 - **combobox and MultiSelect,** since every unticked feature has to stay in sight with its count.
 - **shortcuts,** since the page has no commands that need keys of their own.
