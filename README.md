@@ -173,8 +173,8 @@ sentences are made from.
 ### Every product
 
 Products are judged in batches. These hold for any draft that has been read in, and any batch. The
-claims are in rules/sweep.stet, batch.stet and lineup.stet. Making the batches, adding up their
-answers and picking the simplest product are only tested.
+claims are in rules/sweep.stet, batch.stet and lineup.stet. Making the batches, and all that's
+done with their answers, such as comparing, counting and finding the simplest, is only tested.
 
 - Each product in a batch gets just the verdict on each clause that its own shortlist gives, once the
   features that the text lacks are unticked.
