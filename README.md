@@ -61,6 +61,30 @@ The brief leaves this open, so these are the page's own rules.
 8. Any reference that's accepted in a clause brings in its target, whatever the words around it say.
    So “It shall be blue and is exempt from [A.1]” brings A.1 in.
 
+## How a checklist is ordered
+
+A lab works down a checklist, so a test's steps come under the clause that calls for it. The screens
+keep the draft's order.
+
+1. Obligations come first, then recommendations, then permissions.
+2. A **step** is a clause that's “only by reference”, or stands under a heading that is, however far
+   up. A listed clause **calls for** a listed step if both have the same verdict, and the clause
+   refers to the step, or to a heading from which a chain can come down to it for this product. A
+   pointer calls for nothing.
+3. Straight after each clause and its line of reasons come the steps that it calls for, in the
+   draft's order. A step that calls for further steps has those straight after it, in the same way.
+4. Everything else stays under its verdict, in the draft's order. That includes a step that nothing
+   calls for, such as a permission within a test that's an obligation.
+5. No clause appears twice, as the brief requires. That leaves two cases, and these are the page's
+   own rules for them.
+   - A step that several clauses call for goes under the one that comes first in the checklist. So
+     the conditions that many tests share are listed with the first of them. The step's reasons are
+     still its shortlist's, and may run through another of those clauses.
+   - Steps may call for one another in a circle, or a step for itself. If no clause outside the
+     circle calls for any of them, the first in the draft keeps its place, with the rest under it.
+6. In Markdown, a step and its line of reasons are indented two spaces more than the clause that it's
+   under. The spreadsheet has the same order, and its last column, “Step of”, names that clause.
+
 ## What “Every product” counts
 
 The screen is about the applied text, whatever is ticked, and says so if the editor holds another.
