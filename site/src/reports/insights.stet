@@ -1,23 +1,12 @@
 // What a committee would want to know beyond a clause's one chain.
 import ../rules/chains
 import ../rules/grounds
-import ../rules/meaning { applies, is_step }
+import ../rules/meaning { applies, comes_down, is_step }
 import ../rules/product { Product }
 import ../rules/search { Graph }
 import ../rules/shortlist { Finding }
 import ../rules/standard { Feature, Standard }
 import ./listing { Verdict, is_verdict }
-
-// Whether a chain that has come to the entrance can go down from there, through headings alone.
-spec fn comes_down(standard: Standard, product: Product, entrance: Size, at: Size) -> Bool {
-  require at < standard.entries.size
-  decreases at
-
-  at == entrance
-    or (standard.entries[at].parent is some(parent)
-      and is_step(standard, product, parent, at)
-      and comes_down(standard, product, entrance, parent))
-}
 
 // The listed clauses, off this one's chain, whose references would also bring it in.
 pub fn other_referrers(
@@ -38,18 +27,7 @@ pub fn other_referrers(
   }
 
   links = chains.open_links(standard, product)
-  var entrances: List<Size> = [subject.at], top = subject.at
-  while standard.entries[top].parent is some(parent) and links[parent].has(top) {
-    invariant top < standard.entries.size and entrances.has(top)
-    invariant every at: Size {
-      comes_down(standard, product, at, subject.at)
-        == (entrances.has(at) or comes_down(standard, product, at, top))
-    }
-
-    entrances.push(parent)
-    top = parent
-  }
-
+  entrances = chains.entrances(standard, product, links, subject.at)
   findings.map(finding => finding.at).filter(at => {
     not subject.chain.has(at)
       and standard.entries[at].references.any(to => entrances.has(to) and links[at].has(to))

@@ -1,6 +1,6 @@
 // Finds the chains of reasons of one force, by putting the question to the search as a graph.
 import ./meaning {
-  applies, carries, is_chain, is_excepted, is_followed_through, is_step, meets_conditions,
+  applies, carries, comes_down, is_chain, is_excepted, is_followed_through, is_step, meets_conditions,
 }
 import ./product { Product }
 import ./search { Graph }
@@ -83,6 +83,27 @@ pub fn open_links(standard: Standard, product: Product) -> List<List<Size>> {
     entry = standard.entries[to]
     entry.covers(product) or (entry.kind is :heading and standard.entries[from].references.has(to))
   }))
+}
+
+// An entry, and each heading from which a chain can come down to it.
+pub fn entrances(standard: Standard, product: Product, links: [List<Size>], at: Size) -> List<Size> {
+  proved require are_open_links(standard, product, links)
+  require at < standard.entries.size
+  claim every entrance: Size { result.has(entrance) == comes_down(standard, product, entrance, at) }
+
+  var found: List<Size> = [at], top = at
+  while standard.entries[top].parent is some(parent) and links[parent].has(top) {
+    invariant top < standard.entries.size and found.has(top)
+    invariant every entrance: Size {
+      comes_down(standard, product, entrance, at)
+        == (found.has(entrance) or comes_down(standard, product, entrance, top))
+    }
+
+    found.push(parent)
+    top = parent
+  }
+
+  found
 }
 
 fn starting_sections(standard: Standard, product: Product) -> List<Size> {

@@ -72,6 +72,17 @@ pub spec fn has_referrer(standard: Standard, product: Product, at: Size) -> Bool
   }
 }
 
+// Whether a chain that has come to the entrance can go down from there, through headings alone.
+pub spec fn comes_down(standard: Standard, product: Product, entrance: Size, at: Size) -> Bool {
+  require at < standard.entries.size
+  decreases at
+
+  at == entrance
+    or (standard.entries[at].parent is some(parent)
+      and is_step(standard, product, parent, at)
+      and comes_down(standard, product, entrance, parent))
+}
+
 // Whether an entry is this section, or stands somewhere under it.
 pub spec fn is_within(standard: Standard, at: Size, section: Size) -> Bool {
   require at < standard.entries.size
