@@ -113,6 +113,35 @@ pub const fans_source = """
   A.3 It shall pass [A.2].
   """
 
+// Its tests have steps, and one of those has a step of its own.
+pub const drops_source = """
+  draft T 2 | Lamps
+  class lamp | Lamp | Gives light
+  feature outdoor | Outdoor use | Use
+  feature radio | Radio link | Use
+  # 1 General
+  1.1 It shall pass [A.3] and [A.1].
+  1.2 It shall meet [2.1], and be marked ([see A.1]).
+  1.3 It should pass [A.2].
+    if radio
+  1.4 It shall be packed.
+  # 2 Noise
+    if radio
+  2.1 It shall be quiet.
+  # A Tests
+    only by reference
+  # A.1 Drop
+  A.1.1 It shall be dropped on the floor of [A.4].
+  A.1.2 It shall be dropped wet.
+    if outdoor
+  A.1.3 Afterward, it shall work.
+  A.1.4 It may be scratched.
+  # A.2 Range
+  A.2.1 It shall be heard at 10 m.
+  A.3 It shall be rubbed.
+  A.4 The floor shall be concrete.
+  """
+
 // No condition names these features.
 pub fn with_spare_features(source: Str, count: Int) -> Text {
   source + List.filled_by(count, i => "\nfeature spare-{i} | Spare {i} | Spares").join("")
