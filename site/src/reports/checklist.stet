@@ -1,6 +1,7 @@
 // Writes a shortlist out as a checklist.
 import csv
 import ../draft/wording
+import ../rules/ordering
 import ../rules/product { Product }
 import ../rules/shortlist { Finding }
 import ../rules/standard { Force, Standard }
@@ -13,12 +14,13 @@ pub fn as_markdown(standard: Standard, product: Product, is_amended: Bool = fals
   text.add("Product: {escaped(reasons.describe(standard, product))}\n\n")
   text.add("In a chain of reasons, › goes down through a heading, and → follows a reference.\n")
   for force in Force.all {
-    items = findings.filter(finding => finding.force == force)
-    text.add("\n## {listing.verdict_for(force).title} ({items.size})\n\n")
-    for finding in items {
-      entry = standard.entries[finding.at]
-      text.add("- [ ] **{entry.number}** {escaped(wording.plain(entry.text))}\n")
-      text.add("  - {as_paragraph(why(standard, product, finding))}\n")
+    rows = ordering.rows(standard, product, findings, force)
+    text.add("\n## {listing.verdict_for(force).title} ({rows.size})\n\n")
+    for row in rows {
+      entry = standard.entries[row.finding.at]
+      indent = "  ".repeat(row.depth)
+      text.add("{indent}- [ ] **{entry.number}** {escaped(wording.plain(entry.text))}\n")
+      text.add("{indent}  - {as_paragraph(why(standard, product, row.finding))}\n")
     }
   }
 
@@ -26,25 +28,31 @@ pub fn as_markdown(standard: Standard, product: Product, is_amended: Bool = fals
 }
 
 pub fn as_csv(standard: Standard, product: Product) -> Text {
+  findings = shortlist.find(standard, product)
   var sheet = csv.Writer.for_people(',')
-  sheet.write_row(["Done", "Clause", "Kind", "Text", "Why it applies", "Evidence"])
-  for finding in shortlist.find(standard, product).sorted_by(it => -it.force.rank) {
-    entry = standard.entries[finding.at]
-    kind = listing.verdict_for(finding.force).label
-
-    // Without the §, a spreadsheet would turn a number such as 2.1.3 into a date.
-    sheet.write_row([
-      "",
-      "§ {entry.number}",
-      kind,
-      wording.plain(entry.text),
-      why(standard, product, finding),
-      "",
-    ])
+  sheet.write_row(["Done", "Clause", "Kind", "Text", "Why it applies", "Evidence", "Step of"])
+  for force in Force.all {
+    rows = ordering.rows(standard, product, findings, force)
+    for row in rows {
+      sheet.write_row([
+        "",
+        clause_cell(standard, row.finding),
+        listing.verdict_for(force).label,
+        wording.plain(standard.entries[row.finding.at].text),
+        why(standard, product, row.finding),
+        "",
+        if row.caller is some(caller) { clause_cell(standard, rows[caller].finding) } else { "" },
+      ])
+    }
   }
 
   // Excel needs this mark to read the file as UTF-8.
   "\u{feff}{sheet.take_text()}"
+}
+
+// Without the §, a spreadsheet would turn a number such as 2.1.3 into a date.
+fn clause_cell(standard: Standard, finding: Finding) -> Text {
+  "§ {standard.entries[finding.at].number}"
 }
 
 fn why(standard: Standard, product: Product, finding: Finding) -> Text {

@@ -1,6 +1,6 @@
 import ../draft/parser
 import ../generated
-import ../samples { lamp, lamps }
+import ../samples { drops_source, lamp, lamps }
 
 test "the Markdown has a box and a chain for each clause" {
   expect as_markdown(lamps(), lamp()) == """
@@ -21,8 +21,8 @@ test "the Markdown has a box and a chain for each clause" {
 
     - [ ] **1.2** It should pass A.1.
       - Lamp: 1 › 1.2
-    - [ ] **A.1** It shall survive a "hard" drop.
-      - Lamp: 1 › 1.2 → A.1. It says “shall”, but is reached through 1.2, which only says “should”.
+      - [ ] **A.1** It shall survive a "hard" drop.
+        - Lamp: 1 › 1.2 → A.1. It says “shall”, but is reached through 1.2, which only says “should”.
 
     ## Permissions (1)
 
@@ -34,12 +34,99 @@ test "the Markdown has a box and a chain for each clause" {
 
 test "the spreadsheet reads back with the obligations first" {
   expect csv.rows(as_csv(lamps(), lamp(["mains"])), ',').map(row => row.join("|")) == [
-    "Done|Clause|Kind|Text|Why it applies|Evidence",
-    "|§ 1.1|Obligation|It shall be marked (see B).|Lamp: 1 › 1.1|",
-    "|§ 4.1|Obligation|It shall pass A.1.|Mains: 4 › 4.1|",
-    `|§ A.1|Obligation|It shall survive a "hard" drop.|Mains: 4 › 4.1 → A.1|`,
-    "|§ 1.2|Recommendation|It should pass A.1.|Lamp: 1 › 1.2|",
-    "|§ 1.3|Permission|It may be blue.|Lamp: 1 › 1.3|",
+    "Done|Clause|Kind|Text|Why it applies|Evidence|Step of",
+    "|§ 1.1|Obligation|It shall be marked (see B).|Lamp: 1 › 1.1||",
+    "|§ 4.1|Obligation|It shall pass A.1.|Mains: 4 › 4.1||",
+    `|§ A.1|Obligation|It shall survive a "hard" drop.|Mains: 4 › 4.1 → A.1||§ 4.1`,
+    "|§ 1.2|Recommendation|It should pass A.1.|Lamp: 1 › 1.2||",
+    "|§ 1.3|Permission|It may be blue.|Lamp: 1 › 1.3||",
+  ]
+}
+
+// The Markdown from its first list on.
+fn lists(source: Str) -> Text {
+  markdown = as_markdown(parser.parse(source), lamp())
+  markdown.cut_text("follows a reference.\n\n").1 else panic("the key should come before the lists")
+}
+
+test "in the Markdown, a step and its reasons are indented under the clause that calls for it" {
+  expect lists(drops_source) == """
+    ## Obligations (8)
+
+    - [ ] **1.1** It shall pass A.3 and A.1.
+      - Lamp: 1 › 1.1
+      - [ ] **A.1.1** It shall be dropped on the floor of A.4.
+        - Lamp: 1 › 1.1 → A.1 › A.1.1
+        - [ ] **A.4** The floor shall be concrete.
+          - Lamp: 1 › 1.1 → A.1 › A.1.1 → A.4
+      - [ ] **A.1.3** Afterward, it shall work.
+        - Lamp: 1 › 1.1 → A.1 › A.1.3
+      - [ ] **A.3** It shall be rubbed.
+        - Lamp: 1 › 1.1 → A.3
+    - [ ] **1.2** It shall meet 2.1, and be marked (see A.1).
+      - Lamp: 1 › 1.2
+    - [ ] **1.4** It shall be packed.
+      - Lamp: 1 › 1.4
+    - [ ] **2.1** It shall be quiet.
+      - Lamp: 1 › 1.2 → 2.1
+
+    ## Recommendations (0)
+
+
+    ## Permissions (1)
+
+    - [ ] **A.1.4** It may be scratched.
+      - Lamp: 1 › 1.1 → A.1 › A.1.4
+
+    """
+}
+
+test "with pointers in place of references, nothing is indented" {
+  expect lists(drops_source.replace("[A.3] and [A.1]", "[see A.3] and [see A.1]")) == """
+    ## Obligations (4)
+
+    - [ ] **1.1** It shall pass see A.3 and see A.1.
+      - Lamp: 1 › 1.1
+    - [ ] **1.2** It shall meet 2.1, and be marked (see A.1).
+      - Lamp: 1 › 1.2
+    - [ ] **1.4** It shall be packed.
+      - Lamp: 1 › 1.4
+    - [ ] **2.1** It shall be quiet.
+      - Lamp: 1 › 1.2 → 2.1
+
+    ## Recommendations (0)
+
+
+    ## Permissions (0)
+
+
+    """
+}
+
+test "a softened step still says why" {
+  expect as_markdown(parser.parse(drops_source), lamp(["radio"])).contains("""
+    ## Recommendations (2)
+
+    - [ ] **1.3** It should pass A.2.
+      - Radio link: 1 › 1.3
+      - [ ] **A.2.1** It shall be heard at 10 m.
+        - Radio link: 1 › 1.3 → A.2 › A.2.1. It says “shall”, but is reached through 1.3, which only says “should”.
+    """)
+}
+
+test "the spreadsheet's last column names the clause that a step is under" {
+  rows = csv.rows(as_csv(parser.parse(drops_source), lamp()), ',')
+  expect rows.map(row => "{row[1]}|{row[6]}") == [
+    "Clause|Step of",
+    "§ 1.1|",
+    "§ A.1.1|§ 1.1",
+    "§ A.4|§ A.1.1",
+    "§ A.1.3|§ 1.1",
+    "§ A.3|§ 1.1",
+    "§ 1.2|",
+    "§ 1.4|",
+    "§ 2.1|",
+    "§ A.1.4|",
   ]
 }
 
@@ -51,25 +138,34 @@ test "in any draft, both checklists have just the shortlist, each clause with it
   findings = shortlist.find(standard, product)
   var expected = List<Text>()
   for force in Force.all {
-    for finding in findings.filter(it => it.force == force) {
-      route = reasons.route(standard, finding.chain)
-      expected.push("{force.name} {standard.entries[finding.at].number} {route}")
+    part = ordering.rows(standard, product, findings, force)
+    expect part.map(row => row.finding).sorted_by(it => it.at)
+      == findings.filter(it => it.force == force)
+    numbers = part.map(row => standard.entries[row.finding.at].number)
+    for i, row in part {
+      route = reasons.route(standard, row.finding.chain)
+      caller = if row.caller is some(above) { "§ {numbers[above]}" } else { "" }
+      expected.push("{force.name} {numbers[i]} {route} ({caller})")
     }
   }
 
   rows = csv.rows(as_csv(standard, product), ',')
   expect rows[1..].map(
-    row => "{row[2].lower_ascii()} {row[1].trim_prefix("§ ")} {route_in(row[4])}"
+    row => "{row[2].lower_ascii()} {row[1].trim_prefix("§ ")} {route_in(row[4])} ({row[6]})"
   ) == expected
 
-  var kind = "", listed = List<Text>()
+  // The Markdown's callers are read from its indentation alone.
+  var kind = "", listed = List<Text>(), callers: List<Text> = [""]
   markdown = as_markdown(standard, product)
   lines = markdown.lines()
   for i, line in lines {
     if line.strip_prefix("## ") is some(title) { kind = title.cut_text("s (").0.lower_ascii() }
-    if line.strip_prefix("- [ ] **") is some(item) {
-      listed.push("{kind} {item.cut('*').0} {route_in(lines[i + 1])}")
-    }
+    (indent, some(item)) = line.cut_text("- [ ] **") else continue
+    (number, depth) = (item.cut('*').0, indent.size / 2)
+    expect indent == "  ".repeat(depth) and lines[i + 1].starts_with("{indent}  - ")
+    listed.push("{kind} {number} {route_in(lines[i + 1])} ({callers[depth]})")
+    callers.truncate(depth + 1)
+    callers.push("§ {number}")
   }
 
   expect listed == expected

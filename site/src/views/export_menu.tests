@@ -10,7 +10,7 @@ test "the copied checklist has the whole shortlist, whatever is being searched f
   tab.click("Copy as Markdown")
   expect tab.is_visible("The checklist is copied.")
   copied = tab.copied() else panic("something should have been copied")
-  expect copied.lines().count(line => line.starts_with("- [ ] ")) == 53 + 32 + 20
+  expect copied.lines().count(line => line.trim().starts_with("- [ ] ")) == 53 + 32 + 20
 }
 
 test "the downloads follow the latest choices" {
@@ -47,4 +47,28 @@ test "both of an alarm's checklists have the section on sounds" {
   rows = csv.rows(sheet.text(), ',').filter(row => row[1].starts_with("§ 11.3."))
   expect rows.map(row => "{row[1]} {row[2]}")
     == ["§ 11.3.1 Obligation", "§ 11.3.2 Obligation", "§ 11.3.3 Recommendation"]
+}
+
+// The pull test calls for the drop too, and several tests call for the conditions of A.1.
+test "each export has the drop straight after the clause that calls for it, and no clause twice" {
+  tab = open_tab("/?class=sensor&with=battery,radio")
+  for format in ["Download as Markdown", "Download for a spreadsheet", "Copy as Markdown"] {
+    tab.click("Export checklist")
+    tab.click(format)
+  }
+
+  [list, sheet] = tab.downloads() else panic("there should be two files")
+  expect tab.copied() == list.text()
+  boxes = list.text().lines().filter_map(line => {
+    (start, rest) = line.cut_text("[ ] **")
+    "{start}{(try rest).cut('*').0}"
+  })
+
+  expect boxes[7..11].join("|") == "- 3.1.2|  - A.2.1|    - A.1.1|    - A.1.2"
+  expect boxes[16..20].join("|") == "- 4.1.2|  - A.3.1.1|  - A.3.1.2|- 4.2.1"
+  rows = csv.rows(sheet.text(), ',')
+  expect rows[17..21].map(row => "{row[1]}|{row[6]}")
+    == ["§ 4.1.2|", "§ A.3.1.1|§ 4.1.2", "§ A.3.1.2|§ 4.1.2", "§ 4.2.1|"]
+  expect rows[1..].map(row => row[1]) == boxes.map(box => box.trim().replace("-", "§"))
+  expect boxes.size == 53 + 32 + 20 and Set.of(rows[1..].map(row => row[1])).size == boxes.size
 }
