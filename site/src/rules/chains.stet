@@ -1,6 +1,7 @@
 // Finds the chains of reasons of one force, by putting the question to the search as a graph.
 import ./meaning {
-  applies, carries, comes_down, is_chain, is_excepted, is_followed_through, is_step, meets_conditions,
+  applies, carries, comes_down, is_chain, is_excepted, is_followed_through, is_step,
+  meets_conditions,
 }
 import ./product { Product }
 import ./search { Graph }
@@ -86,10 +87,17 @@ pub fn open_links(standard: Standard, product: Product) -> List<List<Size>> {
 }
 
 // An entry, and each heading from which a chain can come down to it.
-pub fn entrances(standard: Standard, product: Product, links: [List<Size>], at: Size) -> List<Size> {
+pub fn entrances(
+  standard: Standard,
+  product: Product,
+  links: [List<Size>],
+  at: Size,
+) -> List<Size> {
   proved require are_open_links(standard, product, links)
   require at < standard.entries.size
-  claim every entrance: Size { result.has(entrance) == comes_down(standard, product, entrance, at) }
+  claim every entrance: Size {
+    result.has(entrance) == comes_down(standard, product, entrance, at)
+  }
 
   var found: List<Size> = [at], top = at
   while standard.entries[top].parent is some(parent) and links[parent].has(top) {

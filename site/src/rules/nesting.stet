@@ -7,11 +7,80 @@ pub data Calls { targets: [List<Size>], members: [List<Size>] }
 // The caller is the position of the line that this one is under.
 pub data Line { item: Size, depth: Int = 0, caller: Size? = none }
 
+pub spec fn Calls.is_valid(self) -> Bool {
+  (every groups in @targets {
+    every group in groups { group < @members.size }
+  })
+    and (every items in @members {
+      every item in items { item < @targets.size }
+    })
+}
+
+pub spec fn Calls.has(self, caller: Size, item: Size) -> Bool {
+  caller < @targets.size
+    and any group in @targets[caller] { group < @members.size and @members[group].has(item) }
+}
+
+spec fn count_in(lines: [Line], item: Size) -> Int { lines.count(line => line.item == item) }
+
+// Whether a line may come at this position. Its caller is the first line that calls for it, and the
+// nearest above it that's less deep. With no caller, nothing above it calls for it.
+pub spec fn Calls.fits(self, lines: [Line], line: Line, position: Size) -> Bool {
+  line.item < @targets.size
+    and position <= lines.size
+    and if line.caller is some(caller) {
+      caller < position
+        and @has(lines[caller].item, line.item)
+        and line.depth == lines[caller].depth + 1
+        and (every i in 0..caller { not @has(lines[i].item, line.item) })
+        and (every i in caller + 1..position { lines[i].depth >= line.depth })
+    } else {
+      line.depth == 0 and every i in 0..position { not @has(lines[i].item, line.item) }
+    }
+}
+
 // Gives each item one line. Of a circle that no other item calls into, the first item is on top.
 pub fn Calls.nest(self) -> List<Line> {
+  proved require @is_valid()
+  claim terminates
+  claim every item in 0..@targets.size { count_in(result, item) == 1 }
+  claim every i, line in result { @fits(result, line, i) }
+
   // The first walk may start from an item that a later start leads to. Walking back drops those.
-  starts = tops(@walk(List.filled_by(@targets.size, item => Size(item))))
-  @walk(tops(@walk(starts.reversed())).reversed())
+  forward = @walk(List.filled_by(@targets.size, item => Size(item)))
+  back = @walk(tops(forward).reversed())
+  lines = @walk(tops(back).reversed())
+  prove every i in 0..forward.size { count_in(back, forward[i].item) > 0 } by {
+    follows_its_top(self, forward, back, i)
+  }
+
+  prove every i in 0..back.size { count_in(lines, back[i].item) > 0 } by {
+    follows_its_top(self, back, lines, i)
+  }
+
+  lines
+}
+
+spec fn Calls.is_closed(self, lines: [Line]) -> Bool {
+  every line in lines {
+    every item in 0..@targets.size {
+      if @has(line.item, item) { count_in(lines, item) > 0 }
+    }
+  }
+}
+
+// A walk that has another's tops has all of its items.
+proof fn follows_its_top(calls: Calls, first: [Line], second: [Line], at: Size) {
+  require at < first.size and calls.is_closed(second)
+  require every i, line in first { calls.fits(first, line, i) }
+  require every line in first {
+    if line.caller is none { count_in(second, line.item) > 0 }
+  }
+
+  decreases at
+  claim count_in(second, first[at].item) > 0
+
+  if first[at].caller is some(caller) { follows_its_top(calls, first, second, caller) }
 }
 
 fn tops(lines: [Line]) -> List<Size> {
@@ -21,18 +90,53 @@ fn tops(lines: [Line]) -> List<Size> {
 // Lists each start that has no place yet, and under it all that it leads to. It keeps its own
 // stack, since a draft sets the depth.
 fn Calls.walk(self, starts: [Size]) -> List<Line> {
+  proved require @is_valid() and every start in starts { start < @targets.size }
+  claim terminates
+  claim every item in 0..@targets.size { count_in(result, item) <= 1 }
+  claim every start in starts { count_in(result, start) > 0 }
+  claim @is_closed(result)
+  claim every i, line in result { @fits(result, line, i) }
+
   var is_placed = List.filled(@targets.size, false), is_spent = List.filled(@members.size, false)
   var lines = List<Line>()
-  for start in starts {
+  for turn, start in starts {
+    invariant every i in 0..turn { is_placed[starts[i]] }
+    invariant every item in 0..@targets.size {
+      count_in(lines, item) == if is_placed[item] { 1 } else { 0 }
+    }
+
     if is_placed[start] { continue }
     is_placed[start] = true
     var waiting: List<Line> = [Line { item: start }]
     while waiting.pop() is some(line) {
-      for item in reverse @place_called(line.item, edit is_placed, edit is_spent) {
-        waiting.push(Line { item, depth: line.depth + 1, caller: lines.size })
+      invariant every i in 0..=turn { is_placed[starts[i]] }
+      invariant every item in 0..@targets.size {
+        count_in(lines, item) + count_in(waiting, item) == if is_placed[item] { 1 } else { 0 }
       }
 
+      invariant every i, done in lines { @fits(lines, done, i) }
+      invariant every next in waiting { @fits(lines, next, lines.size) }
+      invariant waiting.size == 1 or every next in waiting { next.caller is not none }
+      invariant every later in 0..waiting.size {
+        every earlier in 0..later { waiting[earlier].depth <= waiting[later].depth }
+      }
+
+      invariant every done in lines {
+        every item in 0..@targets.size {
+          if @has(done.item, item) { is_placed[item] }
+        }
+      }
+
+      decreases waiting.size + is_placed.count(it => not it)
+
+      called = @place_called(line.item, edit is_placed, edit is_spent)
+      below =
+        called.reversed().map(item => Line { item, depth: line.depth + 1, caller: lines.size })
+      prove every item in 0..@targets.size { count_in(below, item) == called.count_of(item) }
       lines.push(line)
+      prove every next in waiting { @fits(lines, next, lines.size) }
+      prove every next in below { @fits(lines, next, lines.size) }
+      waiting.append(below)
     }
   }
 
@@ -47,6 +151,19 @@ fn Calls.place_called(
   edit is_placed: List<Bool>,
   edit is_spent: List<Bool>,
 ) -> List<Size> {
+  proved require @is_valid() and caller < @targets.size and @are_spent(is_spent, is_placed)
+  claim @are_spent(is_spent, is_placed)
+  claim every item in 0..@targets.size {
+    is_placed[item] == ((old is_placed)[item] or @has(caller, item))
+  }
+
+  claim every item: Size {
+    result.count_of(item)
+      == if item < @targets.size and is_placed[item] and not (old is_placed)[item] { 1 } else { 0 }
+  }
+
+  claim result.size + is_placed.count(it => not it) == old is_placed.count(it => not it)
+
   var called = List<Size>()
   for group in @targets[caller] {
     if is_spent[group] { continue }
@@ -59,4 +176,14 @@ fn Calls.place_called(
   }
 
   called.sorted()
+}
+
+spec fn Calls.are_spent(self, is_spent: [Bool], is_placed: [Bool]) -> Bool {
+  is_spent.size == @members.size
+    and is_placed.size == @targets.size
+    and every group, items in @members {
+      if is_spent[group] {
+        every item in items { item < is_placed.size and is_placed[item] }
+      }
+    }
 }

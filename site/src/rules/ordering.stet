@@ -1,5 +1,6 @@
 // The order of a checklist, in which a test's steps come under the clause that calls for it.
 import ./chains
+import ./meaning { comes_down, is_within }
 import ./nesting { Calls }
 import ./product { Product }
 import ./shortlist { Finding }
@@ -8,8 +9,70 @@ import ./standard { Force, Standard }
 // The caller is the position of the row that this one is a step of.
 pub data Row { finding: Finding, depth: Int, caller: Size? }
 
+spec fn is_test_step(standard: Standard, at: Size) -> Bool {
+  require at < standard.entries.size
+
+  any above, entry in standard.entries { entry.is_by_reference and is_within(standard, at, above) }
+}
+
+spec fn calls_for(standard: Standard, product: Product, clause: Finding, step: Finding) -> Bool {
+  clause.at < standard.entries.size
+    and step.at < standard.entries.size
+    and clause.force == step.force
+    and is_test_step(standard, step.at)
+    and any target in standard.entries[clause.at].references {
+      comes_down(standard, product, target, step.at)
+    }
+}
+
+spec fn is_in_order(findings: [Finding]) -> Bool {
+  every later in 0..findings.size {
+    every earlier in 0..later { findings[earlier].at < findings[later].at }
+  }
+}
+
 // The part of a checklist that has one verdict.
 pub fn rows(standard: Standard, product: Product, findings: [Finding], force: Force) -> List<Row> {
+  claim terminates
+
+  // No clause is lost, and each keeps its verdict and its reasons.
+  claim every finding in findings {
+    finding.force != force or any row in result { row.finding == finding }
+  }
+
+  claim every row in result { row.finding.force == force and findings.has(row.finding) }
+
+  // Nobody is sent to do a test twice.
+  claim if is_in_order(findings) {
+    every later in 0..result.size {
+      every earlier in 0..later { result[earlier].finding.at != result[later].finding.at }
+    }
+  }
+
+  // A row's caller is the first row above it that calls for it, if there is one.
+  claim every i, row in result {
+    (if row.caller is some(caller) {
+      caller < i and calls_for(standard, product, result[caller].finding, row.finding)
+    })
+      and every above in 0..i {
+        if calls_for(standard, product, result[above].finding, row.finding) {
+          row.caller is some(caller) and caller <= above
+        }
+      }
+  }
+
+  // A step is one level under its caller, and only that clause's other steps and theirs come
+  // between.
+  claim every i, row in result {
+    if row.caller is some(caller) {
+      caller < i
+        and row.depth == result[caller].depth + 1
+        and every between in caller + 1..i { result[between].depth >= row.depth }
+    } else {
+      row.depth == 0
+    }
+  }
+
   listed = findings.filter(finding => finding.force == force)
   targets = listed.map(finding => standard.entries[finding.at].references)
   members = steps_by_entrance(standard, product, listed)
@@ -19,11 +82,40 @@ pub fn rows(standard: Standard, product: Product, findings: [Finding], force: Fo
 
 // For each entry, the steps that a reference to it calls for, by their positions in `listed`.
 fn steps_by_entrance(standard: Standard, product: Product, listed: [Finding]) -> List<List<Size>> {
+  require every finding in listed { finding.at < standard.entries.size }
+  claim result.size == standard.entries.size
+  claim every entrance in 0..result.size {
+    every item: Size {
+      result[entrance].has(item)
+        == (item < listed.size
+          and is_test_step(standard, listed[item].at)
+          and comes_down(standard, product, entrance, listed[item].at))
+    }
+  }
+
   links = chains.open_links(standard, product)
   var steps = List.filled(standard.entries.size, List<Size>())
   for item, finding in listed {
+    invariant every entrance in 0..steps.size {
+      every other: Size {
+        steps[entrance].has(other)
+          == (other < item
+            and is_test_step(standard, listed[other].at)
+            and comes_down(standard, product, entrance, listed[other].at))
+      }
+    }
+
     if not standard.lineage(finding.at).any(at => standard.entries[at].is_by_reference) { continue }
-    for entrance in chains.entrances(standard, product, links, finding.at) {
+    entrances = chains.entrances(standard, product, links, finding.at)
+    spec before = steps
+    for done, entrance in entrances {
+      invariant every at in 0..steps.size {
+        every other: Size {
+          steps[at].has(other)
+            == (before[at].has(other) or (other == item and entrances[..done].has(at)))
+        }
+      }
+
       steps[entrance].push(item)
     }
   }
