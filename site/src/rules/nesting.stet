@@ -39,17 +39,35 @@ pub spec fn Calls.fits(self, lines: [Line], line: Line, position: Size) -> Bool 
     }
 }
 
+// Whether the lines that are under one caller, or under none, are in their items' order.
+pub spec fn are_in_order(lines: [Line], caller: Size?) -> Bool {
+  every later in 0..lines.size {
+    every earlier in 0..later {
+      if lines[earlier].caller == caller and lines[later].caller == caller {
+        lines[earlier].item < lines[later].item
+      }
+    }
+  }
+}
+
+spec fn is_rising(items: [Size]) -> Bool {
+  every later in 0..items.size {
+    every earlier in 0..later { items[earlier] <= items[later] }
+  }
+}
+
 // Gives each item one line. Of a circle that no other item calls into, the first item is on top.
 pub fn Calls.nest(self) -> List<Line> {
   proved require @is_valid()
   claim terminates
   claim every item in 0..@targets.size { count_in(result, item) == 1 }
   claim every i, line in result { @fits(result, line, i) }
+  claim every caller: Size? { are_in_order(result, caller) }
 
   // The first walk may start from an item that a later start leads to. Walking back drops those.
   forward = @walk(List.filled_by(@targets.size, item => Size(item)))
   back = @walk(tops(forward).reversed())
-  lines = @walk(tops(back).reversed())
+  lines = @walk(tops(back).sorted())
   prove every i in 0..forward.size { count_in(back, forward[i].item) > 0 } by {
     follows_its_top(self, forward, back, i)
   }
@@ -96,11 +114,19 @@ fn Calls.walk(self, starts: [Size]) -> List<Line> {
   claim every start in starts { count_in(result, start) > 0 }
   claim @is_closed(result)
   claim every i, line in result { @fits(result, line, i) }
+  claim every caller: Size { are_in_order(result, caller) }
+  claim if is_rising(starts) { are_in_order(result, none) }
 
   var is_placed = List.filled(@targets.size, false), is_spent = List.filled(@members.size, false)
   var lines = List<Line>()
   for turn, start in starts {
     invariant every i in 0..turn { is_placed[starts[i]] }
+    invariant every done in lines {
+      if done.caller is none {
+        any i in 0..turn { starts[i] == done.item }
+      }
+    }
+
     invariant every item in 0..@targets.size {
       count_in(lines, item) == if is_placed[item] { 1 } else { 0 }
     }
@@ -124,6 +150,32 @@ fn Calls.walk(self, starts: [Size]) -> List<Line> {
       invariant every done in lines {
         every item in 0..@targets.size {
           if @has(done.item, item) { is_placed[item] }
+        }
+      }
+
+      invariant every done in lines {
+        if done.caller is none {
+          any i in 0..=turn { starts[i] == done.item }
+        }
+      }
+
+      invariant every next in waiting {
+        if next.caller is none { next.item == start }
+      }
+
+      invariant every done in lines {
+        every next in waiting {
+          if done.caller == next.caller and (next.caller is not none or is_rising(starts)) {
+            done.item < next.item
+          }
+        }
+      }
+
+      invariant every later in 0..waiting.size {
+        every earlier in 0..later {
+          if waiting[earlier].caller == waiting[later].caller {
+            waiting[earlier].item > waiting[later].item
+          }
         }
       }
 
@@ -160,6 +212,10 @@ fn Calls.place_called(
   claim every item: Size {
     result.count_of(item)
       == if item < @targets.size and is_placed[item] and not (old is_placed)[item] { 1 } else { 0 }
+  }
+
+  claim every later in 0..result.size {
+    every earlier in 0..later { result[earlier] < result[later] }
   }
 
   claim result.size + is_placed.count(it => not it) == old is_placed.count(it => not it)

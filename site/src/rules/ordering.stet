@@ -33,6 +33,7 @@ spec fn is_in_order(findings: [Finding]) -> Bool {
 
 // The part of a checklist that has one verdict.
 pub fn rows(standard: Standard, product: Product, findings: [Finding], force: Force) -> List<Row> {
+  proved require is_in_order(findings)
   claim terminates
 
   // No clause is lost, and each keeps its verdict and its reasons.
@@ -43,9 +44,16 @@ pub fn rows(standard: Standard, product: Product, findings: [Finding], force: Fo
   claim every row in result { row.finding.force == force and findings.has(row.finding) }
 
   // Nobody is sent to do a test twice.
-  claim if is_in_order(findings) {
-    every later in 0..result.size {
-      every earlier in 0..later { result[earlier].finding.at != result[later].finding.at }
+  claim every later in 0..result.size {
+    every earlier in 0..later { result[earlier].finding.at != result[later].finding.at }
+  }
+
+  // The steps of one clause are in the draft's order, and so are the rows that are under none.
+  claim every later in 0..result.size {
+    every earlier in 0..later {
+      if result[earlier].caller == result[later].caller {
+        result[earlier].finding.at < result[later].finding.at
+      }
     }
   }
 
@@ -76,8 +84,13 @@ pub fn rows(standard: Standard, product: Product, findings: [Finding], force: Fo
   listed = findings.filter(finding => finding.force == force)
   targets = listed.map(finding => standard.entries[finding.at].references)
   members = steps_by_entrance(standard, product, listed)
-  Calls { targets, members }.nest()
-    .map(line => Row { finding: listed[line.item], depth: line.depth, caller: line.caller })
+  lines = Calls { targets, members }.nest()
+  prove is_in_order(listed)
+  prove every later in 0..lines.size {
+    every earlier in 0..later { lines[earlier].item != lines[later].item }
+  }
+
+  lines.map(line => Row { finding: listed[line.item], depth: line.depth, caller: line.caller })
 }
 
 // For each entry, the steps that a reference to it calls for, by their positions in `listed`.
