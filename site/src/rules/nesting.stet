@@ -1,5 +1,7 @@
 // Puts each item of a list under the first that calls for it. It knows nothing about standards.
 
+part proofs/nesting
+
 // An item is a position in `targets`, and calls for all the members of each group that it has
 // there. Many items may call for one large group, so the pairs are never written out.
 pub data Calls { targets: [List<Size>], members: [List<Size>] }
@@ -79,28 +81,6 @@ pub fn Calls.nest(self) -> List<Line> {
   lines
 }
 
-spec fn Calls.is_closed(self, lines: [Line]) -> Bool {
-  every line in lines {
-    every item in 0..@targets.size {
-      if @has(line.item, item) { count_in(lines, item) > 0 }
-    }
-  }
-}
-
-// A walk that has another's tops has all of its items.
-proof fn follows_its_top(calls: Calls, first: [Line], second: [Line], at: Size) {
-  require at < first.size and calls.is_closed(second)
-  require every i, line in first { calls.fits(first, line, i) }
-  require every line in first {
-    if line.caller is none { count_in(second, line.item) > 0 }
-  }
-
-  decreases at
-  claim count_in(second, first[at].item) > 0
-
-  if first[at].caller is some(caller) { follows_its_top(calls, first, second, caller) }
-}
-
 fn tops(lines: [Line]) -> List<Size> {
   lines.filter(line => line.caller is none).map(line => line.item)
 }
@@ -135,11 +115,13 @@ fn Calls.walk(self, starts: [Size]) -> List<Line> {
     is_placed[start] = true
     var waiting: List<Line> = [Line { item: start }]
     while waiting.pop() is some(line) {
+      // An item is placed exactly when it's listed or waiting, and is there just once.
       invariant every i in 0..=turn { is_placed[starts[i]] }
       invariant every item in 0..@targets.size {
         count_in(lines, item) + count_in(waiting, item) == if is_placed[item] { 1 } else { 0 }
       }
 
+      // Any line that's waiting could come next, and the deepest does.
       invariant every i, done in lines { @fits(lines, done, i) }
       invariant every next in waiting { @fits(lines, next, lines.size) }
       invariant waiting.size == 1 or every next in waiting { next.caller is not none }
@@ -153,6 +135,7 @@ fn Calls.walk(self, starts: [Size]) -> List<Line> {
         }
       }
 
+      // The tops come in the order of the starts, and one caller's items in their own order.
       invariant every done in lines {
         if done.caller is none {
           any i in 0..=turn { starts[i] == done.item }
