@@ -6,7 +6,8 @@ does. Its draft, HD 4120, is made up and has 334 clauses. It runs in the browser
 - **Choose a class and tick features.** Each unticked feature shows how many obligations it would
   add, and how many it would lift. Point at one to see them on the map.
 - **Pick a clause** for its full chain of reasons, or for what keeps it out.
-- **Export checklist** gives the whole shortlist as Markdown, or as CSV for a spreadsheet.
+- **Export checklist** gives the whole shortlist as Markdown, or as CSV for a spreadsheet, with a
+  test's steps under the clause that calls for it.
 - **Read the draft** shows all of it, with what doesn't apply faded.
 - **Amend** lets you edit the draft, or paste your own, and see what changes for your product.
 - **Every product** shows what the applied amendment changes for all products, and the draft's loose
@@ -63,8 +64,8 @@ The brief leaves this open, so these are the page's own rules.
 
 ## How a checklist is ordered
 
-A lab works down a checklist, so a test's steps come under the clause that calls for it. The screens
-keep the draft's order.
+A lab works down a checklist, so a test's steps come under the clause that calls for it. This is only
+about the exports, and not the screens.
 
 1. Obligations come first, then recommendations, then permissions.
 2. A **step** is a clause that's “only by reference”, or stands under a heading that is, however far
@@ -194,6 +195,19 @@ sentences are made from.
 - A feature that's offered under “What would change that” gives the verdict that it promises.
 - The verdict that's worked out for each clause, for the tabs and the map, is the shortlist's.
 
+### The checklist's order
+
+These hold for any draft that has been read in, and any product. The claims are in rules/ordering.stet
+and nesting.stet. They stop at the rows, so writing those out as Markdown and CSV is only tested.
+
+- Each clause of the shortlist has exactly one row, with its own verdict and chain, and there are no
+  other rows. The ordering always ends, whatever circles the steps make.
+- A row is a step of the first row above it that calls for it, and of none if no row above it does.
+  That a step is moved down to a caller that comes later in the draft is only tested, and so is where
+  a circle is cut.
+- A step is one level under its caller, and only that caller's other steps, and theirs, come between.
+- One clause's steps are in the draft's order, and so are a verdict's rows that are under no clause.
+
 ### Every product
 
 Products are judged in batches. These hold for any draft that has been read in, and any batch. The
@@ -219,7 +233,9 @@ On generated drafts, which are full of circles:
   against the draft.
 - That striking out a clause's obstacles brings it in, and that each of them is needed.
 - That the features offered to change a verdict are just those that would.
-- That both checklists have just the shortlist, and that the lists' sections lose no clause.
+- That both checklists have just the shortlist, with the same order and the same callers, and that
+  what calls for what matches a slow model.
+- That the lists' sections lose no clause.
 - That no text makes the parser panic.
 - That the lists, counts and simplest products of Every product match slow models, which choose each
   product in turn and read its shortlist. The amendments reorder, add and drop choices too.
@@ -237,6 +253,7 @@ On fixed cases:
 - The parser's other refusals under “Writing a draft”, such as “only”, “has to”, “such as [A.1]” and
   “…ensures that no product may”, and the ordinary wordings that it has to accept.
 - That the circle shown is a shortest one.
+- That the nesting of steps matches a slow model, for every way that four can call for one another.
 - That the batches have each product once, from the simplest on, for up to ten features.
 - Every product's figures for amendments to HD 4120, its marks on new loose ends, and its report.
 - The map, the search box, the address, amendments, the focus, and all that the page draws.
@@ -296,9 +313,9 @@ where a person would see that it's harmless:
 
 ## The code
 
-In site/src, rules/ has the search, its grounds and the sweep over many products, draft/ has the text
-and its parser, and reports/ turns results into words, lists and shapes. None of those has a var or a
-view. state/ has what the page remembers and derives, and views/ draws it.
+In site/src, rules/ has the search, its grounds, the checklist's order and the sweep over many
+products, draft/ has the text and its parser, and reports/ turns results into words, lists and shapes.
+None of those has a var or a view. state/ has what the page remembers and derives, and views/ draws it.
 
 The page uses Stet's look, icons, tabs, menus, dialog, toasts, tooltips, tree_view, code_view and
 data_table. It leaves these parts:
