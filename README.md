@@ -126,10 +126,15 @@ fails, the screen says so and offers to try again. Timed by hand in Chromium, an
 
 ## What's proved
 
+These hold for any draft that the page accepts, and any product. They all leave two jobs to tests:
+
+- **Reading the outline:** each heading's title, what stands under it, and which heading or clause
+  each `if`, `unless` and `only by reference` belongs to. The proofs take those as they were read.
+- **Showing the answers:** the sentences, the screens, and writing the Markdown and the spreadsheet.
+
 ### Reading a draft
 
-These hold for any text that the page accepts. The claims are on `parse`, in
-site/src/draft/parser.stet, and reading.stet defines their terms by the bytes of the text.
+The claims are on `parse`, in site/src/draft/parser.stet, and reading.stet defines their terms.
 
 - A line that begins with NOTE or EXAMPLE never becomes a clause. A line that begins with a clause's
   number always does, with all of its words. No two headings or clauses share a number.
@@ -149,15 +154,16 @@ site/src/draft/parser.stet, and reading.stet defines their terms by the bytes of
 - In a clause that's read as a “may”, each no, not, never, neither, nor, none, nothing, nobody and
   cannot follows a word like “if” or “that”, with no “may”, comma or full stop in between. So “may
   never” and a clause that begins “No product may” are refused, however they're spaced.
-- A clause refers to exactly the numbers that it has in square brackets, and a pointer isn't one.
+- A clause refers to exactly the numbers that it has in square brackets, apart from pointers. So
+  “[2.1] to [2.3]” doesn't refer to 2.2.
 
-These proofs are about those words, and not about English. Rules 7 and 8 show wording that gets
-past them. A word is a run of the letters A to Z, so “début” counts as having a “but”.
+These proofs are about those words, and not about English. An example that's called an “illustration”
+gets past them, and so does the wording in rules 7 and 8 of “When a clause applies”. A word is a run
+of the letters A to Z, so “début” counts as having a “but”.
 
 ### The shortlist
 
-These hold for any draft that has been read in, and any product. The claims are in
-site/src/rules/shortlist.stet, impact.stet and meaning.stet, which also defines a chain.
+The claims are in rules/shortlist.stet, impact.stet and meaning.stet, which also defines a chain.
 
 - Every clause on the shortlist has a chain of reasons that the product's choices satisfy.
 - No clause that has a chain is missed, or listed as weaker than its firmest chain.
@@ -176,46 +182,46 @@ site/src/rules/shortlist.stet, impact.stet and meaning.stet, which also defines 
 
 ### The reasons
 
-These are proved against the same definition of a chain. The claims are in rules/grounds.stet and
-obstacles.stet, and in reports/insights.stet and listing.stet. They stop at the lists that the
-sentences are made from.
+The claims are in rules/grounds.stet and obstacles.stet, and in reports/insights.stet and
+listing.stet.
 
-- A step is called a reference exactly when the entry before it refers to it. Any other step after
-  the first goes down from its parent.
-- The choices that a chain rests on were all made, and are enough: any product with those choices
-  has the same chain, unless an exception lets it off.
+- In a chain, each → is a real reference, and each › goes from a heading to what's directly under it.
+- The choices that a chain names were all made, and are enough: any product with those choices has
+  the same chain, unless an exception lets it off. They may not all be needed.
 - A reference is said to reach into exactly those sections at or over its target whose conditions
-  aren't met. Every such section over a listed clause has a step that says so.
-- A clause has an obstacle exactly when it has no chain, and its obstacles are exactly those of
-  rule 6. So a heading's conditions are never blamed once a reference has passed them.
-- The other ways in are exactly the listed clauses, off its chain, that refer to it or to a heading
-  from which a chain can come down to it. That includes one which is only there through a circle.
-- A circle is found exactly when there is one among the entries that apply, and each of its steps is
-  one that a chain may take.
-- A feature that's offered under “What would change that” gives the verdict that it promises.
+  aren't met. If a listed clause stands in such a section, its chain says so.
+- A clause has something under “Why it doesn't apply” exactly when it has no chain. What's blamed is
+  just what rule 6 of “When a clause applies” says, so never a condition that a reference has passed.
+- A clause is “also reached from” exactly the listed clauses, off its chain, that refer to it or to a
+  heading from which a chain can come down to it. One of those may itself be listed only because of
+  this clause.
+- A clause is said to be in a circle exactly when a chain can lead from it back to itself for this
+  product, and the circle that's shown is such a way back.
+- A feature that's offered under “What would change that” gives the verdict that it promises. That
+  every such feature is offered is only tested.
 - The verdict that's worked out for each clause, for the tabs and the map, is the shortlist's.
 
 ### The checklist's order
 
-These hold for any draft that has been read in, and any product. The claims are in rules/ordering.stet
-and nesting.stet. They stop at the rows, so writing those out as Markdown and CSV is only tested.
+The claims are in rules/ordering.stet and nesting.stet.
 
 - Each clause of the shortlist has exactly one row, with its own verdict and chain, and there are no
   other rows. The ordering always ends, whatever circles the steps make.
-- A row is a step of the first row above it that calls for it, and of none if no row above it does.
-  That a step is moved down to a caller that comes later in the draft is only tested, and so is where
-  a circle is cut.
+- A step is under the first row above it that calls for it. If no row above it does, it's under none.
 - A step is one level under its caller, and only that caller's other steps, and theirs, come between.
 - One clause's steps are in the draft's order, and so are a verdict's rows that are under no clause.
 
+It's only tested that a step moves down to a caller that's later in the draft, and that a circle of
+steps begins with the right one.
+
 ### Every product
 
-Products are judged in batches. These hold for any draft that has been read in, and any batch. The
-claims are in rules/sweep.stet, batch.stet and lineup.stet. Making the batches, and all that's
-done with their answers, such as comparing, counting and finding the simplest, is only tested.
+Products are judged in batches. How each product is judged is proved, but the screen's lists and
+counts are only tested. That includes putting each product in just one batch, comparing the two texts,
+and finding the simplest. The claims are in rules/sweep.stet, batch.stet and lineup.stet.
 
-- Each product in a batch gets just the verdict on each clause that its own shortlist gives, once the
-  features that the text lacks are unticked.
+- Each product gets just the verdict on each clause that its own shortlist gives, once the features
+  that the text lacks are unticked.
 - A reference is said to lead nowhere for exactly the products of rule 6 under “What ‘Every product’
   counts”, and its target is never on such a product's shortlist.
 - Judging a batch always ends, whatever circles the references make.
