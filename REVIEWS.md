@@ -44,3 +44,67 @@ Each was seen, and each follows README.md's rules, but could hurt a user. The wo
 
 One small thing besides: in Amend and in Read the draft, a square on the map scrolls to its clause, but
 after you scroll back, a second click on that square does nothing.
+
+## 2027-01-08, a second review, at a0052f0
+
+**Two bugs, both small.** No verdict, count or chain was wrong. The first review looked hardest at the
+exports and Every product, so this one looked at the screens. All of it was tried on the released
+page, in headless Chromium on Linux.
+
+- Three sessions had 3,222 random actions in all: ticks, picks, searches, Back and Forward, reloads,
+  resizing, typing, and drafts applied from another tab. After each, a model written afresh agreed with
+  the lists, the map, the chooser's counts, Contents, Amend's table and the reasons (chain, obstacles,
+  “also reached from”, circle and “What would change that”). Nothing panicked.
+- The editor after Back from another page or a frozen tab, while a second tab amended the draft.
+  Closing the tab straight after typing, an input method, and emoji. No text was lost.
+- Copy against Download, long file names, the site served from a subfolder, a 320 px screen and dark
+  mode. A real pointer on drafts of up to 20,000 clauses, and a draft with 150 features.
+
+### Bugs
+
+1. **Searching for an annex by its name misses its clauses.**
+   - Input: open the page as it comes (HD 4120, Simple sensor + Replaceable battery + Radio link), and
+     type `Annex A` in the search box.
+   - Right answer: the nine obligations that this list shows under the heading “Annex A: Tests”, from
+     A.1.1 to A.6.2. That's the page's own name for the section, and other headings are found as
+     they're printed: `7 Security` finds its five.
+   - What it did: it said “Nothing in this list matches “Annex A””, and the tabs read 0/53, 0/32 and
+     0/20, with matches only under Left out. So it looks as if no test applies. `Annex A: Tests` finds
+     nothing in any tab, though `Tests` finds the nine. For an Appliance with nothing ticked, `Annex C`
+     gives just one of that annex's six obligations, C.3.2, beside 2.2.3.
+2. **With many features ticked, neither checklist downloads.**
+   - Input: apply a draft with `class appliance | A | x`, `# 1 T`, `1.1 It shall go.` and a feature for
+     each of these ids. Tick them all, and choose Download as Markdown, or for a spreadsheet.
+
+         replaceable-battery rechargeable-battery mains-power radio-link wired-data-port phone-app
+         cloud-service software-updates user-accounts touch-display video-camera microphone
+         outdoor-use life-safety-alarm made-for-children
+
+   - Right answer: a file, since the brief says that the shortlist exports, and README.md invites your
+     own draft with no limit on its ids. These are just HD 4120's features, with their names spelled out.
+   - What it did: no file was saved, and the page said nothing. The file's name would have had 251
+     characters. With the last feature unticked it has 233, and both downloads work. HD 4120's own ids
+     are too short for this. A browser with a window may shorten the name or ask for another, which
+     couldn't be tried here.
+
+### For the owner to decide
+
+Each was seen. These add to the first review's seven, and the worst comes first.
+
+1. **An exception that can never hold is accepted.** Replace the two `unless` lines of 7.2.2 with
+   `unless sensor and light`, which is how one would say it in English. No product has two classes, so
+   it lets nobody off, and 7.2.2 becomes an obligation for 64,512 more products. That shows among an
+   amendment's changes, but it isn't a loose end, so nothing would point to it in a new draft.
+2. **A reference that brings in no clause isn't always a loose end.** Reword 4.1.1 as “Edges shall meet
+   Annex [E]”, which has only notes and examples. Or write “Edges shall meet [6]”, of which a Simple
+   sensor with nothing ticked gets 0 of 28 clauses. Neither is under “References that lead nowhere”,
+   as rule 6 of “What ‘Every product’ counts” has it.
+3. **A heading can hide a ban.** “# 4.4 No product may contain asbestos” is accepted, and is on no
+   checklist. Every product says “No clause is reworded or changes its verdict.”
+4. **Pointing at a feature stalls the page on a very long draft.** It's instant with 1,000 clauses, and
+   takes 2 s with 5,000 and 41 s with 20,000. With reduced motion set, the last takes 0.2 s. In Read
+   the draft, a tick by mouse takes 3 s with 5,000 and 55 s with 20,000. The brief asks for only
+   several hundred clauses, but README.md gives a time for 20,000.
+
+One small thing besides: put `unless hub` under “# 3 Marking”, and the reasons for 3.1.1 still say “It
+covers every class”, just above the line about its exception for “Hub”.
