@@ -1,7 +1,7 @@
 import unicode
 import ../generated
 import ../rules/shortlist
-import ../samples { lamp, small_source }
+import ../samples { amended_hd, lamp, small_source }
 
 const start = "class lamp | Lamp | It glows.\nfeature radio | Radio | Links\n# 1 General\n"
 const needs_verb = "A reference needs “shall”, “should” or “may” in its own part of its sentence, which is cut at each semicolon, “but”, “except” and “need not”. If it isn't meant to bind, make it a pointer, as in [see 5.2]. To let a product off a clause, use “unless”."
@@ -331,6 +331,31 @@ test "any of Unicode's spaces can stand in “need not”" {
 
 test "a waiver can point" {
   expect obligations(small_source("It shall be blue, but need not meet [see A.1].")) == ["1.1"]
+}
+
+const is_range =
+  "A range would leave out the clauses between its ends. Name each clause, or their heading."
+
+fn alarm_meeting(words: Str) -> Text { amended_hd([("[8.4.1], [8.4.2] and [8.4.3]", words)]) }
+
+test "a range of clauses is refused" {
+  range = each(
+    "[8.4.1] to [8.4.3]",
+    "[8.4.1]–[8.4.3]",
+    "[8.4.1] - [8.4.3]",
+    "[8.4.1] THROUGH [8.4.3]",
+    "[see 8.4.1] to [8.4.3]",
+  )
+  expect complaint(alarm_meeting(range)) == "416: {is_range}"
+}
+
+test "a range can point, or stand in a note, and “to” can begin other words" {
+  harmless = each(
+    "[8.4] ([see 8.4.1] to [see 8.4.3])",
+    "[8.4.1] to the same level as [8.4.3]",
+    "[8.4].\nNOTE That is [8.4.1] to [8.4.3]",
+  )
+  expect complaint(alarm_meeting(harmless)) == "none"
 }
 
 test "NB and “informative” are labels too" {
