@@ -31,7 +31,7 @@ type Parser {
   claim every at, entry in @entries { entry.is_informative() or @positions.get(entry.number) == at }
 
 pub fn parse(source: Str) -> Standard {
-  // No clause is filed as weaker than its words, and none has a note or an example inside it.
+  // No clause is filed as weaker than its words, and none has a note, an example or a range in it.
   claim if succeeds {
     every entry in result.entries { is_fairly_worded(entry.kind, entry.text) }
   }

@@ -358,6 +358,48 @@ test "a range can point, or stand in a note, and “to” can begin other words"
   expect complaint(alarm_meeting(harmless)) == "none"
 }
 
+const range_links: List<Str> = ["to", "TO", "Through", "-", "--", "–", "—"]
+
+const list_links: List<Str> = [
+  "", ",", "and", "or", "into", "to meet", "- and", "throughout", "t o",
+]
+
+const gaps: List<Str> = ["", " ", " \t ", "\u{a0}", "\u{2009}"]
+
+// The clause is put together from its parts, so the answer is known without reading it again.
+test "a clause is accepted just when each of its ranges only points" (
+  picks: List<(u8, u8, u8, Bool)>,
+) {
+  var text = "It shall meet [see 1]", did_refer = false
+  links = range_links + list_links
+  for (before, link_pick, after, refers) in picks {
+    link = links[Int(link_pick) % links.size]
+    end = if refers { "[1]" } else { "[see 1]" }
+    longer = "{text}{gaps[before % 5]}{link}{gaps[after % 5]}{end}"
+    if range_links.has(link) and (did_refer or refers) {
+      expect complaint("{start}1.1 {longer} and [1].") == "4: {is_range}"
+    } else {
+      expect complaint("{start}1.1 {longer}.") == "none"
+      (text, did_refer) = (longer, refers)
+    }
+  }
+}
+
+test "any of Unicode's dashes makes a range, with any of its spaces" {
+  var dashes: List<Char> = ['−'], spaces = List<Char>()
+  for code in 0..0x20000 {
+    mark = Char.of(u32(code)) else continue
+    if unicode.category(mark) is :dash_punctuation { dashes.push(mark) }
+    if unicode.category(mark) is :space_separator { spaces.push(mark) }
+  }
+
+  for dash in dashes {
+    for gap in spaces {
+      expect complaint("{start}1.1 It shall meet [1]{gap}{dash}{gap}[1.1].") == "4: {is_range}"
+    }
+  }
+}
+
 test "NB and “informative” are labels too" {
   remark = each("NB some use", "NB:some use", "informative: some use")
   expect complaint("{start}1.1 It shall be blue ({remark} [1]).")

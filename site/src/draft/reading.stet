@@ -13,6 +13,7 @@ pub spec fn is_fairly_worded(kind: Kind, text: [u8]) -> Bool {
       and has_no_reference_as_example(text)
       and has_no_reference_called_example(text)
       and has_no_stray_reference(text)
+      and has_no_range(text)
   } else {
     // A heading is never listed, so it can't ask for anything.
     kind is not :heading or not (says(text, "shall") or says(text, "should") or says(text, "must"))
@@ -172,6 +173,37 @@ pub spec fn has_no_stray_reference(text: [u8]) -> Bool {
       any verb in 0..text.size {
         is_verb(text, verb) and every at in min(verb, bracket)..max(verb, bracket) {
           not ends_sentence(text, at) and not cuts_sentence(text, at)
+        }
+      }
+    }
+  }
+}
+
+// Whether this makes a range of the numbers on either side of it.
+pub spec fn is_range_link(gap: Str) -> Bool {
+  gap.size <= Size.max_items()
+    and (unicode.trim(gap).equals_no_case_ascii("to")
+      or unicode.trim(gap).equals_no_case_ascii("through")
+      or unicode.trim(gap) is "-" | "–" | "—")
+}
+
+// Whether brackets open and close at these places, and the next bracket opens a range's other end.
+pub spec fn is_range(text: [u8], first: Int, close: Int, second: Int) -> Bool {
+  0 <= first < close < second < text.size
+    and text[first] == '['
+    and text[close] == ']'
+    and text[second] == '['
+    and (every i in first + 1..second { i == close or text[i] is not '[' | ']' })
+    and is_range_link(text[close + 1..second].utf8_lossy())
+}
+
+// Only a number in brackets is brought in, so neither end of a range can be a reference.
+pub spec fn has_no_range(text: [u8]) -> Bool {
+  every second in 0..text.size {
+    every close in 0..second {
+      every first in 0..close {
+        if is_range(text, first, close, second) {
+          not refers_at(text, first) and not refers_at(text, second)
         }
       }
     }
