@@ -154,8 +154,9 @@ The claims are on `parse`, in site/src/draft/parser.stet, and reading.stet defin
 - In a clause that's read as a “may”, each no, not, never, neither, nor, none, nothing, nobody and
   cannot follows a word like “if” or “that”, with no “may”, comma or full stop in between. So “may
   never” and a clause that begins “No product may” are refused, however they're spaced.
-- A clause refers to exactly the numbers that it has in square brackets, apart from pointers. So
-  “[2.1] to [2.3]” doesn't refer to 2.2.
+- A clause refers to exactly the numbers that it has in square brackets, apart from pointers.
+- No clause has two of those numbers with just “to”, “through”, “-”, “–” or “—” between them, in any
+  case and spacing, unless both are pointers.
 
 These proofs are about those words, and not about English. An example that's called an “illustration”
 gets past them, and so does the wording in rules 7 and 8 of “When a clause applies”. A word is a run
@@ -251,6 +252,7 @@ On wordings that are built from lists of parts:
 - That neither the verb nor the references of an example bind, wherever it stands in its clause.
 - That a reference with a verb in its own part is accepted, and that “!” ends a sentence too.
 - That each of Unicode's spaces counts as spacing in “need not”.
+- That Unicode's other dashes make a range too, and that other words between two numbers don't.
 - That a “may” with a negative subject is refused.
 - That no invisible character hides a ban, and no kind of line break hides a clause.
 
@@ -311,6 +313,11 @@ where a person would see that it's harmless:
   cut into parts at every semicolon, and before every “but”, “except” and “need not”, as whole words,
   in any case and spacing. Parentheses cut nothing. If a reference isn't meant to bind, write a
   pointer, which can stand anywhere. To let a product off a clause, use `unless`.
+- **Ranges** would bring in only their ends, so name each clause, or their heading. A clause can't
+  have two bracketed numbers with just “to”, “through”, a hyphen or a dash (“--” too) between them, in
+  any case and spacing, unless both are pointers. Other ways of wording a range aren't recognized, so
+  “between [2.1] and [2.3]” is accepted and leaves out 2.2. A number without brackets is plain text,
+  and brings in nothing.
 - **Headings.** A section whose title speaks of notes, remarks or examples, or says “informative”,
   can have only NOTE and EXAMPLE lines. “Release notes” is an ordinary title. No title can say
   “shall”, “should” or “must”, since a heading is never listed.

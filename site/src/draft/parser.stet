@@ -204,6 +204,12 @@ fn Parser.read_clause(edit self, number: Str, text: Str) {
     )
   }
 
+  if wording.has_range(text) {
+    fail @mistake(
+      "A range would leave out the clauses between its ends. Name each clause, or their heading."
+    )
+  }
+
   @add_numbered(:clause(force), number, text)
 }
 

@@ -1,5 +1,6 @@
 // The numbers in square brackets among a clause's words.
-import ./reading { cites, could_be_number }
+import unicode
+import ./reading { cites, could_be_number, has_no_range, is_range_link }
 
 // [5.2] is a reference, which brings 5.2 in. [see 5.2] is a pointer, which only helps the reader.
 pub type Piece = words(Text) | reference(Text) | pointer(Text)
@@ -58,6 +59,35 @@ proof fn first_brackets(text: [u8], open: Size, size: Size, number: [u8]) {
 
   spec inside = text[open + 1..open + size + 1]
   claim number == inside or inside.has('[') or cites(text[open + size + 2..], number)
+}
+
+// As in “[5.1] to [5.3]”, which wouldn't bring 5.2 in. Two pointers bring nothing in, so they may.
+pub fn has_range(text: [u8]) -> Bool {
+  claim result or has_no_range(text)
+
+  for second in 0..text.size {
+    if text[second] != '[' { continue }
+    first = text[..second].find_last('[') else continue
+    close = text[..second].find_last(']') else continue
+    if first < close
+        and makes_range(text[close + 1..second].utf8_lossy())
+        and not (text[first..].starts_with("[see ") and text[second..].starts_with("[see ")) {
+      return true
+    }
+  }
+
+  false
+}
+
+// Plain text often has “--” for a dash, and a minus sign looks just like one.
+fn makes_range(gap: Str) -> Bool {
+  claim if is_range_link(gap) { result }
+
+  link = unicode.trim(gap)
+  link.equals_no_case_ascii("to")
+    or link.equals_no_case_ascii("through")
+    or (not link.is_empty()
+      and link.chars.all(mark => mark == '−' or unicode.category(mark) is :dash_punctuation))
 }
 
 // The text as it would be printed, without its brackets.
