@@ -1,6 +1,7 @@
+import ../draft/bundled
 import ../draft/parser
 import ../generated
-import ../samples { drops_source, lamp, lamps }
+import ../samples { amended_hd, drops_source, lamp, lamps }
 
 test "the Markdown has a box and a chain for each clause" {
   expect as_markdown(lamps(), lamp()) == """
@@ -128,6 +129,73 @@ test "the spreadsheet's last column names the clause that a step is under" {
     "§ 2.1|",
     "§ A.1.4|",
   ]
+}
+
+fn outdoor_display() -> Product {
+  Product { class: "sensor", features: ["display", "outdoor"] }
+}
+
+// Each line that names steps, after the number of the box that it belongs to.
+fn named_steps(markdown: Str) -> List<Text> {
+  var number = "", named = List<Text>()
+  for line in markdown.lines() {
+    if line.cut_text("- [ ] **").1 is some(item) { number = item.cut('*').0 }
+    if line.cut_text("- Steps listed elsewhere: ").1 is some(steps) {
+      named.push("{number}: {steps}")
+    }
+  }
+
+  named
+}
+
+test "in the Markdown, a test that's repeated says where its steps are" {
+  markdown = as_markdown(parser.parse(bundled.source), outdoor_display())
+  expect markdown.contains(
+    [
+      "\n  - [ ] **A.4.3** After 1,000 hours of ultraviolet light, the unit shall pass A.3.2 and A.2.",
+      "    - Outdoor use: 13 › 13.1 › 13.1.1 → A.4 › A.4.3",
+      "    - Steps listed elsewhere: A.2.1 (under 3.1.2), A.3.2.1 (under 11.2.3), A.3.2.2 (under 11.2.3)\n",
+    ].join("\n")
+  )
+  expect named_steps(markdown) == [
+    "A.3.1.1: A.1.1 (under A.2.1), A.1.2 (under A.2.1)",
+    "A.3.2.1: A.1.1 (under A.2.1), A.1.2 (under A.2.1)",
+    "A.4.3: A.2.1 (under 3.1.2), A.3.2.1 (under 11.2.3), A.3.2.2 (under 11.2.3)",
+  ]
+}
+
+test "the spreadsheet says so in its last column" {
+  rows = csv.rows(as_csv(parser.parse(bundled.source), outdoor_display()), ',')
+  last_cells = Map.of(rows, row => (row[1], row[row.size - 1]))
+  expect last_cells.get("Clause") == "Steps listed elsewhere" and last_cells.get("§ 13.1.1") == ""
+  expect last_cells.get("§ A.4.3")
+    == "§ A.2.1 (under § 3.1.2), § A.3.2.1 (under § 11.2.3), § A.3.2.2 (under § 11.2.3)"
+}
+
+test "the steps that are elsewhere come after a clause's reasons, and before its own steps" {
+  edges = bundled.source.lines().filter(line => line.starts_with("4.1.1 "))[0]
+  standard = parser.parse(amended_hd([(edges, "4.1.1 Edges shall meet [A.3.1.2].")]))
+  expect as_markdown(standard, Product { class: "sensor" }).contains("""
+    drop test of A.3.1.
+      - Simple sensor: 4 › 4.1 › 4.1.2
+      - Steps listed elsewhere: A.3.1.2 (under 4.1.1)
+      - [ ] **A.3.1.1**
+    """)
+}
+
+test "a step that calls for its whole annex names the rest of it, and not itself" {
+  markdown = as_markdown(parser.parse(bundled.source), Product { class: "appliance" })
+  expect named_steps(markdown).filter(line => line.starts_with("C.3.2: ")) == [
+    "C.3.2: C.1.1 (under 2.2.3), C.1.2 (under 2.2.3), C.2.1 (under 2.2.3), C.3.1 (under 2.2.3), C.3.3 (under 2.2.3)",
+  ]
+}
+
+test "a step that's under no clause is named by its number alone" {
+  source =
+    drops_source.replace("may be scratched.", "may pass [A.1.5].\nA.1.5 It may pass [A.1.4].")
+  standard = parser.parse(source)
+  expect named_steps(as_markdown(standard, lamp())) == ["A.1.5: A.1.4"]
+  expect as_csv(standard, lamp()).trim().ends_with(",§ A.1.4,§ A.1.4")
 }
 
 test "in any draft, both checklists have just the shortlist, each clause with its kind and its chain" (
