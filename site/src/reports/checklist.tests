@@ -239,6 +239,31 @@ test "in any draft, both checklists have just the shortlist, each clause with it
   expect listed == expected
 }
 
+test "in any draft, each step that a clause calls for is straight under it or named there" (
+  seed: u32,
+  pick: u8,
+) {
+  (standard, product) = (generated.draft(seed), generated.products()[pick % 16])
+  findings = shortlist.find(standard, product)
+  rows = csv.rows(as_csv(standard, product), ',')[1..].list()
+  var lines = List<Text>()
+  for row in rows {
+    clause = findings.filter(it => "§ {standard.entries[it.at].number}" == row[1])[0]
+    called = findings.filter(step => ordering.model_calls(standard, product, clause, step))
+    names = called.filter_map(step => {
+      number = "§ {standard.entries[step.at].number}"
+      above = rows.filter(it => it[1] == number)[0][6]
+      if number == row[1] or above == row[1] { return none }
+      if above.is_empty() { number } else { "{number} (under {above})" }
+    })
+
+    expect row[7..].list() == [names.join(", ")]
+    if not names.is_empty() { lines.push("{row[1]}: {names.join(", ")}".replace("§ ", "")) }
+  }
+
+  expect named_steps(as_markdown(standard, product)) == lines
+}
+
 fn route_in(reason: Str) -> Str { (reason.cut_text(": ").1 else "").cut_text(". It says").0 }
 
 expect escaped("2*3 <b>") == `2\*3 \<b>`

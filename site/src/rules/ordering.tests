@@ -79,7 +79,7 @@ test "steps that only call for one another are still listed" {
 }
 
 // A slow model of the ticket's “calls for”.
-fn model_calls(standard: Standard, product: Product, clause: Finding, step: Finding) -> Bool {
+pub fn model_calls(standard: Standard, product: Product, clause: Finding, step: Finding) -> Bool {
   var is_step = false, is_referred = false, is_way_down = true, next: Size? = step.at
   while next is some(at) {
     entry = standard.entries[at]
