@@ -84,7 +84,11 @@ about the exports, and not the screens.
    - Steps may call for one another in a circle, or a step for itself. If no clause outside the
      circle calls for any of them, the first in the draft keeps its place, with the rest under it.
 6. In Markdown, a step and its line of reasons are indented two spaces more than the clause that it's
-   under. The spreadsheet has the same order, and its last column, “Step of”, names that clause.
+   under. The spreadsheet has the same order, and its column “Step of” names that clause.
+7. Where a clause calls for steps that aren't straight under it, it names them in the draft's order,
+   each with the clause that it's under, if any. It never names itself. In Markdown that's a line after
+   its reasons, with no tick box, and in the spreadsheet it's the last column. Both are labeled “Steps
+   listed elsewhere”. A clause of another verdict isn't called for, by rule 2, so it isn't named.
 
 ## What “Every product” counts
 
@@ -211,6 +215,8 @@ The claims are in rules/ordering.stet and nesting.stet.
 - A step is under the first row above it that calls for it. If no row above it does, it's under none.
 - A step is one level under its caller, and only that caller's other steps, and theirs, come between.
 - One clause's steps are in the draft's order, and so are a verdict's rows that are under no clause.
+- A clause's steps listed elsewhere are exactly those that it calls for and that aren't straight under
+  it, itself aside. Each comes once, in the draft's order.
 
 It's only tested that a step moves down to a caller that's later in the draft, and that a circle of
 steps begins with the right one.
@@ -241,7 +247,7 @@ On generated drafts, which are full of circles:
 - That striking out a clause's obstacles brings it in, and that each of them is needed.
 - That the features offered to change a verdict are just those that would.
 - That both checklists have just the shortlist, with the same order and the same callers, and that
-  what calls for what matches a slow model.
+  what calls for what matches a slow model. Their “Steps listed elsewhere” are read back against it.
 - That the lists' sections lose no clause.
 - That no text makes the parser panic.
 - That the lists, counts and simplest products of Every product match slow models, which choose each

@@ -1,12 +1,17 @@
 // Writes a shortlist out as a checklist.
 import csv
 import ../draft/wording
-import ../rules/ordering
+import ../rules/ordering { Row }
 import ../rules/product { Product }
 import ../rules/shortlist { Finding }
 import ../rules/standard { Force, Standard }
 import ./listing
 import ./reasons
+
+const elsewhere_label = "Steps listed elsewhere"
+
+// Without this, a spreadsheet would turn a number such as 2.1.3 into a date.
+const section_sign = "§ "
 
 pub fn as_markdown(standard: Standard, product: Product, is_amended: Bool = false) -> Text {
   findings = shortlist.find(standard, product)
@@ -16,11 +21,15 @@ pub fn as_markdown(standard: Standard, product: Product, is_amended: Bool = fals
   for force in Force.all {
     rows = ordering.rows(standard, product, findings, force)
     text.add("\n## {listing.verdict_for(force).title} ({rows.size})\n\n")
-    for row in rows {
+    elsewhere = ordering.steps_elsewhere(standard, product, rows)
+    for i, row in rows {
       entry = standard.entries[row.finding.at]
       indent = "  ".repeat(row.depth)
       text.add("{indent}- [ ] **{entry.number}** {escaped(wording.plain(entry.text))}\n")
       text.add("{indent}  - {as_paragraph(why(standard, product, row.finding))}\n")
+      if not elsewhere[i].is_empty() {
+        text.add("{indent}  - {elsewhere_label}: {places(standard, rows, elsewhere[i], "")}\n")
+      }
     }
   }
 
@@ -30,10 +39,20 @@ pub fn as_markdown(standard: Standard, product: Product, is_amended: Bool = fals
 pub fn as_csv(standard: Standard, product: Product) -> Text {
   findings = shortlist.find(standard, product)
   var sheet = csv.Writer.for_people(',')
-  sheet.write_row(["Done", "Clause", "Kind", "Text", "Why it applies", "Evidence", "Step of"])
+  sheet.write_row([
+    "Done",
+    "Clause",
+    "Kind",
+    "Text",
+    "Why it applies",
+    "Evidence",
+    "Step of",
+    elsewhere_label,
+  ])
   for force in Force.all {
     rows = ordering.rows(standard, product, findings, force)
-    for row in rows {
+    elsewhere = ordering.steps_elsewhere(standard, product, rows)
+    for i, row in rows {
       sheet.write_row([
         "",
         clause_cell(standard, row.finding),
@@ -42,6 +61,7 @@ pub fn as_csv(standard: Standard, product: Product) -> Text {
         why(standard, product, row.finding),
         "",
         if row.caller is some(caller) { clause_cell(standard, rows[caller].finding) } else { "" },
+        places(standard, rows, elsewhere[i], section_sign),
       ])
     }
   }
@@ -50,9 +70,19 @@ pub fn as_csv(standard: Standard, product: Product) -> Text {
   "\u{feff}{sheet.take_text()}"
 }
 
-// Without the §, a spreadsheet would turn a number such as 2.1.3 into a date.
 fn clause_cell(standard: Standard, finding: Finding) -> Text {
-  "§ {standard.entries[finding.at].number}"
+  "{section_sign}{standard.entries[finding.at].number}"
+}
+
+// Where to find some rows, as in "A.2.1 (under 3.1.2), A.4". The sign goes before each number.
+fn places(standard: Standard, rows: [Row], steps: [Size], sign: Str) -> Text {
+  steps
+    .map(step => {
+      name = "{sign}{standard.entries[rows[step].finding.at].number}"
+      caller = rows[step].caller else return name
+      "{name} (under {sign}{standard.entries[rows[caller].finding.at].number})"
+    })
+    .join(", ")
 }
 
 fn why(standard: Standard, product: Product, finding: Finding) -> Text {

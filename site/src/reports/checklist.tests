@@ -35,12 +35,12 @@ test "the Markdown has a box and a chain for each clause" {
 
 test "the spreadsheet reads back with the obligations first" {
   expect csv.rows(as_csv(lamps(), lamp(["mains"])), ',').map(row => row.join("|")) == [
-    "Done|Clause|Kind|Text|Why it applies|Evidence|Step of",
-    "|§ 1.1|Obligation|It shall be marked (see B).|Lamp: 1 › 1.1||",
-    "|§ 4.1|Obligation|It shall pass A.1.|Mains: 4 › 4.1||",
-    `|§ A.1|Obligation|It shall survive a "hard" drop.|Mains: 4 › 4.1 → A.1||§ 4.1`,
-    "|§ 1.2|Recommendation|It should pass A.1.|Lamp: 1 › 1.2||",
-    "|§ 1.3|Permission|It may be blue.|Lamp: 1 › 1.3||",
+    "Done|Clause|Kind|Text|Why it applies|Evidence|Step of|Steps listed elsewhere",
+    "|§ 1.1|Obligation|It shall be marked (see B).|Lamp: 1 › 1.1|||",
+    "|§ 4.1|Obligation|It shall pass A.1.|Mains: 4 › 4.1|||",
+    `|§ A.1|Obligation|It shall survive a "hard" drop.|Mains: 4 › 4.1 → A.1||§ 4.1|`,
+    "|§ 1.2|Recommendation|It should pass A.1.|Lamp: 1 › 1.2|||",
+    "|§ 1.3|Permission|It may be blue.|Lamp: 1 › 1.3|||",
   ]
 }
 
@@ -115,7 +115,7 @@ test "a softened step still says why" {
     """)
 }
 
-test "the spreadsheet's last column names the clause that a step is under" {
+test "the spreadsheet names the clause that a step is under" {
   rows = csv.rows(as_csv(parser.parse(drops_source), lamp()), ',')
   expect rows.map(row => "{row[1]}|{row[6]}") == [
     "Clause|Step of",

@@ -93,6 +93,64 @@ pub fn rows(standard: Standard, product: Product, findings: [Finding], force: Fo
   lines.map(line => Row { finding: listed[line.item], depth: line.depth, caller: line.caller })
 }
 
+// For each row of one verdict's part, the other rows that it calls for and that aren't its steps.
+pub fn steps_elsewhere(standard: Standard, product: Product, part: [Row]) -> List<List<Size>> {
+  proved require every row in part {
+    row.finding.at < standard.entries.size and row.finding.force == part[0].finding.force
+  }
+
+  claim result.size == part.size
+
+  // Every step that a clause calls for is straight under it or named, and nothing else is named.
+  claim every i, row in part {
+    every step: Size {
+      result[i].has(step)
+        == (step < part.size
+          and step != i
+          and part[step].caller != i
+          and calls_for(standard, product, row.finding, part[step].finding))
+    }
+  }
+
+  // They're named once each, in the draft's order.
+  claim every steps in result {
+    every later in 0..steps.size {
+      every earlier in 0..later {
+        steps[earlier] != steps[later]
+          and part[steps[earlier]].finding.at <= part[steps[later]].finding.at
+      }
+    }
+  }
+
+  members = steps_by_entrance(standard, product, part.map(row => row.finding))
+  List.filled_by(part.size, i => {
+    called = members_of(members, standard.entries[part[i].finding.at].references)
+    in_draft_order(part, called.filter(step => step != i and part[step].caller != i))
+  })
+}
+
+fn members_of(members: [List<Size>], groups: [Size]) -> List<Size> {
+  require every group in groups { group < members.size }
+  claim every item: Size {
+    result.has(item) == any group in groups { members[group].has(item) }
+  }
+
+  groups.flat_map(group => members[group])
+}
+
+fn in_draft_order(part: [Row], steps: [Size]) -> List<Size> {
+  require every step in steps { step < part.size }
+  claim every step: Size { result.has(step) == steps.has(step) }
+  claim every later in 0..result.size {
+    every earlier in 0..later {
+      result[earlier] != result[later]
+        and part[result[earlier]].finding.at <= part[result[later]].finding.at
+    }
+  }
+
+  Set.of(steps).keys().sorted_by(step => part[step].finding.at)
+}
+
 // For each entry, the steps that a reference to it calls for, by their positions in `listed`.
 fn steps_by_entrance(standard: Standard, product: Product, listed: [Finding]) -> List<List<Size>> {
   require every finding in listed { finding.at < standard.entries.size }
