@@ -103,6 +103,18 @@ test "a mistake is reported with its line" {
   }
 }
 
+const one_class = "A product has only one class, so each class needs its own “unless” line."
+
+fn keys_unless(ids: Str) -> Text {
+  amended_hd([("  unless sensor\n  unless light\n", "  unless {ids}\n")])
+}
+
+test "an exception can't name two classes" {
+  ids = each("sensor and light", "sensor and battery and light")
+  expect complaint(keys_unless(ids)) == "215: {one_class}"
+  expect complaint(keys_unless("sensor and battery")) == "none"
+}
+
 test "a note or an example inside a clause is refused, however it's set off" {
   label = each(
     "Note",
