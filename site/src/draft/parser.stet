@@ -2,8 +2,8 @@
 // would have to guess at, since a wrong guess would drop a requirement without anyone noticing.
 import ../rules/standard { Class, Entry, Feature, Kind, Preface, Standard, is_outline }
 import ./reading {
-  could_be_number, has_clause_for, is_fairly_worded, is_in_informative_section, is_numbered,
-  is_read_from, refers_as_written,
+  can_hold, could_be_number, has_clause_for, is_fairly_worded, is_in_informative_section,
+  is_numbered, is_read_from, refers_as_written,
 }
 import ./remarks
 import ./verbs { Doubt }
@@ -21,6 +21,9 @@ type Parser {
   line: Int = 1,
 }
   claim every entry in @entries { is_fairly_worded(entry.kind, entry.text) }
+  claim every entry in @entries {
+    every ids in entry.exceptions { can_hold(@preface, ids) }
+  }
   claim is_outline(@entries)
   claim every number, at in @positions {
     could_be_number(number)
@@ -53,6 +56,13 @@ pub fn parse(source: Str) -> Standard {
   }
 
   claim if succeeds { is_outline(result.entries) }
+
+  // Each exception lets some product off.
+  claim if succeeds {
+    every entry in result.entries {
+      every ids in entry.exceptions { can_hold(result.preface, ids) }
+    }
+  }
 
   // No clause is dropped.
   claim if succeeds {
@@ -316,7 +326,7 @@ fn Parser.parent_of(self, number: Str) -> Size? {
 }
 
 fn Parser.add(edit self, take entry: Entry) {
-  proved require is_fairly_worded(entry.kind, entry.text)
+  proved require is_fairly_worded(entry.kind, entry.text) and entry.exceptions.is_empty()
   proved require entry.is_informative()
     or (if entry.parent is some(parent) {
       parent < @entries.size and @entries[parent].kind is :heading

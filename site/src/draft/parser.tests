@@ -115,6 +115,17 @@ test "an exception can't name two classes" {
   expect complaint(keys_unless("sensor and battery")) == "none"
 }
 
+test "an exception is accepted just when it lets some product off" {
+  ids: List<Text> = ["lamp", "hub", "radio", "mains"]
+  named: List<Text> = [ids[each(0..4)], ids[each(0..4)], ids[each(0..4)]]
+  lets_off = generated.products().any(product => named.all(id => product.has(id)))
+  for above in ["  unless battery", "1.1 It shall glow."] {
+    expect complaint(
+      "{generated.source_of([])}# 1 General\n{above}\n  unless {named.join(" and ")}"
+    ) == if lets_off { "none" } else { "8: {one_class}" }
+  }
+}
+
 test "a note or an example inside a clause is refused, however it's set off" {
   label = each(
     "Note",

@@ -2,7 +2,7 @@
 // with the parser, which is proved against it. Both take Unicode's spaces from the library.
 import unicode
 import ../rules/meaning { is_within }
-import ../rules/standard { Entry, Force, Kind, Standard }
+import ../rules/standard { Entry, Force, Kind, Preface, Standard }
 
 pub spec fn is_fairly_worded(kind: Kind, text: [u8]) -> Bool {
   opaque
@@ -227,6 +227,19 @@ pub spec fn is_in_informative_section(standard: Standard, at: Size) -> Bool {
       and standard.entries[above].kind is :heading
       and is_titled_informative(standard.entries[above].text)
   }
+}
+
+// Whether one product can have all of these choices.
+pub spec fn can_hold(preface: Preface, ids: [Text]) -> Bool {
+  (every id in ids {
+    (any class in preface.classes { class.id == id })
+      or (any feature in preface.features { feature.id == id })
+  })
+    and every one in preface.classes {
+      every other in preface.classes {
+        if ids.has(one.id) and ids.has(other.id) { one.id == other.id }
+      }
+    }
 }
 
 // Whether an entry is what a line says it is, with all the rest of that line as its text.
