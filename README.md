@@ -161,6 +161,7 @@ The claims are on `parse`, in site/src/draft/parser.stet, and reading.stet defin
 - A clause refers to exactly the numbers that it has in square brackets, apart from pointers.
 - No clause has two of those numbers with just “to”, “through”, “-”, “–” or “—” between them, in any
   case and spacing, unless both are pointers.
+- No exception names two different classes, or a choice that the draft lacks.
 
 These proofs are about those words, and not about English. An example that's called an “illustration”
 gets past them, and so does the wording in rules 7 and 8 of “When a clause applies”. A word is a run
@@ -266,6 +267,7 @@ On fixed cases:
 
 - The parser's other refusals under “Writing a draft”, such as “only”, “has to”, “such as [A.1]” and
   “…ensures that no product may”, and the ordinary wordings that it has to accept.
+- That an exception is accepted whenever some product can meet it, for every list of three ids.
 - That the circle shown is a shortest one.
 - That the nesting of steps matches a slow model, for every way that four can call for one another.
 - That the batches have each product once, from the simplest on, for up to ten features.
@@ -301,9 +303,11 @@ checklist's, with its colon, and a draft with neither is called untitled. An ann
 no colon either.
 
 With several `if` lines, all have to hold. With several `unless` lines, any one is enough. Both name
-classes and features, and can't depend on whether another clause applies. A mistake, such as a
-reference to nothing, is refused with its line. So is wording that could be listed wrongly, even
-where a person would see that it's harmless:
+classes and features, and can't depend on whether another clause applies. A product has one class, so
+each class that's let off needs its own `unless` line.
+
+A mistake, such as a reference to nothing or two classes in one `unless`, is refused with its line. So
+is wording that could be listed wrongly, even where a person would see that it's harmless:
 
 - **Verbs.** A clause uses just one of “shall”, “should” and “may”, in any case, though “May” is the
   month. A word like “must”, “has to” or “forbidden” needs a clause with “shall”.

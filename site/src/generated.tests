@@ -30,13 +30,15 @@ pub fn amendment(seed: u32, edits: u32) -> Standard {
     if rng.below(2) == 0 { entry.text = entry.text.replace("shall", "should") }
   }
 
-  var order = copy ids, choices = ""
+  var order = copy ids, choices = "", classes = List<Text>()
   rng.shuffle(edit order)
   for id in order {
     is_class = ids[..2].has(id) != (rng.below(6) == 0)
+    if is_class { classes.push(id) }
     choices.add("{if is_class { "class" } else { "feature" }} {id} | {id.upper_ascii()} | New\n")
   }
 
+  drop_void_exceptions(edit entries, classes)
   source = source_of(entries).replace(preface, "{choices}class fan | FAN | New\n")
   parser.parse(if rng.below(3) == 0 { source.replace(order[0], "solar") } else { source })
 }
@@ -86,7 +88,15 @@ pub fn outline(seed: u32) -> List<Entry> {
     }
   }
 
+  drop_void_exceptions(edit entries, ids[..2])
   entries
+}
+
+// The parser refuses an exception that names two classes.
+fn drop_void_exceptions(edit entries: List<Entry>, classes: [Text]) {
+  for edit entry in entries {
+    entry.exceptions.retain(all_of => all_of.count(id => classes.has(id)) <= 1)
+  }
 }
 
 fn add_section(edit rng: random.Rng, edit entries: List<Entry>, number: Str, parent: Size?) {

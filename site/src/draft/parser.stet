@@ -267,6 +267,10 @@ fn Parser.read_condition(edit self, word: Str, rest: Str) {
     }
     "unless" => {
       ids = @read_ids(rest, " and ")
+      if @preface.classes.count(class => ids.has(class.id)) > 1 {
+        fail @mistake("A product has only one class, so each class needs its own “unless” line.")
+      }
+
       @entries[at].exceptions.push(ids)
     }
     else => {
