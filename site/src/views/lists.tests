@@ -40,3 +40,21 @@ test "a search narrows every tab, and says when it finds nothing" {
   tab.type("Search the clauses", "zeppelin ")
   expect tab.is_visible("Nothing in this list matches “zeppelin”.")
 }
+
+test "an annex is found by the name that the list gives it" {
+  tab = open_tab("/")
+  for search in ["Annex A", "Annex A: Tests"] {
+    tab.type("Search the clauses", search)
+    expect tab.texts(css("[role=tab] b")) == ["9/53", "6/32", "3/20", "21/229"]
+    expect tab.texts(css("[role=tabpanel] h3")) == ["Annex A: Tests"]
+  }
+
+  tab.type("Search the clauses", "7 Security")
+  expect tab.texts(css("[role=tab] b"))[0] == "5/53"
+}
+
+test "a search for an annex also finds the clause that names it" {
+  tab = open_tab("/?class=appliance")
+  tab.type("Search the clauses", "annex c")
+  expect tab.texts(css(".numeral")).join(" ") == "2.2.3 C.1.1 C.1.2 C.2.1 C.3.1 C.3.2 C.3.3"
+}
