@@ -6,6 +6,10 @@ does. Its draft, HD 4120, is made up and has 334 clauses. It runs in the browser
 - **Choose a class and tick features.** Each unticked feature shows how many obligations it would
   add, and how many it would lift. Point at one to see them on the map.
 - **Pick a clause** for its full chain of reasons, or for what keeps it out.
+- **Search** for words or numbers, each of which has to be in a clause or a heading over it. A heading
+  as it's printed finds all that's under it. “Annex A”, in any case and with or without its colon,
+  finds just the clauses under that annex and those whose words or headings say “Annex A”. “Annex”
+  alone finds every annex's clauses too.
 - **Export checklist** gives the whole shortlist as Markdown, or as CSV for a spreadsheet, with a
   test's steps under the clause that calls for it.
 - **Read the draft** shows all of it, with what doesn't apply faded.
@@ -262,6 +266,7 @@ On wordings that are built from lists of parts:
 - That Unicode's other dashes make a range too, and that other words between two numbers don't.
 - That a “may” with a negative subject is refused.
 - That no invisible character hides a ban, and no kind of line break hides a clause.
+- That a search for a heading, as it's printed, finds the clauses under it.
 
 On fixed cases:
 

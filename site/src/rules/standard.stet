@@ -30,9 +30,11 @@ pub fn Entry.is_clause(self) -> Bool { @kind is :clause(_) }
 
 pub fn Entry.is_informative(self) -> Bool { @kind is :note | :example }
 
+pub fn Entry.is_annex(self) -> Bool { @number.bytes is ['A'..='Z'] }
+
 // A heading as it's printed, such as "5.2 Batteries" or "Annex A: Tests".
 pub fn Entry.title(self) -> Text {
-  if @number.bytes is ['A'..='Z'] { titled("Annex {@number}", @text) } else { "{@number} {@text}" }
+  if @is_annex() { titled("Annex {@number}", @text) } else { "{@number} {@text}" }
 }
 
 fn titled(name: Str, title: Str) -> Text {
