@@ -1,5 +1,7 @@
 import csv
-import test_tabs { open_tab }
+import json
+import test_tabs { BrowserTab, open_tab }
+import ../draft/bundled
 
 with test_tabs
 
@@ -71,4 +73,42 @@ test "each export has the drop straight after the clause that calls for it, and 
     == ["§ 4.1.2|", "§ A.3.1.1|§ 4.1.2", "§ A.3.1.2|§ 4.1.2", "§ 4.2.1|"]
   expect rows[1..].map(row => row[1]) == boxes.map(box => box.trim().replace("-", "§"))
   expect boxes.size == 53 + 32 + 20 and Set.of(rows[1..].map(row => row[1])).size == boxes.size
+}
+
+fn download_both(tab: BrowserTab) {
+  for format in ["Download as Markdown", "Download for a spreadsheet"] {
+    tab.click("Export checklist")
+    tab.click(format)
+  }
+}
+
+const long_ids = """
+  replaceable-battery rechargeable-battery mains-power radio-link wired-data-port phone-app
+  cloud-service software-updates user-accounts touch-display video-camera microphone
+  outdoor-use life-safety-alarm made-for-children
+  """
+
+// A name can have 255 bytes on most disks, and Chromium adds to it while it saves the file.
+test "both checklists have names that can be saved, however long the ids are" {
+  ids = each(long_ids.words().map(id => Text(id)), ["x".repeat(300)])
+  features = ids.map(id => "feature {id} | {id.upper_ascii()} | Extras\n").join("")
+  tab = open_tab("/?class=appliance&with={ids.join(",")}")
+  source = "class appliance | A | x\n{features}# 1 T\n1.1 It shall go."
+  tab.store(:local, "applied-draft", json.encode(source))
+  tab.reload()
+  download_both(tab)
+  [list, sheet] = tab.downloads() else panic("there should be two files")
+  expect list.name.ends_with(".md") and sheet.name.ends_with(".csv")
+  expect [list, sheet].all(file => "{file.name} (99).crdownload".size <= 255)
+  expect list.text().contains("\nProduct: A + {ids.join(" + ").upper_ascii()}\n")
+}
+
+test "the longest name for HD 4120 has every id" {
+  ids = "battery-recharge-mains-radio-port-app-cloud-updates-accounts-display-camera-microphone-outdoor-alarm-children"
+  tab = open_tab("/?class=appliance&with={ids.replace("-", ",")}")
+  tab.store(:local, "applied-draft", json.encode("{bundled.source}\n"))
+  tab.reload()
+  download_both(tab)
+  expect tab.downloads().map(file => file.name)
+    == ["amended-checklist-appliance-{ids}.md", "amended-checklist-appliance-{ids}.csv"]
 }
