@@ -9,6 +9,7 @@ import ./state/layout
 import ./state/results
 import ./state/screens { Screen }
 import ./views/chooser { Chooser, ChooserButton }
+import ./views/downloads
 import ./views/draft_map { DraftMap }
 import ./views/editor { Editor }
 import ./views/every_product { EveryProduct }
@@ -19,6 +20,9 @@ import ./views/reader { Reader, TableOfContents }
 import ./views/reasons_panel { ReasonsPanel }
 
 const config = site.Config { base: "./", wasm: ["site/src/reports/survey"] }
+
+// So no file has a name that's too long to save.
+claim never uses Files.download except [downloads.save]
 
 // One product's figures would mislead on the screen that's about them all.
 live is_about_one = screens.current is not :products

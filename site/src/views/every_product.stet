@@ -1,5 +1,4 @@
 // What the applied text does to every product, whatever is ticked.
-import browser
 import icons { Icon }
 import router
 import extra/data_table
@@ -9,12 +8,13 @@ import ../state/document
 import ../state/overview
 import ../state/screens
 import ../state/selection
+import ./downloads
 import ./editor
 
 fn download() {
   :done(found) = overview.progress else return
   name = if document.is_amended { "amended-report" } else { "report" }
-  Files.download(File([circular.as_markdown(found)], "{name}-every-product.md"))
+  downloads.save(circular.as_markdown(found), "{name}-every-product.md")
 }
 
 pub view EveryProduct() {

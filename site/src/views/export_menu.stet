@@ -1,11 +1,11 @@
 // Takes the shortlist out of the page.
-import browser
 import icons { Icon }
 import widgets/menus
 import widgets/toasts
 import ../reports/checklist
 import ../state/choices
 import ../state/document
+import ./downloads
 
 live markdown =
   checklist.as_markdown(document.standard, choices.product, is_amended: document.is_amended)
@@ -15,7 +15,7 @@ live spreadsheet = checklist.as_csv(document.standard, choices.product)
 fn download(text: Str, extension: Str) {
   ids = [choices.product.class] + choices.product.features
   name = if document.is_amended { "amended-checklist" } else { "checklist" }
-  Files.download(File([text], "{name}-{ids.join("-")}.{extension}"))
+  downloads.save(text, "{name}-{ids.join("-")}.{extension}")
 }
 
 action copy_checklist() {
