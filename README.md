@@ -11,7 +11,8 @@ does. Its draft, HD 4120, is made up and has 334 clauses. It runs in the browser
   finds just the clauses under that annex and those whose words or headings say “Annex A”. “Annex”
   alone finds every annex's clauses too.
 - **Export checklist** gives the whole shortlist as Markdown, or as CSV for a spreadsheet, with a
-  test's steps under the clause that calls for it.
+  test's steps under the clause that calls for it. The file is named by the product's ids. A name that
+  would be too long to save is cut to 200 characters, and ends in “-etc”.
 - **Read the draft** shows all of it, with what doesn't apply faded.
 - **Amend** lets you edit the draft, or paste your own, and see what changes for your product.
 - **Every product** shows what the applied amendment changes for all products, and the draft's loose
@@ -225,6 +226,13 @@ The claims are in rules/ordering.stet and nesting.stet.
 
 It's only tested that a step moves down to a caller that's later in the draft, and that a circle of
 steps begins with the right one.
+
+### Downloads
+
+The claims are in app.stet and views/downloads.stet.
+
+- No file is given a name of over 200 bytes, whatever the draft's ids are. What's in the name is only
+  tested.
 
 ### Every product
 

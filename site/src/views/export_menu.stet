@@ -13,9 +13,15 @@ live markdown =
 live spreadsheet = checklist.as_csv(document.standard, choices.product)
 
 fn download(text: Str, extension: Str) {
+  require extension.size <= 3
+
   ids = [choices.product.class] + choices.product.features
   name = if document.is_amended { "amended-checklist" } else { "checklist" }
-  downloads.save(text, "{name}-{ids.join("-")}.{extension}")
+  stem = "{name}-{ids.join("-")}"
+
+  // Without the “etc”, a name that's cut short would pass for a simpler product's.
+  ending = if stem.size + 4 <= downloads.longest_name { ".{extension}" } else { "-etc.{extension}" }
+  downloads.save(text, "{stem.first_bytes(downloads.longest_name - ending.size)}{ending}")
 }
 
 action copy_checklist() {

@@ -98,7 +98,7 @@ test "both checklists have names that can be saved, however long the ids are" {
   tab.reload()
   download_both(tab)
   [list, sheet] = tab.downloads() else panic("there should be two files")
-  expect list.name.ends_with(".md") and sheet.name.ends_with(".csv")
+  expect list.name.ends_with("-etc.md") and sheet.name.ends_with("-etc.csv")
   expect [list, sheet].all(file => "{file.name} (99).crdownload".size <= 255)
   expect list.text().contains("\nProduct: A + {ids.join(" + ").upper_ascii()}\n")
 }
