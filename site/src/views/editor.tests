@@ -89,6 +89,27 @@ test "a class that the original lacks isn't passed off as the original's first" 
   ]
 }
 
+fn with_gateways() -> Text {
+  bundled.source.lines()
+    .map(line => {
+      names_ids = ["class ", "if ", "unless "].any(start => line.trim().starts_with(start))
+      if names_ids { line.replace(" hub", " gateway") } else { Text(line) }
+    })
+    .join("\n")
+}
+
+test "when the text is judged for another product, the original's count says whose it is" {
+  tab = open_tab("/?view=amend&class=hub&with=radio")
+  replace_text(tab, with_gateways())
+  expect tab.texts(css("#effect")) == [
+    "With this text “Simple sensor + Radio link” has 44 obligations, against 83 for “Hub + Radio link” in the original.",
+  ]
+  replace_text(tab, bundled.source.replace("| Hub |", "| Gateway |"))
+  expect tab.texts(css("#effect")) == [
+    "With this text “Gateway + Radio link” has 83 obligations, against 83 for “Hub + Radio link” in the original.",
+  ]
+}
+
 test "a count is for the product in the headline, or else it names the one that it's for" {
   set_time_limit(120s)
   tab = open_tab("/?view=amend&{each("", "class=hub&with=mains,radio", "class=lamp&with=mains")}")
