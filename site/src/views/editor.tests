@@ -110,7 +110,7 @@ test "when the text is judged for another product, the original's count says who
   ]
 }
 
-test "a count is for the product in the headline, or else it names the one that it's for" {
+test "a count names its product, unless that's the headline's and no other has been named" {
   set_time_limit(120s)
   tab = open_tab("/?view=amend&{each("", "class=hub&with=mains,radio", "class=lamp&with=mains")}")
   tab.store(:local, "applied-draft", each("null", json.encode(lamps_source)))
@@ -118,9 +118,12 @@ test "a count is for the product in the headline, or else it names the one that 
   tab.store(:local, "typed-draft", json.encode(text))
   tab.reload()
   chosen = tab.texts(css(".headline p"))[0]
+  var last_named = copy chosen
   (amended, original) = tab.texts(css("#effect"))[0].cut_text(", against ")
   for (source, phrase) in [(text[..], amended), (bundled.source, original else "")] {
     named = phrase.cut_text("“").1.map(rest => rest.cut_text("”").0) else chosen
+    expect phrase.contains("“") or named == last_named
+    last_named = named
     count = phrase.words().list().filter_map(word => word.to_int()).first()
     expect count_obligations(source, named) == some(count else panic("there should be a count"))
   }
