@@ -14,7 +14,9 @@ does. Its draft, HD 4120, is made up and has 334 clauses. It runs in the browser
   test's steps under the clause that calls for it. The file is named by the product's ids. A name that
   would be too long to save is cut to 200 characters, and ends in “-etc”.
 - **Read the draft** shows all of it, with what doesn't apply faded.
-- **Amend** lets you edit the draft, or paste your own, and see what changes for your product.
+- **Amend** lets you edit the draft, or paste your own, and see what changes for your product. A text
+  that lacks one of your choices is judged for another product. Unless both counts are for yours, the
+  page says whose the original's is.
 - **Every product** shows what the applied amendment changes for all products, and the draft's loose
   ends. **Download report** gives that as Markdown.
 

@@ -6,11 +6,12 @@ import ../rules/standard { Standard }
 import ../state/choices
 import ../state/document
 
-// A draft that lacks one of the person's choices is judged for another product, which is named.
-fn stand_in(standard: Standard) -> Text? {
-  name = reasons.describe(standard, choices.product_in(standard.preface))
-  if name == reasons.describe(document.standard, choices.product) { none } else { "“{name}”" }
+// A draft that lacks one of the person's choices is judged for another product.
+fn name_in(standard: Standard) -> Text {
+  "“{reasons.describe(standard, choices.product_in(standard.preface))}”"
 }
+
+fn has_stand_in(standard: Standard) -> Bool { name_in(standard) != name_in(document.standard) }
 
 pub view Effect(proposal: Standard) {
   live before = changes.outcome(document.original, choices.product_in(document.original.preface))
@@ -24,12 +25,12 @@ pub view Effect(proposal: Standard) {
   live table = data_table.table(@rows, change => change.number, @columns, is_paged: false)
 
   <p id="effect" role="status">
-    "With this text {stand_in(proposal) else "your product"} has "
+    "With this text {if has_stand_in(proposal) { name_in(proposal) } else { "your product" }} has "
     <strong>
       {@after.count((_, verdict) => verdict is :obligation).with_noun("obligation", "obligations")}
     </strong>
     ", against {@before.count((_, verdict) => verdict is :obligation)}"
-    if stand_in(document.original) is some(name) { " for {name}" }
+    if has_stand_in(proposal) or has_stand_in(document.original) { " for {name_in(document.original)}" }
     " in the original."
   </p>
   if not @rows.is_empty() {
