@@ -103,6 +103,13 @@ test "a mistake is reported with its line" {
   }
 }
 
+test "a class or a feature can't have a blank name" {
+  expect complaint(amended_hd([("hub | Hub |", "hub | |")]))
+    == "7: A class needs a name, between its first | and its second."
+  expect complaint(amended_hd([("radio | Radio link |", "radio |   |")]))
+    == "12: A feature needs a name, between its first | and its second."
+}
+
 const one_class = "A product has only one class, so each class needs its own “unless” line."
 
 fn keys_unless(ids: Str) -> Text {
