@@ -110,6 +110,20 @@ test "a class or a feature can't have a blank name" {
     == "12: A feature needs a name, between its first | and its second."
 }
 
+test "a name is accepted just when some of it can be seen" {
+  word = each("class", "feature")
+  for code in 0..0xe1000 {
+    mark = Char.of(u32(code)) else continue
+    if unicode.category(mark) is not :space_separator and not unicode.is_default_ignorable(mark) {
+      continue
+    }
+
+    expect complaint("{start}{word} fan | {mark} {mark} | Air")
+      == "4: A {word} needs a name, between its first | and its second."
+    expect complaint("{start}{word} fan | {mark}é{mark} |") == "none"
+  }
+}
+
 const one_class = "A product has only one class, so each class needs its own “unless” line."
 
 fn keys_unless(ids: Str) -> Text {
