@@ -276,6 +276,7 @@ On wordings that are built from lists of parts:
 - That Unicode's other dashes make a range too, and that other words between two numbers don't.
 - That a “may” with a negative subject is refused.
 - That no invisible character hides a ban, and no kind of line break hides a clause.
+- That no space or invisible character passes for the name of a class or a feature.
 - That a search for a heading, as it's printed, finds the clauses under it.
 
 On fixed cases:
@@ -315,7 +316,7 @@ Each item is one line. A condition belongs to the heading or the clause above it
 
 The `draft` line is optional. An empty code or title is left out of the page's heading and the
 checklist's, with its colon, and a draft with neither is called untitled. An annex with no title has
-no colon either.
+no colon either. A class or a feature needs a name that can be seen.
 
 With several `if` lines, all have to hold. With several `unless` lines, any one is enough. Both name
 classes and features, and can't depend on whether another clause applies. A product has one class, so

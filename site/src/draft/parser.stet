@@ -247,6 +247,10 @@ fn Parser.read_preface(edit self, word: Str, fields: [Text]) {
   }
 
   if @preface.label(id) is not none { fail @mistake("“{id}” is declared twice.") }
+  if words.looks_blank(label) {
+    fail @mistake("A {word} needs a name, between its first | and its second.")
+  }
+
   if word == "class" {
     @preface.classes.push(Class { id, label, description: detail })
   } else {

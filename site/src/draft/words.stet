@@ -80,6 +80,10 @@ pub fn has_invisible(text: Str) -> Bool {
   false
 }
 
+pub fn looks_blank(text: Str) -> Bool {
+  text.chars.all(letter => letter.is_space() or unicode.is_default_ignorable(letter))
+}
+
 // Where it came from, such a character may have begun a new line.
 pub fn has_control(line: Str) -> Bool {
   for letter in line.chars {
