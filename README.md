@@ -327,9 +327,11 @@ is wording that could be listed wrongly, even where a person would see that it's
 
 - **Verbs.** A clause uses just one of “shall”, “should” and “may”, in any case, though “May” is the
   month. A word like “must”, “has to” or “forbidden” needs a clause with “shall”.
-- **Bans.** A “may” clause can have a word like “no”, “never” or “only” just where it says when or to
-  what the permission applies, as in “if no sound is kept” or “parts that are not live”. Where that
-  comes first, it has to end plainly, as in “If it needs no tool, the lid may”.
+- **Bans.** A “may” clause can have a word like “no”, “never” or “only” just in a phrase that begins
+  with a word like “if” or “that”, and says when or to what the permission applies, as in “if no sound
+  is kept” or “parts that are not live”. So “A product with no battery may omit the warning” is
+  refused, and the way to write it is “A product that has no battery may omit the warning”. Where the
+  phrase comes first, it has to end plainly, as in “If it needs no tool, the lid may”.
 - **Notes and examples** need a line of their own. In a clause, those words have to be in small
   letters, straight after another word, with no colon or dash to follow. An aside such as “for
   example…” or “note that…” can't hold the verb, and a “shall” or a “should” can't be offered as a

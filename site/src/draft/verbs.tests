@@ -84,3 +84,8 @@ test "a permission can say when or to what it applies, in negative words" {
   )
   expect force(clause) == :permission
 }
+
+test "“with no battery” is refused, and “that has no battery” is the way to write it" {
+  expect force("A product with no battery may omit the warning.") fails :forbids(_)
+  expect force("A product that has no battery may omit the warning.") == :permission
+}
