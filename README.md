@@ -11,8 +11,8 @@ does. Its draft, HD 4120, is made up and has 334 clauses. It runs in the browser
   finds just the clauses under that annex and those whose words or headings say “Annex A”. “Annex”
   alone finds every annex's clauses too.
 - **Export checklist** gives the whole shortlist as Markdown, or as CSV for a spreadsheet, with a
-  test's steps under the clause that calls for it. The file is named by the product's ids. A name that
-  would be too long to save is cut to 200 characters, and ends in “-etc”.
+  test's steps under the clause that calls for it. The file is named by the product's ids. So that it can
+  be saved, a long name is cut to 200 characters, with “-etc” before its extension.
 - **Read the draft** shows all of it, with what doesn't apply faded.
 - **Amend** lets you edit the draft, or paste your own, and see what changes for your product. A text
   that lacks one of your choices is judged for another product. Unless both counts are for yours, the

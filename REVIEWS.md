@@ -1,5 +1,8 @@
 # Reviews
 
+Each is of the commit that it names. Since then, the first review's gaps 1 and 5 have been settled, and
+so have the second's two bugs and its gap 1. README.md says what holds today.
+
 ## 2027-01-08, at 8bd1811
 
 **No bug found.** All of this was tried on the released page, in Chromium.

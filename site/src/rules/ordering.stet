@@ -138,6 +138,7 @@ fn members_of(members: [List<Size>], groups: [Size]) -> List<Size> {
   groups.flat_map(group => members[group])
 }
 
+// A clause may refer both to a step and to its heading, so repeats are dropped.
 fn in_draft_order(part: [Row], steps: [Size]) -> List<Size> {
   require every step in steps { step < part.size }
   claim every step: Size { result.has(step) == steps.has(step) }

@@ -30,7 +30,9 @@ pub view Effect(proposal: Standard) {
       {@after.count((_, verdict) => verdict is :obligation).with_noun("obligation", "obligations")}
     </strong>
     ", against {@before.count((_, verdict) => verdict is :obligation)}"
-    if has_stand_in(proposal) or has_stand_in(document.original) { " for {name_in(document.original)}" }
+    if has_stand_in(proposal) or has_stand_in(document.original) {
+      " for {name_in(document.original)}"
+    }
     " in the original."
   </p>
   if not @rows.is_empty() {
