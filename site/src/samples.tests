@@ -88,6 +88,20 @@ pub fn small_source(clause: Str) -> Text {
     """
 }
 
+// The same with two tests, so that the words can name a range of them.
+pub fn two_tests_source(clause: Str) -> Text {
+  """
+    draft T 1 | Lamps
+    class lamp | Lamp | Gives light
+    # 1 General
+    1.1 {clause}
+    # A Tests
+      only by reference
+    A.1 It shall be dropped.
+    A.2 It shall be rubbed.
+    """
+}
+
 // It has no class in common with HD 4120, and a loose end of each kind.
 pub const fans_source = """
   draft T 1 | Lamps

@@ -1,7 +1,7 @@
 import unicode
 import ../generated
 import ../rules/shortlist
-import ../samples { amended_hd, lamp, small_source }
+import ../samples { amended_hd, lamp, small_source, two_tests_source }
 
 const start = "class lamp | Lamp | It glows.\nfeature radio | Radio | Links\n# 1 General\n"
 const needs_verb = "A reference needs “shall”, “should” or “may” in its own part of its sentence, which is cut at each semicolon, “but”, “except” and “need not”. If it isn't meant to bind, make it a pointer, as in [see 5.2]. To let a product off a clause, use “unless”."
@@ -101,6 +101,17 @@ test "a mistake is reported with its line" {
   ] {
     expect complaint(start + lines) == expected
   }
+}
+
+test "a clause with several mistakes gets the message for just one" {
+  expect complaint(two_tests_source("Note: it passes tests such as [A.1] to [A.2]."))
+    == "4: A note or an example needs a line of its own, with no number."
+  expect complaint(two_tests_source("It passes tests such as [A.1] to [A.2]."))
+    == "4: A reference in an example would bind. Make it a pointer, as in [see 5.2], or reword the clause."
+  expect complaint(two_tests_source("It passes [A.1] to [A.2]."))
+    == "4: 1.1 needs exactly one of “shall”, “should” and “may”."
+  expect complaint(two_tests_source("It shall be blue; it passes [A.1] to [A.2]."))
+    == "4: {needs_verb}"
 }
 
 test "a class or a feature can't have a blank name" {

@@ -1,7 +1,7 @@
 import ../draft/bundled
 import ../draft/parser
 import ../generated
-import ../samples { amended_hd, drops_source, lamp, lamps }
+import ../samples { amended_hd, drops_source, lamp, lamps, two_tests_source }
 
 test "the Markdown has a box and a chain for each clause" {
   expect as_markdown(lamps(), lamp()) == """
@@ -129,6 +129,37 @@ test "the spreadsheet names the clause that a step is under" {
     "§ 2.1|",
     "§ A.1.4|",
   ]
+}
+
+test "a recommendation that repeats an obligatory test has no steps, under it or elsewhere" {
+  source = two_tests_source("It shall pass [A.1].\n1.2 It should pass [A.1] again.")
+  expect lists(source) == """
+    ## Obligations (2)
+
+    - [ ] **1.1** It shall pass A.1.
+      - Lamp: 1 › 1.1
+      - [ ] **A.1** It shall be dropped.
+        - Lamp: 1 › 1.1 → A.1
+
+    ## Recommendations (1)
+
+    - [ ] **1.2** It should pass A.1 again.
+      - Lamp: 1 › 1.2
+
+    ## Permissions (0)
+
+
+    """
+  expect csv.rows(as_csv(parser.parse(source), lamp()), ',')[1..].map(row => row.join("|")) == [
+    "|§ 1.1|Obligation|It shall pass A.1.|Lamp: 1 › 1.1|||",
+    "|§ A.1|Obligation|It shall be dropped.|Lamp: 1 › 1.1 → A.1||§ 1.1|",
+    "|§ 1.2|Recommendation|It should pass A.1 again.|Lamp: 1 › 1.2|||",
+  ]
+}
+
+test "a spreadsheet can't take a clause's words for a formula" {
+  standard = parser.parse(two_tests_source("=1+1 shall be on the lid."))
+  expect csv.rows(as_csv(standard, lamp()), ',')[1][3] == "'=1+1 shall be on the lid."
 }
 
 fn outdoor_display() -> Product {

@@ -281,3 +281,10 @@ test "the suggested amendment works as the page describes it" {
   tab.paste(field, "\nunless sensor")
   expect tab.texts(css("#effect strong")) == ["48 obligations"]
 }
+
+test "a link to a clause puts the caret at the start of its line" {
+  tab = open_tab("/?view=amend&clause=7.2.4")
+  expect tab.is_focused(field)
+  tab.press("x")
+  expect tab.value(field).lines()[219 - 1].starts_with("x7.2.4 ")
+}

@@ -185,3 +185,13 @@ test "the report has all that the screen has and no tick box, and waits for the 
 
   expect rest == "\n"
 }
+
+test "with no amendment, neither the report nor its name speaks of one" {
+  tab = open_tab("/?view=products")
+  wait(1s)
+  tab.click("Download report")
+  [file] = tab.downloads() else panic("there should be one file")
+  expect file.name == "report-every-product.md"
+  expect file.text().lines()[0]
+    == "# Report on every product for HD 4120: Small electronic devices for the home"
+}

@@ -112,3 +112,22 @@ test "the longest name for HD 4120 has every id" {
   expect tab.downloads().map(file => file.name)
     == ["amended-checklist-appliance-{ids}.md", "amended-checklist-appliance-{ids}.csv"]
 }
+
+fn names_for_class(id: Str) -> List<Text> {
+  tab = open_tab("/")
+  tab.store(:local, "applied-draft", json.encode("class {id} | X | x\n# 1 T\n1.1 It shall go."))
+  download_both(tab)
+  tab.downloads().map(file => file.name)
+}
+
+test "both names are whole for as long as the longer one fits" {
+  id = "x".repeat(178)
+  expect names_for_class(id) == ["amended-checklist-{id}.md", "amended-checklist-{id}.csv"]
+}
+
+test "with one letter more, both are cut to 200 characters" {
+  names = names_for_class("x".repeat(179))
+  expect names.map(name => name.size) == [200, 200]
+  expect names
+    == ["amended-checklist-{"x".repeat(175)}-etc.md", "amended-checklist-{"x".repeat(174)}-etc.csv"]
+}

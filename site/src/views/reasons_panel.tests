@@ -131,3 +131,14 @@ test "an appliance has the section on sounds by its class, and an alarm is anoth
   expect tab.texts(css("[data-clause='11.3.1'] .trail")) == ["Appliance 11 › 11.3 › 11.3.1"]
   expect tab.texts(css("#other-ways")) == ["It's also reached from 13.2.1."]
 }
+
+test "a clause that no feature would change says so" {
+  tab = open_tab("/?clause=2.1.1")
+  expect tab.texts(css("#reasons p")).last() == "No single tick or untick would."
+}
+
+test "a heading's reasons say whom it's for, and how many of its clauses apply" {
+  tab = open_tab("/?clause=11.3")
+  expect tab.texts(css("#reasons .fact, #reasons h3"))
+    == ["Only for “Appliance” or “Lock or valve”.", "Clauses that apply here: 0 of 3"]
+}
