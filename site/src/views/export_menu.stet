@@ -5,6 +5,7 @@ import widgets/toasts
 import ../reports/checklist
 import ../state/choices
 import ../state/document
+import ./clipboard
 import ./downloads
 
 live markdown =
@@ -27,11 +28,8 @@ fn download(text: Str, extension: Str) {
 action copy_checklist() {
   skip if running
 
-  if await Clipboard.write(@markdown) {
-    toasts.show("The checklist is copied.", kind: :success)
-  } else {
-    toasts.show("This browser wouldn't copy it. Try a download instead.", kind: :error)
-  }
+  notice = await clipboard.copy_checklist(@markdown)
+  toasts.show(notice.text, kind: notice.kind)
 }
 
 pub view ExportMenu() {
