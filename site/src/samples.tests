@@ -68,13 +68,6 @@ pub const relays_source = """
 
 pub fn relays() -> Standard { parser.parse(relays_source) }
 
-// The same draft, with one piece of its text changed.
-pub fn relays_with(old_text: Str, new_text: Str) -> Standard {
-  require relays_source.contains(old_text)
-
-  parser.parse(relays_source.replace(old_text, new_text))
-}
-
 // A.1 applies only if these words, which are on line 4, refer to it.
 pub fn small_source(clause: Str) -> Text {
   """
@@ -161,29 +154,26 @@ pub fn with_spare_features(source: Str, count: Int) -> Text {
   source + List.filled_by(count, i => "\nfeature spare-{i} | Spare {i} | Spares").join("")
 }
 
-// HD 4120, with some pieces of its text changed.
-pub fn amended_hd(edits: [(Str, Str)]) -> Text {
-  var source = Text(bundled.source)
-  for (old_text, new_text) in edits {
-    expect source.count(old_text) == 1
-    source = source.replace(old_text, new_text)
-  }
-
-  source
+// A draft with one piece of its text changed. That piece has to be in it just once.
+pub fn edited(source: Str, old_text: Str, new_text: Str) -> Text {
+  expect source.count(old_text) == 1
+  source.replace(old_text, new_text)
 }
 
 pub fn with_pointer() -> Text {
-  amended_hd([("a home as personal data, under [9.1]", "a home as personal data, under [see 9.1]")])
+  edited(
+    bundled.source,
+    "a home as personal data, under [9.1]",
+    "a home as personal data, under [see 9.1]",
+  )
 }
 
 pub fn without_displays() -> Text {
   (_, rest) = bundled.source.cut_text("# 11.2 ")
   section = "# 11.2 {(rest else "").cut_text("# 11.3 ").0}"
-  amended_hd([
-    ("feature display | Display | Functions\n", ""),
-    ("3.1.6 Marks may be repeated on the display.\n  if display\n", ""),
-    (section, ""),
-  ])
+  var source = edited(bundled.source, "feature display | Display | Functions\n", "")
+  source = edited(source, "3.1.6 Marks may be repeated on the display.\n  if display\n", "")
+  edited(source, section, "")
 }
 
 pub fn position(standard: Standard, number: Str) -> Size {

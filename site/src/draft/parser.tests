@@ -1,7 +1,8 @@
 import unicode
+import ./bundled
 import ../generated
 import ../rules/shortlist
-import ../samples { amended_hd, lamp, small_source, two_tests_source }
+import ../samples { edited, lamp, small_source, two_tests_source }
 
 const start = "class lamp | Lamp | It glows.\nfeature radio | Radio | Links\n# 1 General\n"
 const needs_verb = "A reference needs “shall”, “should” or “may” in its own part of its sentence, which is cut at each semicolon, “but”, “except” and “need not”. If it isn't meant to bind, make it a pointer, as in [see 5.2]. To let a product off a clause, use “unless”."
@@ -115,9 +116,9 @@ test "a clause with several mistakes gets the message for just one" {
 }
 
 test "a class or a feature can't have a blank name" {
-  expect complaint(amended_hd([("hub | Hub |", "hub | |")]))
+  expect complaint(edited(bundled.source, "hub | Hub |", "hub | |"))
     == "7: A class needs a name, between its first | and its second."
-  expect complaint(amended_hd([("radio | Radio link |", "radio |   |")]))
+  expect complaint(edited(bundled.source, "radio | Radio link |", "radio |   |"))
     == "12: A feature needs a name, between its first | and its second."
 }
 
@@ -138,7 +139,7 @@ test "a name is accepted just when some of it can be seen" {
 const one_class = "A product has only one class, so each class needs its own “unless” line."
 
 fn keys_unless(ids: Str) -> Text {
-  amended_hd([("  unless sensor\n  unless light\n", "  unless {ids}\n")])
+  edited(bundled.source, "  unless sensor\n  unless light\n", "  unless {ids}\n")
 }
 
 test "an exception can't name two classes" {
@@ -391,7 +392,9 @@ test "a waiver can point" {
 const is_range =
   "A range would leave out the clauses between its ends. Name each clause, or their heading."
 
-fn alarm_meeting(words: Str) -> Text { amended_hd([("[8.4.1], [8.4.2] and [8.4.3]", words)]) }
+fn alarm_meeting(words: Str) -> Text {
+  edited(bundled.source, "[8.4.1], [8.4.2] and [8.4.3]", words)
+}
 
 test "a range of clauses is refused" {
   range = each(

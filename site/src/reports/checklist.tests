@@ -1,7 +1,7 @@
 import ../draft/bundled
 import ../draft/parser
 import ../generated
-import ../samples { amended_hd, drops_source, lamp, lamps, two_tests_source }
+import ../samples { drops_source, edited, lamp, lamps, two_tests_source }
 
 test "the Markdown has a box and a chain for each clause" {
   expect as_markdown(lamps(), lamp()) == """
@@ -83,7 +83,7 @@ test "in the Markdown, a step and its reasons are indented under the clause that
 }
 
 test "with pointers in place of references, nothing is indented" {
-  expect lists(drops_source.replace("[A.3] and [A.1]", "[see A.3] and [see A.1]")) == """
+  expect lists(edited(drops_source, "[A.3] and [A.1]", "[see A.3] and [see A.1]")) == """
     ## Obligations (4)
 
     - [ ] **1.1** It shall pass see A.3 and see A.1.
@@ -205,7 +205,7 @@ test "the spreadsheet says so in its last column" {
 
 test "the steps that are elsewhere come after a clause's reasons, and before its own steps" {
   edges = bundled.source.lines().filter(line => line.starts_with("4.1.1 "))[0]
-  standard = parser.parse(amended_hd([(edges, "4.1.1 Edges shall meet [A.3.1.2].")]))
+  standard = parser.parse(edited(bundled.source, edges, "4.1.1 Edges shall meet [A.3.1.2]."))
   expect as_markdown(standard, Product { class: "sensor" }).contains("""
     drop test of A.3.1.
       - Simple sensor: 4 › 4.1 › 4.1.2
@@ -223,7 +223,7 @@ test "a step that calls for its whole annex names the rest of it, and not itself
 
 test "a step that's under no clause is named by its number alone" {
   source =
-    drops_source.replace("may be scratched.", "may pass [A.1.5].\nA.1.5 It may pass [A.1.4].")
+    edited(drops_source, "may be scratched.", "may pass [A.1.5].\nA.1.5 It may pass [A.1.4].")
   standard = parser.parse(source)
   expect named_steps(as_markdown(standard, lamp())) == ["A.1.5: A.1.4"]
   expect as_csv(standard, lamp()).trim().ends_with(",§ A.1.4,§ A.1.4")

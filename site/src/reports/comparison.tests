@@ -2,7 +2,7 @@ import ../draft/parser
 import ../generated
 import ../rules/product { Product }
 import ../rules/standard { Preface }
-import ../samples { lamp, relays, relays_with, small_source }
+import ../samples { edited, lamp, relays, relays_source, small_source }
 import ./changes
 
 // One product's shortlist, as the page shows it once the features that the text lacks are unticked.
@@ -94,7 +94,7 @@ fn compared(original: Standard, amended: Standard) -> Comparison {
 }
 
 test "a product can both gain and lose an obligation, and is changed once" {
-  found = compared(relays(), relays_with("1.1 It", "1.2 It"))
+  found = compared(relays(), parser.parse(edited(relays_source, "1.1 It", "1.2 It")))
   expect found.changed == 8 and found.classes.map(it => (it.gaining, it.losing)) == [(4, 4), (4, 4)]
   expect found.clauses.map(it => it.number) == ["1.2", "1.1"]
 }

@@ -1,6 +1,6 @@
 import ../draft/parser
 import ../generated
-import ../samples { lamp, lamps, lamps_source, position, relays_with }
+import ../samples { edited, lamp, lamps, lamps_source, position, relays_source }
 import ./reasons
 
 fn referrers(standard: Standard, number: Str, product: Product) -> List<Text> {
@@ -16,13 +16,18 @@ test "other referrers are those that apply, whether they name the clause or its 
 }
 
 test "a reference to a heading whose own condition fails is another way in" {
-  standard = parser.parse(lamps_source.replace("may be blue", "may meet [3]"))
+  standard = parser.parse(edited(lamps_source, "may be blue", "may meet [3]"))
   expect referrers(standard, "3.1.1", lamp(["radio"])) == ["1.3", "2.1", "3.2"]
 }
 
 test "a reference to a heading isn't a way into a subheading whose condition fails" {
-  standard =
-    relays_with("# 2 Security", "1.2 It shall meet [2.3].\n1.3 It may meet [2.3].\n# 2 Security")
+  standard = parser.parse(
+    edited(
+      relays_source,
+      "# 2 Security",
+      "1.2 It shall meet [2.3].\n1.3 It may meet [2.3].\n# 2 Security",
+    )
+  )
   expect referrers(standard, "2.3.1", lamp()) == ["1.3"]
   expect referrers(standard, "2.3.1", Product { class: "hub" }) == ["1.1", "1.2", "1.3", "2.1"]
 }
@@ -35,7 +40,9 @@ expect circle_through("3.2") == "3.2 → 3.1 › 3.1.1 → 3.2"
 expect circle_through("2.2") is none
 
 test "a circle doesn't go down into a heading that only a reference gets past" {
-  standard = relays_with("relay alarms.", "meet [2].\n# 3 Alarms\n3.1 It shall meet [2.3].")
+  standard = parser.parse(
+    edited(relays_source, "relay alarms.", "meet [2].\n# 3 Alarms\n3.1 It shall meet [2.3].")
+  )
   at = position(standard, "2.3.1")
   expect circle(standard, lamp(), at) is none
   expect circle(standard, Product { class: "hub" }, at).map(it => reasons.route(standard, it))

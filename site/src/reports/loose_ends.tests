@@ -2,7 +2,7 @@ import ../draft/parser
 import ../generated
 import ../rules/product { Product }
 import ../rules/shortlist
-import ../samples { relays, relays_with }
+import ../samples { edited, relays, relays_source }
 
 // A slow model, which chooses each product in turn and reads its shortlist.
 fn model(standard: Standard) -> LooseEnds {
@@ -50,7 +50,7 @@ test "any draft has the loose ends that its shortlists show" (seed: u32) {
 }
 
 test "a reference passes a heading's condition, but not an exception or a clause's condition" {
-  standard = relays_with("meet [2].", "meet [2.3], [2.2] and [see 2.1].")
+  standard = parser.parse(edited(relays_source, "meet [2].", "meet [2.3], [2.2] and [see 2.1]."))
   found = find(standard) else panic("there are only eight products")
   expect found.dead_references.map(it => (it.number, it.target, it.products)) == [
     ("1.1", "2.2", Tally { count: 6, simplest: samples.lamp() }),
@@ -67,8 +67,10 @@ fn new_ones(original: Standard, amended: Standard) -> List<Text> {
 }
 
 test "a loose end is new only if the original has none with its numbers" {
-  expect new_ones(relays(), relays_with("meet [2].", "meet [2] and [2.2].")) == ["1.1 to 2.2"]
-  expect new_ones(relays(), relays_with("1.1 It", "1.2 It")) == ["1.2 to 2"]
+  extended = parser.parse(edited(relays_source, "meet [2].", "meet [2] and [2.2]."))
+  expect new_ones(relays(), extended) == ["1.1 to 2.2"]
+  renumbered = parser.parse(edited(relays_source, "1.1 It", "1.2 It"))
+  expect new_ones(relays(), renumbered) == ["1.2 to 2"]
   (softened, cut) = (
     parser.parse(samples.small_source("It should pass [A.1].")),
     parser.parse(samples.small_source("It should glow.")),

@@ -1,6 +1,7 @@
+import ../draft/parser
 import ../generated
 import ../rules/shortlist
-import ../samples { lamp, lamps, position, relays, relays_with }
+import ../samples { edited, lamp, lamps, position, relays, relays_source }
 
 fn finding_for(number: Str, product: Product, standard: Standard = lamps()) -> Finding {
   shortlist.find(standard, product).first_where(finding => finding.at == position(standard, number))
@@ -58,7 +59,9 @@ test "a reference to a heading says that it passes that heading's own condition"
 }
 
 test "a chain doesn't rest on the conditions of a heading that it refers to" {
-  standard = relays_with("unless battery", each("if mains", "if mains\nonly by reference"))
+  standard = parser.parse(
+    edited(relays_source, "unless battery", each("if mains", "if mains\nonly by reference"))
+  )
   product = lamp(["mains"])
   expect summary(standard, product, finding_for("2.1", product, standard: standard).chain)
     == "Lamp: 1 › 1.1 → 2 › 2.1"
@@ -67,7 +70,7 @@ test "a chain doesn't rest on the conditions of a heading that it refers to" {
 }
 
 test "a chain rests on the conditions of a clause that it refers to" {
-  standard = relays_with("meet [2]", "meet [2.2]")
+  standard = parser.parse(edited(relays_source, "meet [2]", "meet [2.2]"))
   product = lamp(["mains"])
   expect summary(standard, product, finding_for("2.2", product, standard: standard).chain)
     == "Mains: 1 › 1.1 → 2.2"
@@ -80,7 +83,8 @@ test "a softened clause names the weak link" {
 }
 
 test "a duty that comes with a permission stays a permission, and says why" {
-  standard = relays_with("shall meet [2].", "may have a relay that meets [2].")
+  standard =
+    parser.parse(edited(relays_source, "shall meet [2].", "may have a relay that meets [2]."))
   finding = finding_for("2.1", lamp(), standard: standard)
   expect finding.force == :permission
   expect softening(standard, finding)
@@ -104,7 +108,7 @@ test "under a heading that's referred to, only the conditions further down are o
 }
 
 test "a reference to a clause passes the headings over it, so only its own condition is blamed" {
-  standard = relays_with("meet [2]", "meet [2.2]")
+  standard = parser.parse(edited(relays_source, "meet [2]", "meet [2.2]"))
   expect kept_out("2.2", lamp(), standard: standard) == ["2.2: It's only for “Mains”."]
   expect kept_out("2.1", lamp(), standard: standard) == ["2: It's only for “Hub”."]
   expect kept_out("2.2", lamp(["mains", "battery"]), standard: standard)
@@ -112,7 +116,8 @@ test "a reference to a clause passes the headings over it, so only its own condi
 }
 
 test "a section that has its reference isn't said to be waiting for one" {
-  standard = relays_with("unless battery", "unless battery\nonly by reference")
+  standard =
+    parser.parse(edited(relays_source, "unless battery", "unless battery\nonly by reference"))
   expect kept_out("2.1", lamp(["battery"]), standard: standard)
     == ["2: Its exception for “Battery” lets your product off."]
 }
@@ -122,13 +127,13 @@ test "where an exception stops a reference, the conditions that it passes aren't
   expect kept_out("2.1", lamp(["battery"]), standard: relays()) == [excepted]
   expect kept_out("2.3.1", lamp(["battery"]), standard: relays())
     == [excepted, "2.3: It's only for “Hub”."]
-  expect kept_out("2.3.1", lamp(["battery"]), standard: relays_with("meet [2]", "meet [2.3]"))
-    == [excepted]
+  standard = parser.parse(edited(relays_source, "meet [2]", "meet [2.3]"))
+  expect kept_out("2.3.1", lamp(["battery"]), standard: standard) == [excepted]
 }
 
 test "a reference from a clause that doesn't apply passes nothing" {
-  expect kept_out("2.1", lamp(), standard: relays_with("meet [2]", "meet [see 2]"))
-    == ["2: It's only for “Hub”."]
+  standard = parser.parse(edited(relays_source, "meet [2]", "meet [see 2]"))
+  expect kept_out("2.1", lamp(), standard: standard) == ["2: It's only for “Hub”."]
 }
 
 test "a clause has an obstacle exactly when it isn't listed" {

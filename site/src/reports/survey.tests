@@ -1,7 +1,7 @@
 // The figures for HD 4120 and for the lamps are the owner's.
 import ../draft/bundled
 import ../draft/parser
-import ../samples { amended_hd, fans_source, small_source, with_spare_features }
+import ../samples { edited, fans_source, small_source, with_spare_features }
 
 fn survey_of(source: Str) -> Survey { of(parser.parse(bundled.source), parser.parse(source)) }
 
@@ -58,10 +58,9 @@ test "a reference that becomes a pointer takes its section from all but hubs" {
 }
 
 test "a deleted clause comes last, a softened one comes once, and their tests are new loose ends" {
-  source = amended_hd([
-    ("5.4.5 The product shall pass the surge test of [A.5.4].\n", ""),
-    ("accuracy shall be verified", "accuracy should be verified"),
-  ])
+  var source =
+    edited(bundled.source, "5.4.5 The product shall pass the surge test of [A.5.4].\n", "")
+  source = edited(source, "accuracy shall be verified", "accuracy should be verified")
   [changes, loose] = survey_of(source).parts else panic("there should be two parts")
   expect lines(changes)
     == ["Verdicts change for 122,880 of 163,840 products."] + in_each_class("+0 -24,576") + [
@@ -85,11 +84,12 @@ test "a deleted clause comes last, a softened one comes once, and their tests ar
 }
 
 test "a note and a space change nothing, and a new figure is only a rewording" {
-  source = amended_hd([("within hours", "within two hours"), ("Edges and", "Edges  and")])
+  var source = edited(bundled.source, "within hours", "within two hours")
+  source = edited(source, "Edges and", "Edges  and")
   unchanged = ["Verdicts change for 0 of 163,840 products."] + in_each_class("+0 -0")
   expect lines(survey_of(source).parts[0])
     == unchanged + ["No clause is reworded or changes its verdict."]
-  part = survey_of(source.replace("0.5 W", "0.3 W")).parts[0]
+  part = survey_of(edited(source, "0.5 W", "0.3 W")).parts[0]
   expect lines(part)
     == unchanged + ["5.5.1 Reworded, for 16,384 products. Simple sensor + Mains power"]
   item = part.lists[0].items[0]
@@ -98,11 +98,10 @@ test "a note and a space change nothing, and a new figure is only a rewording" {
 }
 
 test "a new class isn't compared, and a new feature is" {
-  source = amended_hd([
-    ("\nfeature battery", "class toy | Toy | Is played with\nfeature battery"),
-    ("\n# 1 Scope", "feature solar | Solar panel | Power\n# 1 Scope"),
-    ("if recharge\n5.3.1", "if recharge or solar\n5.3.1"),
-  ])
+  var source =
+    edited(bundled.source, "\nfeature battery", "class toy | Toy | Is played with\nfeature battery")
+  source = edited(source, "\n# 1 Scope", "feature solar | Solar panel | Power\n# 1 Scope")
+  source = edited(source, "if recharge\n5.3.1", "if recharge or solar\n5.3.1")
   [changes, loose] = survey_of(source).parts.map(lines) else panic("there should be two parts")
   expect changes[..8]
     == ["Verdicts change for 81,920 of 327,680 products."] + in_each_class("+16,384 -0") + [

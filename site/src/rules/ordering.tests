@@ -1,6 +1,6 @@
 import ../draft/parser
 import ../generated
-import ../samples { drops_source, lamp }
+import ../samples { drops_source, edited, lamp }
 
 // Each verdict's part, with the steps in parentheses after the clause that they're under.
 fn outlines(source: Str, product: Product) -> List<Text> {
@@ -20,11 +20,6 @@ fn outline(standard: Standard, part: [Row], caller: Size?) -> Text {
   pieces.join(", ")
 }
 
-fn drops_with(old_text: Str, new_text: Str) -> Text {
-  expect drops_source.count(old_text) == 1
-  drops_source.replace(old_text, new_text)
-}
-
 test "a clause has its steps under it, and a step of another verdict stays where it is" {
   expect outlines(drops_source, lamp())
     == ["1.1 (A.1.1 (A.4), A.1.3, A.3), 1.2, 1.4, 2.1", "", "A.1.4"]
@@ -38,44 +33,48 @@ test "a step that a feature brings in takes its place among the others" {
 test "a softened step goes under the clause that softens it" {
   expect outlines(drops_source, lamp(["radio"]))
     == ["1.1 (A.1.1 (A.4), A.1.3, A.3), 1.2, 1.4, 2.1", "1.3 (A.2.1)", "A.1.4"]
-  expect outlines(drops_with("1.1 It shall pass", "1.1 It may pass"), lamp())
+  expect outlines(edited(drops_source, "1.1 It shall pass", "1.1 It may pass"), lamp())
     == ["1.2, 1.4, 2.1", "", "1.1 (A.1.1 (A.4), A.1.3, A.1.4, A.3)"]
 }
 
 test "a clause that's itself only by reference is a step" {
-  expect outlines(drops_with("be quiet.", "be quiet.\n  only by reference"), lamp())
+  expect outlines(edited(drops_source, "be quiet.", "be quiet.\n  only by reference"), lamp())
     == ["1.1 (A.1.1 (A.4), A.1.3, A.3), 1.2 (2.1), 1.4", "", "A.1.4"]
 }
 
 test "a pointer calls for nothing" {
-  expect outlines(drops_with("[A.3] and [A.1]", "[see A.3] and [see A.1]"), lamp())
+  expect outlines(edited(drops_source, "[A.3] and [A.1]", "[see A.3] and [see A.1]"), lamp())
     == ["1.1, 1.2, 1.4, 2.1", "", ""]
-  source = drops_with("[A.3] and [A.1]", "[see A.3]").replace("be packed", "pass [A.3]")
+  source = edited(edited(drops_source, "[A.3] and [A.1]", "[see A.3]"), "be packed", "pass [A.3]")
   expect outlines(source, lamp()) == ["1.1, 1.2, 1.4 (A.3), 2.1", "", ""]
 }
 
 test "a reference to a heading doesn't call for what a chain can't come down to" {
   barrier = each("if radio", "only by reference")
-  source = drops_with("[A.3] and [A.1]", "[A]")
-    .replace("be packed", "pass [A.2]")
-    .replace("# A.2 Range", "# A.2 Range\n  {barrier}")
+  var source = edited(drops_source, "[A.3] and [A.1]", "[A]")
+  source = edited(source, "be packed", "pass [A.2]")
+  source = edited(source, "# A.2 Range", "# A.2 Range\n  {barrier}")
   expect outlines(source, lamp())[0] == "1.1 (A.1.1, A.1.3, A.3, A.4), 1.2, 1.4 (A.2.1), 2.1"
 }
 
 test "a step that two clauses call for is listed once, under the first in the checklist" {
-  expect outlines(drops_with("be packed", "be packed on [A.4]"), lamp())[0]
+  expect outlines(edited(drops_source, "be packed", "be packed on [A.4]"), lamp())[0]
     == "1.1 (A.1.1 (A.4), A.1.3, A.3), 1.2, 1.4, 2.1"
 }
 
 test "a step that refers to its own test leaves the test's order alone" {
-  expect outlines(drops_with("floor of [A.4]", "floor of [A.4], as in [A.1]"), lamp(["outdoor"]))[0]
-    == "1.1 (A.1.1 (A.4), A.1.2, A.1.3, A.3), 1.2, 1.4, 2.1"
+  expect outlines(
+    edited(drops_source, "floor of [A.4]", "floor of [A.4], as in [A.1]"),
+    lamp(["outdoor"]),
+  )[0] == "1.1 (A.1.1 (A.4), A.1.2, A.1.3, A.3), 1.2, 1.4, 2.1"
 }
 
 test "steps that only call for one another are still listed" {
-  source = drops_with("may be scratched.", "may pass [A.1.5].\nA.1.5 It may pass [A.1.4].")
+  source =
+    edited(drops_source, "may be scratched.", "may pass [A.1.5].\nA.1.5 It may pass [A.1.4].")
   expect outlines(source, lamp())[2] == "A.1.4 (A.1.5)"
-  expect outlines(drops_with("may be scratched", "may pass [A.1] again"), lamp())[2] == "A.1.4"
+  expect outlines(edited(drops_source, "may be scratched", "may pass [A.1] again"), lamp())[2]
+    == "A.1.4"
 }
 
 // A slow model of the ticket's “calls for”.

@@ -1,5 +1,6 @@
+import ../draft/parser
 import ../generated
-import ../samples { Choice, Sketch, lamp, lamps, relays, relays_with, tangle }
+import ../samples { Choice, Sketch, edited, lamp, lamps, relays, relays_source, tangle }
 
 fn listed(product: Product, force: Force) -> Text {
   standard = lamps()
@@ -59,25 +60,28 @@ test "a reference that passes a heading's condition doesn't pass its exception" 
 }
 
 test "a section is only as firm as the reference that passes its condition" {
-  expect verbs(relays_with("shall meet", "should meet"), lamp()) == "1.1 should, 2.1 should"
+  standard = parser.parse(edited(relays_source, "shall meet", "should meet"))
+  expect verbs(standard, lamp()) == "1.1 should, 2.1 should"
 }
 
 test "a weaker reference doesn't soften a section whose condition is met" {
-  expect verbs(relays_with("shall meet", "should meet"), Product { class: "hub" })
-    == "1.1 should, 2.1 shall, 2.3.1 shall"
+  standard = parser.parse(edited(relays_source, "shall meet", "should meet"))
+  expect verbs(standard, Product { class: "hub" }) == "1.1 should, 2.1 shall, 2.3.1 shall"
 }
 
 test "a clause keeps its own condition, and a section can't bring itself in" {
-  expect verbs(relays_with("meet [2]", each("meet [2.2]", "meet [see 2]")), lamp()) == "1.1 shall"
+  standard = parser.parse(edited(relays_source, "meet [2]", each("meet [2.2]", "meet [see 2]")))
+  expect verbs(standard, lamp()) == "1.1 shall"
 }
 
 test "a clause that's brought in from outside can refer to the rest of its own section" {
-  expect verbs(relays_with("meet [2]", "meet [2.1]"), lamp(["mains"]))
-    == "1.1 shall, 2.1 shall, 2.2 shall"
+  standard = parser.parse(edited(relays_source, "meet [2]", "meet [2.1]"))
+  expect verbs(standard, lamp(["mains"])) == "1.1 shall, 2.1 shall, 2.2 shall"
 }
 
 test "a subheading that one reference passes isn't any firmer for its parent being in" {
-  standard = relays_with("# 2 Security", "1.2 It may meet [2.3].\n# 2 Security")
+  standard =
+    parser.parse(edited(relays_source, "# 2 Security", "1.2 It may meet [2.3].\n# 2 Security"))
   expect verbs(standard, lamp()) == "1.1 shall, 1.2 may, 2.1 shall, 2.3.1 may"
 }
 

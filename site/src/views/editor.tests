@@ -2,7 +2,7 @@ import json
 import test_tabs { BrowserTab, css, open_tab }
 import ../rules/product { Product }
 import ../rules/shortlist
-import ../samples { lamps_source, relays_source, small_source }
+import ../samples { edited, lamps_source, relays_source, small_source }
 
 with test_tabs
 
@@ -16,7 +16,7 @@ fn replace_text(tab: BrowserTab, text: Str) {
 
 // Sensors no longer need the reset of 7.5, or the erasure that it refers to.
 fn lighter() -> Text {
-  bundled.source.replace("# 7.3 Traffic", "unless sensor\n# 7.3 Traffic")
+  edited(bundled.source, "# 7.3 Traffic", "unless sensor\n# 7.3 Traffic")
 }
 
 test "an amendment shows its effect first, and changes the page once it's applied" {
@@ -43,7 +43,7 @@ test "an amendment shows its effect first, and changes the page once it's applie
 
 test "an amendment's effect follows a reference into a section for other classes" {
   tab = open_tab("/?view=amend&class=sensor&with=battery,radio,alarm")
-  replace_text(tab, bundled.source.replace(", and shall meet [11.3]", " ([see 11.3])"))
+  replace_text(tab, edited(bundled.source, ", and shall meet [11.3]", " ([see 11.3])"))
   expect tab.texts(css("#effect"))
     == ["With this text your product has 73 obligations, against 75 in the original."]
   expect tab.texts(css("tbody tr")) == [
@@ -56,7 +56,7 @@ test "an amendment's effect follows a reference into a section for other classes
 test "a waived test is refused as a reference, and left out as a pointer" {
   tab = open_tab("/?view=amend&class=sensor&with=mains")
   waiver = "shall be sturdy, but need not pass the drop test of [A.3.1]."
-  text = bundled.source.replace("shall pass the drop test of [A.3.1].", waiver)
+  text = edited(bundled.source, "shall pass the drop test of [A.3.1].", waiver)
   replace_text(tab, text)
   expect tab.is_disabled("Apply to the page")
   expect tab.has_text(css(".alert"), "Line 84: A reference needs")
@@ -68,7 +68,7 @@ test "a waived test is refused as a reference, and left out as a pointer" {
 }
 
 fn with_toys() -> Text {
-  bundled.source.replace("class sensor", "class toy | Toy | It's for play.\nclass sensor")
+  edited(bundled.source, "class sensor", "class toy | Toy | It's for play.\nclass sensor")
 }
 
 test "adding a class changes nothing for a sensor, even on a first visit" {
@@ -104,7 +104,7 @@ test "when the text is judged for another product, the original's count says who
   expect tab.texts(css("#effect")) == [
     "With this text “Simple sensor + Radio link” has 44 obligations, against 83 for “Hub + Radio link” in the original.",
   ]
-  replace_text(tab, bundled.source.replace("| Hub |", "| Gateway |"))
+  replace_text(tab, edited(bundled.source, "| Hub |", "| Gateway |"))
   expect tab.texts(css("#effect")) == [
     "With this text “Gateway + Radio link” has 83 obligations, against 83 for “Hub + Radio link” in the original.",
   ]
@@ -140,9 +140,12 @@ fn count_obligations(source: Str, description: Str) -> Int? {
   shortlist.find(standard, product).count(finding => finding.force is :obligation)
 }
 
+// It refers to A.9, which it lacks, from line 10 on.
+fn with_lost_target() -> Text { lamps_source.replace("[A.1]", "[A.9]") }
+
 test "a mistake can't be applied, and the typing outlasts a reload" {
   tab = open_tab("/?view=amend")
-  broken = lamps_source.replace("[A.1]", "[A.9]")
+  broken = with_lost_target()
   replace_text(tab, broken)
   tab.reload()
   expect tab.value(field) == broken and tab.is_disabled("Apply to the page")
@@ -188,7 +191,7 @@ test "a saved draft that can't be read gives way to the original" {
 test "a draft that was applied with a note inside a clause is set aside, and the page says so" {
   tab = open_tab("/")
   expect tab.count(css("#set-aside")) == 0
-  text = json.encode(lamps_source.replace("may be blue.", "shall be blue. Note: some use [A.1]."))
+  text = json.encode(edited(lamps_source, "may be blue.", "shall be blue. Note: some use [A.1]."))
   tab.store(:local, "applied-draft", text)
   tab.store(:local, "typed-draft", text)
   tab.reload()
@@ -218,7 +221,7 @@ test "an applied amendment can be got back after it's typed over" {
 
 test "whatever is applied and whatever is typed, the editor can give the applied text back" {
   set_time_limit(120s)
-  applied = each(lamps_source, lamps_source.replace("[A.1]", "[A.9]"))
+  applied = each(lamps_source, with_lost_target())
   latest: Text? = each(none, some(""), some(relays_source), some(Text(applied)))
   tab = open_tab("/?view=amend")
   tab.store(:local, "applied-draft", json.encode(applied))
@@ -236,7 +239,7 @@ test "whatever is applied and whatever is typed, the editor can give the applied
 
 test "the notice says why a draft was set aside, even if the editor has moved on" {
   tab = open_tab("/")
-  tab.store(:local, "applied-draft", json.encode(lamps_source.replace("[A.1]", "[A.9]")))
+  tab.store(:local, "applied-draft", json.encode(with_lost_target()))
   tab.reload()
   expect tab.has_text(css("#set-aside"), "Line 10: There is no A.9 to refer to.")
 }

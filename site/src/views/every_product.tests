@@ -1,7 +1,7 @@
 import json
 import test_tabs { BrowserTab, css, open_tab, wait }
 import ../draft/bundled
-import ../samples { fans_source, with_pointer, with_spare_features }
+import ../samples { edited, fans_source, with_pointer, with_spare_features }
 
 with test_tabs
 
@@ -87,7 +87,7 @@ test "the other screens can be used meanwhile, and the figures are kept for a re
 }
 
 test "new loose ends and deleted clauses are marked, and an empty list says so" {
-  tab = open_with(bundled.source.replace("5.4.5 The product shall", "NOTE The product shall"))
+  tab = open_with(edited(bundled.source, "5.4.5 The product shall", "NOTE The product shall"))
   expect tab.texts(css(".name:has(.badge)")) == ["5.4.5 Deleted", "A.5.4.1 New", "A.5.4.2 New"]
   expect open_with("{bundled.source}\nclass toy | Toy | Is played with")
       .texts(css("section .muted"))

@@ -1,6 +1,6 @@
 import json
 import test_tabs { css, open_tab }
-import ../samples { relays_source }
+import ../samples { edited, relays_source }
 
 with test_tabs
 
@@ -33,7 +33,7 @@ test "open reasons follow a change of product" {
 
 test "the panel blames just what its lever would change, where a reference names the clause" {
   tab = open_tab("/?class=lamp&clause=2.2")
-  tab.store(:local, "applied-draft", json.encode(relays_source.replace("meet [2]", "meet [2.2]")))
+  tab.store(:local, "applied-draft", json.encode(edited(relays_source, "meet [2]", "meet [2.2]")))
   tab.reload()
   expect tab.texts(css(".obstacles p")) == ["2.2, this clause", "It's only for “Mains”."]
   expect tab.texts(css(".lever")) == ["Tick “Mains” to make it an obligation."]
@@ -90,7 +90,8 @@ test "a clause in a circle is listed once, and shows the circle and its other wa
 
 test "several other ways in are all named" {
   tab = open_tab("/?class=lamp&clause=2.1")
-  source = relays_source.replace(
+  source = edited(
+    relays_source,
     "# 2 Security",
     "1.2 It should meet [2.1].\n1.3 It may meet [2].\n# 2 Security",
   )
