@@ -1,6 +1,6 @@
 // The figures for the bundled draft were worked out by a separate program, from the draft's text.
-import json
 import test_tabs { css, open_tab, wait }
+import ./saved_drafts { store_applied }
 
 with test_tabs
 
@@ -71,7 +71,7 @@ test "every name has the parts that the draft gives, and no gap or colon for tho
   (code, title) = (each("", "\u{a0}", "T 1"), each("", "\u{a0}", "Lamps"))
   source = "draft {code} | {title}\nclass lamp | Lamp | It glows.\n# A {title}\nA.1 It shall glow."
   tab = open_tab("/")
-  tab.store(:local, "applied-draft", json.encode(source))
+  store_applied(tab, source)
   tab.click("Export checklist")
   tab.click("Copy as Markdown")
   (masthead, annex) = (tab.texts(css(".masthead p"))[0], tab.texts(css("[role=tabpanel] h3"))[0])

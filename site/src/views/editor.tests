@@ -1,5 +1,5 @@
-import json
 import test_tabs { BrowserTab, css, open_tab }
+import ../saved_drafts { has_applied, store_applied, store_typed }
 import ../rules/product { Product }
 import ../rules/shortlist
 import ../samples { edited, lamps_source, relays_source, small_source }
@@ -113,9 +113,9 @@ test "when the text is judged for another product, the original's count says who
 test "a count names its product, unless that's the headline's and no other has been named" {
   set_time_limit(120s)
   tab = open_tab("/?view=amend&{each("", "class=hub&with=mains,radio", "class=lamp&with=mains")}")
-  tab.store(:local, "applied-draft", each("null", json.encode(lamps_source)))
+  store_applied(tab, each(none, some(lamps_source)))
   text = each(with_toys(), Text(lamps_source), Text(relays_source))
-  tab.store(:local, "typed-draft", json.encode(text))
+  store_typed(tab, text)
   tab.reload()
   chosen = tab.texts(css(".headline p"))[0]
   var last_named = copy chosen
@@ -183,7 +183,7 @@ test "other tabs follow, even one that's showing a clause which has gone" {
 
 test "a saved draft that can't be read gives way to the original" {
   tab = open_tab("/")
-  tab.store(:local, "applied-draft", `"nonsense"`)
+  store_applied(tab, "nonsense")
   tab.reload()
   expect tab.is_visible("53 obligations") and not tab.is_visible("Amended by you")
 }
@@ -191,9 +191,9 @@ test "a saved draft that can't be read gives way to the original" {
 test "a draft that was applied with a note inside a clause is set aside, and the page says so" {
   tab = open_tab("/")
   expect tab.count(css("#set-aside")) == 0
-  text = json.encode(edited(lamps_source, "may be blue.", "shall be blue. Note: some use [A.1]."))
-  tab.store(:local, "applied-draft", text)
-  tab.store(:local, "typed-draft", text)
+  text = edited(lamps_source, "may be blue.", "shall be blue. Note: some use [A.1].")
+  store_applied(tab, text)
+  store_typed(tab, text)
   tab.reload()
   expect tab.is_visible("53 obligations") and tab.count(css("#set-aside")) == 1
   tab.click("Amend")
@@ -224,8 +224,8 @@ test "whatever is applied and whatever is typed, the editor can give the applied
   applied = each(lamps_source, with_lost_target())
   latest: Text? = each(none, some(""), some(relays_source), some(Text(applied)))
   tab = open_tab("/?view=amend")
-  tab.store(:local, "applied-draft", json.encode(applied))
-  tab.store(:local, "typed-draft", json.encode(latest))
+  store_applied(tab, applied)
+  store_typed(tab, latest)
   tab.reload()
   if latest != applied {
     tab.click(revert)
@@ -234,12 +234,12 @@ test "whatever is applied and whatever is typed, the editor can give the applied
 
   tab.reload()
   expect tab.value(field) == applied
-  expect tab.stored(:local, "applied-draft") == json.encode(applied)
+  expect has_applied(tab, applied)
 }
 
 test "the notice says why a draft was set aside, even if the editor has moved on" {
   tab = open_tab("/")
-  tab.store(:local, "applied-draft", json.encode(with_lost_target()))
+  store_applied(tab, with_lost_target())
   tab.reload()
   expect tab.has_text(css("#set-aside"), "Line 10: There is no A.9 to refer to.")
 }

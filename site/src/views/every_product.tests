@@ -1,5 +1,5 @@
-import json
 import test_tabs { BrowserTab, css, open_tab, wait }
+import ../saved_drafts { store_applied, store_typed }
 import ../draft/bundled
 import ../samples { edited, fans_source, with_pointer, with_spare_features }
 
@@ -10,7 +10,8 @@ const working = "Working through every product…"
 // The screen, once it has worked through a text that was typed and applied.
 fn open_with(source: Str) -> BrowserTab {
   tab = open_tab("/?view=products")
-  for key in ["typed-draft", "applied-draft"] { tab.store(:local, key, json.encode(source)) }
+  store_typed(tab, source)
+  store_applied(tab, source)
   wait(1s)
   tab
 }
@@ -64,10 +65,10 @@ test "an amendment is counted once it's applied, and until then the screen says 
 
 test "texts that another tab applies in a hurry never show each other's figures" {
   tab = open_with(with_pointer())
-  tab.store(:local, "applied-draft", json.encode(with_spare_features(fans_source, 1)))
+  store_applied(tab, with_spare_features(fans_source, 1))
   expect tab.is_visible(working) and leads(tab).is_empty()
   wait(5ms)
-  tab.store(:local, "applied-draft", json.encode(fans_source))
+  store_applied(tab, fans_source)
   always(() => leads(tab).is_empty() or leads(tab)[1] == "These cover 8 products.", () => wait(1s))
   expect leads(tab)
     == ["With no class in common, there's nothing to compare.", "These cover 8 products."]
@@ -169,7 +170,7 @@ test "the keyboard goes to the reasons, then to their clause, and Back returns i
 
 test "the report has all that the screen has and no tick box, and waits for the latest text" {
   tab = open_with(bundled.source)
-  tab.store(:local, "applied-draft", json.encode(with_pointer()))
+  store_applied(tab, with_pointer())
   expect tab.is_disabled("Download report")
   wait(1s)
   tab.press_in("Download report", "enter")

@@ -1,15 +1,27 @@
 import csv
-import json
-import test_tabs { BrowserTab, open_tab }
+import test_tabs { BrowserTab, TestFile, open_tab }
+import ../saved_drafts { store_applied }
 import ../draft/bundled
 
 with test_tabs
 
+fn export_by(tab: BrowserTab, menu_item: Str) {
+  tab.click("Export checklist")
+  tab.click(menu_item)
+}
+
+// The Markdown, and then the spreadsheet.
+fn download_both(tab: BrowserTab) -> (TestFile, TestFile) {
+  export_by(tab, "Download as Markdown")
+  export_by(tab, "Download for a spreadsheet")
+  [list, sheet] = tab.downloads() else panic("there should be two files")
+  (list, sheet)
+}
+
 test "the copied checklist has the whole shortlist, whatever is being searched for" {
   tab = open_tab("/")
   tab.type("Search the clauses", "pairing")
-  tab.click("Export checklist")
-  tab.click("Copy as Markdown")
+  export_by(tab, "Copy as Markdown")
   expect tab.is_visible("The checklist is copied.")
   copied = tab.copied() else panic("something should have been copied")
   expect copied.lines().count(line => line.trim().starts_with("- [ ] ")) == 53 + 32 + 20
@@ -17,11 +29,9 @@ test "the copied checklist has the whole shortlist, whatever is being searched f
 
 test "the downloads follow the latest choices" {
   tab = open_tab("/")
-  tab.click("Export checklist")
-  tab.click("Download as Markdown")
+  export_by(tab, "Download as Markdown")
   tab.click("Radio link")
-  tab.click("Export checklist")
-  tab.click("Download for a spreadsheet")
+  export_by(tab, "Download for a spreadsheet")
   [first, second] = tab.downloads() else panic("there should be two files")
   expect first.name == "checklist-sensor-battery-radio.md"
   expect first.text().contains("## Obligations (53)")
@@ -31,12 +41,7 @@ test "the downloads follow the latest choices" {
 
 test "both of an alarm's checklists have the section on sounds" {
   tab = open_tab("/?class=sensor&with=battery,radio,alarm")
-  for format in ["Download as Markdown", "Download for a spreadsheet"] {
-    tab.click("Export checklist")
-    tab.click(format)
-  }
-
-  [list, sheet] = tab.downloads() else panic("there should be two files")
+  (list, sheet) = download_both(tab)
   expect list.text().lines().filter(line => line.starts_with("## ") or line.contains("**11.3."))
     == [
       "## Obligations (75)",
@@ -54,12 +59,8 @@ test "both of an alarm's checklists have the section on sounds" {
 // The pull test calls for the drop too, and several tests call for the conditions of A.1.
 test "each export has the drop straight after the clause that calls for it, and no clause twice" {
   tab = open_tab("/?class=sensor&with=battery,radio")
-  for format in ["Download as Markdown", "Download for a spreadsheet", "Copy as Markdown"] {
-    tab.click("Export checklist")
-    tab.click(format)
-  }
-
-  [list, sheet] = tab.downloads() else panic("there should be two files")
+  (list, sheet) = download_both(tab)
+  export_by(tab, "Copy as Markdown")
   expect tab.copied() == list.text()
   boxes = list.text().lines().filter_map(line => {
     (start, rest) = line.cut_text("[ ] **")
@@ -75,13 +76,6 @@ test "each export has the drop straight after the clause that calls for it, and 
   expect boxes.size == 53 + 32 + 20 and Set.of(rows[1..].map(row => row[1])).size == boxes.size
 }
 
-fn download_both(tab: BrowserTab) {
-  for format in ["Download as Markdown", "Download for a spreadsheet"] {
-    tab.click("Export checklist")
-    tab.click(format)
-  }
-}
-
 const long_ids = """
   replaceable-battery rechargeable-battery mains-power radio-link wired-data-port phone-app
   cloud-service software-updates user-accounts touch-display video-camera microphone
@@ -94,10 +88,9 @@ test "both checklists have names that can be saved, however long the ids are" {
   features = ids.map(id => "feature {id} | {id.upper_ascii()} | Extras\n").join("")
   tab = open_tab("/?class=appliance&with={ids.join(",")}")
   source = "class appliance | A | x\n{features}# 1 T\n1.1 It shall go."
-  tab.store(:local, "applied-draft", json.encode(source))
+  store_applied(tab, source)
   tab.reload()
-  download_both(tab)
-  [list, sheet] = tab.downloads() else panic("there should be two files")
+  (list, sheet) = download_both(tab)
   expect list.name.ends_with("-etc.md") and sheet.name.ends_with("-etc.csv")
   expect [list, sheet].all(file => "{file.name} (99).crdownload".size <= 255)
   expect list.text().contains("\nProduct: A + {ids.join(" + ").upper_ascii()}\n")
@@ -106,18 +99,18 @@ test "both checklists have names that can be saved, however long the ids are" {
 test "the longest name for HD 4120 has every id" {
   ids = "battery-recharge-mains-radio-port-app-cloud-updates-accounts-display-camera-microphone-outdoor-alarm-children"
   tab = open_tab("/?class=appliance&with={ids.replace("-", ",")}")
-  tab.store(:local, "applied-draft", json.encode("{bundled.source}\n"))
+  store_applied(tab, "{bundled.source}\n")
   tab.reload()
-  download_both(tab)
-  expect tab.downloads().map(file => file.name)
+  (list, sheet) = download_both(tab)
+  expect [list.name, sheet.name]
     == ["amended-checklist-appliance-{ids}.md", "amended-checklist-appliance-{ids}.csv"]
 }
 
 fn names_for_class(id: Str) -> List<Text> {
   tab = open_tab("/")
-  tab.store(:local, "applied-draft", json.encode("class {id} | X | x\n# 1 T\n1.1 It shall go."))
-  download_both(tab)
-  tab.downloads().map(file => file.name)
+  store_applied(tab, "class {id} | X | x\n# 1 T\n1.1 It shall go.")
+  (list, sheet) = download_both(tab)
+  [list.name, sheet.name]
 }
 
 test "both names are whole for as long as the longer one fits" {

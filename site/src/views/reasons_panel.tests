@@ -1,5 +1,5 @@
-import json
 import test_tabs { css, open_tab }
+import ../saved_drafts { store_applied }
 import ../samples { edited, relays_source }
 
 with test_tabs
@@ -33,7 +33,7 @@ test "open reasons follow a change of product" {
 
 test "the panel blames just what its lever would change, where a reference names the clause" {
   tab = open_tab("/?class=lamp&clause=2.2")
-  tab.store(:local, "applied-draft", json.encode(edited(relays_source, "meet [2]", "meet [2.2]")))
+  store_applied(tab, edited(relays_source, "meet [2]", "meet [2.2]"))
   tab.reload()
   expect tab.texts(css(".obstacles p")) == ["2.2, this clause", "It's only for “Mains”."]
   expect tab.texts(css(".lever")) == ["Tick “Mains” to make it an obligation."]
@@ -95,7 +95,7 @@ test "several other ways in are all named" {
     "# 2 Security",
     "1.2 It should meet [2.1].\n1.3 It may meet [2].\n# 2 Security",
   )
-  tab.store(:local, "applied-draft", json.encode(source))
+  store_applied(tab, source)
   tab.reload()
   expect tab.texts(css("#other-ways")) == ["It's also reached from 1.2, 1.3."]
   expect tab.texts(css("#circle")) == ["2.1 → 2 › 2.1"]
