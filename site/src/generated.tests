@@ -56,6 +56,11 @@ pub fn products() -> List<Product> {
   all
 }
 
+pub fn product(pick: u8) -> Product { one_of(products(), pick) }
+
+// Any generated byte picks an item.
+pub fn one_of<T: Copy>(items: [T], pick: u8) -> T { items[Int(pick) % items.size] }
+
 // A slow model of the lineup, which makes every product and then sorts the simplest to the front.
 pub fn products_of(offer: Preface) -> List<Product> {
   var sets: List<List<Size>> = [[]]

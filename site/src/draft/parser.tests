@@ -1,6 +1,6 @@
 import unicode
 import ./bundled
-import ../generated
+import ../generated { one_of }
 import ../rules/shortlist
 import ../samples { edited, lamp, small_source, two_tests_source }
 
@@ -358,8 +358,8 @@ test "a clause is accepted just when each part that refers has the verb" (
   var text = "It shall glow", parts: List<Text> = ["It shall glow"]
   for (phrase_pick, link_pick, is_cut) in picks {
     links = if is_cut { cuts } else { joints }
-    phrase = phrases[Int(phrase_pick) % phrases.size]
-    text.add("{links[Int(link_pick) % links.size]}{phrase}")
+    phrase = one_of(phrases, phrase_pick)
+    text.add("{one_of(links, link_pick)}{phrase}")
     if is_cut { parts.push("") }
     parts[parts.size - 1].add(phrase)
     is_sound = parts.all(part => part.lower_ascii().contains("shall") or not part.contains("[1]"))
@@ -431,9 +431,9 @@ test "a clause is accepted just when each of its ranges only points" (
   var text = "It shall meet [see 1]", did_refer = false
   links = range_links + list_links
   for (before, link_pick, after, refers) in picks {
-    link = links[Int(link_pick) % links.size]
+    link = one_of(links, link_pick)
     end = if refers { "[1]" } else { "[see 1]" }
-    longer = "{text}{gaps[before % 5]}{link}{gaps[after % 5]}{end}"
+    longer = "{text}{one_of(gaps, before)}{link}{one_of(gaps, after)}{end}"
     if range_links.has(link) and (did_refer or refers) {
       expect complaint("{start}1.1 {longer} and [1].") == "4: {is_range}"
     } else {
@@ -512,7 +512,7 @@ const fragments = [
 ]
 
 test "any text is either read or refused, with no panic" (picks: List<u8>) {
-  source = start + picks.map(pick => Text(fragments[pick % 16])).join("")
+  source = start + picks.map(pick => Text(one_of(fragments, pick))).join("")
   _ = parse(source) catch mistake {
     expect 4 <= mistake.line <= source.lines().size
     return
@@ -527,7 +527,7 @@ const vocabulary = [
 ]
 
 test "any wording is either read whole or refused, with no panic" (picks: List<u8>) {
-  text = picks.map(pick => Text(vocabulary[pick % 43])).join(each("", " "))
+  text = picks.map(pick => Text(one_of(vocabulary, pick))).join(each("", " "))
   standard = parse("{start}1.1 {text}") catch mistake {
     expect mistake.line == 4
     return

@@ -233,7 +233,7 @@ test "in any draft, both checklists have just the shortlist, each clause with it
   seed: u32,
   pick: u8,
 ) {
-  (standard, product) = (generated.draft(seed), generated.products()[pick % 16])
+  (standard, product) = (generated.draft(seed), generated.product(pick))
   findings = shortlist.find(standard, product)
   var expected = List<Text>()
   for force in Force.all {
@@ -274,7 +274,7 @@ test "in any draft, each step that a clause calls for is straight under it or na
   seed: u32,
   pick: u8,
 ) {
-  (standard, product) = (generated.draft(seed), generated.products()[pick % 16])
+  (standard, product) = (generated.draft(seed), generated.product(pick))
   findings = shortlist.find(standard, product)
   rows = csv.rows(as_csv(standard, product), ',')[1..].list()
   var lines = List<Text>()

@@ -59,7 +59,7 @@ test "in any draft, the levers are the features that change a clause's listing" 
   seed: u32,
   pick: u8,
 ) {
-  (standard, product) = (generated.draft(seed), generated.products()[pick % 16])
+  (standard, product) = (generated.draft(seed), generated.product(pick))
   at = standard.clauses()[seed % standard.clauses().size]
   expected = ["radio", "mains", "battery"].filter(id => {
     force_of(standard, product.toggled(id), at) != force_of(standard, product, at)

@@ -32,7 +32,7 @@ const title_parts: List<Str> = [
 ]
 
 test "any heading, as it's printed, finds the clause under it" (picks: List<u8>) {
-  title = picks.map(pick => Text(title_parts[pick % 20])).join(each("", " "))
+  title = picks.map(pick => Text(generated.one_of(title_parts, pick))).join(each("", " "))
   standard = parser.parse("""
     class lamp | Lamp | It glows.
     # 1 {title}

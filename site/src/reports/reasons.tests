@@ -166,7 +166,7 @@ fn is_audience(phrase: Str, conditions: [List<Text>], product: Product) -> Bool 
 fn is_over(section: Str, number: Str) -> Bool { "{number}.".starts_with("{section}.") }
 
 test "in any draft, a route's signs are borne out by the text" (seed: u32, pick: u8) {
-  (standard, product) = (generated.draft(seed), generated.products()[pick % 16])
+  (standard, product) = (generated.draft(seed), generated.product(pick))
   for finding in shortlist.find(standard, product) {
     line = route(standard, finding.chain)
     parts = line.words().list()
@@ -186,7 +186,7 @@ test "in any draft, a chain's sentences are true, and leave no condition out" (
   seed: u32,
   pick: u8,
 ) {
-  (standard, product) = (generated.draft(seed), generated.products()[pick % 16])
+  (standard, product) = (generated.draft(seed), generated.product(pick))
   for finding in shortlist.find(standard, product) {
     var named = Set<Text>(), passed = List<Text>()
     for step in steps(standard, finding.chain) {
@@ -237,7 +237,7 @@ test "in any draft, a chain's sentences are true, and leave no condition out" (
 }
 
 test "in any draft, a softened clause names a weak link on its chain" (seed: u32, pick: u8) {
-  (standard, product) = (generated.draft(seed), generated.products()[pick % 16])
+  (standard, product) = (generated.draft(seed), generated.product(pick))
   for finding in shortlist.find(standard, product) {
     entry = standard.entries[finding.at]
     if entry.kind == :clause(finding.force) {
@@ -255,7 +255,7 @@ test "in any draft, a softened clause names a weak link on its chain" (seed: u32
 }
 
 test "in any draft, an obstacle's sentences give each of its causes" (seed: u32, pick: u8) {
-  (standard, product) = (generated.draft(seed), generated.products()[pick % 16])
+  (standard, product) = (generated.draft(seed), generated.product(pick))
   for obstacle in standard.clauses().flat_map(at => obstacles.find(standard, product, at)) {
     entry = standard.entries[obstacle.at]
     var heard = Obstacle {

@@ -1,4 +1,4 @@
-// The figures for HD 4120 and for the lamps are the owner's.
+// The figures for HD 4120 and for the lamps were worked out apart from this program.
 import ../draft/bundled
 import ../draft/parser
 import ../samples { edited, fans_source, small_source, with_spare_features }

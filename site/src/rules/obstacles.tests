@@ -46,7 +46,7 @@ fn all_but_one(blamed: [Obstacle]) -> List<List<Obstacle>> {
 }
 
 test "in any draft, all that's blamed has to go, and nothing else does" (seed: u32, pick: u8) {
-  (standard, product) = (generated.draft(seed), generated.products()[pick % 16])
+  (standard, product) = (generated.draft(seed), generated.product(pick))
   frozen = with_only_live_references(standard, product)
   for at in standard.clauses() {
     blamed = find(standard, product, at)

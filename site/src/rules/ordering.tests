@@ -77,7 +77,7 @@ test "steps that only call for one another are still listed" {
     == "A.1.4"
 }
 
-// A slow model of the ticket's “calls for”.
+// A slow model of “calls for”, as README.md defines it.
 pub fn model_calls(standard: Standard, product: Product, clause: Finding, step: Finding) -> Bool {
   var is_step = false, is_referred = false, is_way_down = true, next: Size? = step.at
   while next is some(at) {
