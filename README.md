@@ -145,7 +145,7 @@ These hold for any draft that the page accepts, and any product. They all leave 
 
 ### Reading a draft
 
-The claims are on `parse`, in site/src/draft/parser.stet, and reading.stet defines their terms.
+The claims are on `parse`, in site/src/draft/parser.stet, and specification.stet defines their terms.
 
 - A line that begins with NOTE or EXAMPLE never becomes a clause. A line that begins with a clause's
   number always does, with all of its words. No two headings or clauses share a number.

@@ -1,14 +1,15 @@
 // Reads a draft from plain text, in the notation that README.md describes. It refuses whatever it
 // would have to guess at, since a wrong guess would drop a requirement without anyone noticing.
 import ../rules/standard { Class, Entry, Feature, Kind, Preface, Standard, is_outline }
-import ./reading {
+import ./specification {
   can_hold, could_be_number, has_clause_for, is_fairly_worded, is_in_informative_section,
   is_numbered, is_read_from, refers_as_written,
 }
 import ./remarks
 import ./verbs { Doubt }
-import ./wording
-import ./words
+import ./brackets
+import ./word_finder
+import ./characters
 
 pub data Mistake { line: Int, message: Text }
 
@@ -162,7 +163,7 @@ fn Parser.read_line(edit self, line: Str) {
 
   claim if succeeds and is_numbered(line) { has_clause_for(@entries, line) }
 
-  if words.has_control(line) {
+  if characters.has_control(line) {
     fail @mistake("This line has a hidden line break or a control character. Type it again.")
   }
 
@@ -180,7 +181,7 @@ fn Parser.read_line(edit self, line: Str) {
 fn Parser.read_heading(edit self, rest: Str) {
   (number, title) = first_word(rest)
   @check_visible(number, title)
-  if not words.find(title, ["shall", "should", "must"]).is_empty() {
+  if not word_finder.find(title, ["shall", "should", "must"]).is_empty() {
     fail @mistake("A heading is never listed, so what it asks for needs a clause of its own.")
   }
 
@@ -188,7 +189,7 @@ fn Parser.read_heading(edit self, rest: Str) {
 }
 
 fn Parser.check_visible(self, number: Str, text: Str) {
-  if words.has_invisible(text) {
+  if characters.has_invisible(text) {
     fail @mistake("{number} has an invisible character, such as a soft hyphen. Type it again.")
   }
 }
@@ -214,7 +215,7 @@ fn Parser.read_clause(edit self, number: Str, text: Str) {
     )
   }
 
-  if wording.has_range(text) {
+  if brackets.has_range(text) {
     fail @mistake(
       "A range would leave out the clauses between its ends. Name each clause, or their heading."
     )
@@ -247,7 +248,7 @@ fn Parser.read_preface(edit self, word: Str, fields: [Text]) {
   }
 
   if @preface.label(id) is not none { fail @mistake("“{id}” is declared twice.") }
-  if words.looks_blank(label) {
+  if characters.looks_blank(label) {
     fail @mistake("A {word} needs a name, between its first | and its second.")
   }
 
@@ -352,7 +353,7 @@ fn Parser.references_in(self, entry: Entry) -> List<Size> {
   claim if succeeds { refers_as_written(@entries, entry.text, result) }
 
   var targets = List<Size>()
-  pieces = wording.pieces(entry.text)
+  pieces = brackets.pieces(entry.text)
   for i, piece in pieces {
     invariant every done in pieces[..i] {
       (if done is :reference(number) {

@@ -1,11 +1,11 @@
 // Spots a note, an example or a waiver inside a clause, where its verb or its references would pass
 // for the clause's own.
-import ./reading {
+import ./specification {
   cuts_sentence, ends_sentence, has_no_label, has_no_reference_as_example,
   has_no_reference_called_example, has_no_stray_reference, is_titled_informative, is_verb,
   refers_at, says_at,
 }
-import ./words { Span }
+import ./word_finder { Span }
 
 const labels: List<Str> = [
   "note", "notes", "footnote", "example", "examples", "remark", "remarks", "n.b", "informative",
@@ -17,8 +17,8 @@ pub fn has_label(text: [u8]) -> Bool {
   claim result or has_no_label(text)
 
   // NB-IoT is a kind of radio.
-  if words.find(text, ["nb"]).any(word => text.get(word.end) != '-') { return true }
-  words.find(text, labels).any(word => {
+  if word_finder.find(text, ["nb"]).any(word => text.get(word.end) != '-') { return true }
+  word_finder.find(text, labels).any(word => {
     before = text[..word.start].last_where(byte => byte != ' ')
     after = text[word.end..].trim_start_chars(ascii_set(" 0123456789"))
     is_capital(text, word)
@@ -31,8 +31,9 @@ pub fn has_label(text: [u8]) -> Bool {
 pub fn is_informative_title(title: [u8]) -> Bool {
   claim result or not is_titled_informative(title)
 
-  not words.find(title, ["example", "examples", "informative", "remark", "remarks"]).is_empty()
-    or words.find(title, ["note", "notes"]).any(word => {
+  not word_finder.find(title, ["example", "examples", "informative", "remark", "remarks"])
+      .is_empty()
+    or word_finder.find(title, ["note", "notes"]).any(word => {
       word.start == 0 or not title[..word.start].lower_ascii().ends_with("release ")
     })
 }
@@ -52,12 +53,12 @@ pub fn has_verb_in_aside(text: [u8]) -> Bool {
 
 // As in “It shall, for example, be matt.” A permission binds nobody, so it may do that.
 fn calls_itself_an_example(text: [u8]) -> Bool {
-  verbs = words.find(text, ["shall", "should"])
-  words.find_pairs(text, ["for"], ["example", "instance"]).any(aside => {
+  verbs = word_finder.find(text, ["shall", "should"])
+  word_finder.find_pairs(text, ["for"], ["example", "instance"]).any(aside => {
     is_last = text[aside.end..].is_empty() or text[aside.end] == '.'
     verbs.any(
       verb => verb.end <= aside.start
-        and (is_last or not text[verb.end..aside.start].any(words.is_letter))
+        and (is_last or not text[verb.end..aside.start].any(word_finder.is_letter))
     )
   })
 }
@@ -74,8 +75,8 @@ fn runs_on_to_verb(text: [u8], lead_in: Span) -> Bool {
 
   // After the clause's own verb, a second one is the clause's only in a statement of its own.
   if find_verbs(before).is_empty() { return false }
-  joint = words.find(between, ["that", "which", "who", "where"]).last()?.end else 0
-  words.find(between[joint..], ["and", "but"]).is_empty()
+  joint = word_finder.find(between, ["that", "which", "who", "where"]).last()?.end else 0
+  word_finder.find(between[joint..], ["and", "but"]).is_empty()
     and not between[joint..].has(';')
     and not has_full_stop(text, lead_in.end + joint, verb.start)
 }
@@ -93,7 +94,7 @@ pub fn has_reference_in_aside(text: [u8]) -> Bool {
 
   if not text.has('[') { return false }
   if calls_reference_an_example(text) { return true }
-  words.find(text, ["example", "examples"]).any(it => refers_before_verb(text, it.start))
+  word_finder.find(text, ["example", "examples"]).any(it => refers_before_verb(text, it.start))
     or lead_ins(text).any(it => refers_before_verb(text, it.start))
     or find_such_as(text).any(it => refers_before_verb(text, it.start))
 }
@@ -113,8 +114,9 @@ fn refers_before_verb(text: [u8], start: Size) -> Bool {
 fn calls_reference_an_example(text: [u8]) -> Bool {
   claim result or has_no_reference_called_example(text)
 
-  instances = words.find(text, ["instance"]).filter(word => text[..word.start].ends_with("for "))
-  (words.find(text, ["example", "examples"]) + instances).any(word => {
+  instances =
+    word_finder.find(text, ["instance"]).filter(word => text[..word.start].ends_with("for "))
+  (word_finder.find(text, ["example", "examples"]) + instances).any(word => {
     not introduces_example(text, word)
       and find_references(text).any(bracket => bracket < word.start)
   })
@@ -156,8 +158,10 @@ fn find_cuts(text: [u8]) -> List<Size> {
     if cuts_sentence(text, at) { result.has(at) }
   }
 
-  waivers = words.find(text, ["need"]).filter(need => words.is_next(text, need.end, "not"))
-  find_semicolons(text) + (words.find(text, ["but", "except"]) + waivers).map(word => word.start)
+  waivers =
+    word_finder.find(text, ["need"]).filter(need => word_finder.is_next(text, need.end, "not"))
+  find_semicolons(text)
+    + (word_finder.find(text, ["but", "except"]) + waivers).map(word => word.start)
 }
 
 fn find_semicolons(text: [u8]) -> List<Size> {
@@ -180,7 +184,8 @@ fn has_full_stop(text: [u8], start: Size, end: Size) -> Bool {
   for at in start..end {
     if text[at] is not '.' | '!' | '?' { continue }
     rest = text[at + 1..]
-    next = rest.find_where(byte => words.is_letter(byte) or byte is '0'..='9' | '[') else continue
+    next =
+      rest.find_where(byte => word_finder.is_letter(byte) or byte is '0'..='9' | '[') else continue
     if next > 0 and rest[next] is 'A'..='Z' | '[' { return true }
   }
 
@@ -208,19 +213,19 @@ fn lead_ins(text: [u8]) -> List<Span> {
     }
   }
 
-  words.find(text, ["e.g", "e. g", "eg"])
-    + words.find_pairs(text, ["for"], ["example", "instance"])
-    + words.find_pairs(text, ["an"], ["example"])
-    + words.find_pairs(text, ["note", "noted"], ["that"])
-    + words.find_pairs(text, ["please"], ["note"])
+  word_finder.find(text, ["e.g", "e. g", "eg"])
+    + word_finder.find_pairs(text, ["for"], ["example", "instance"])
+    + word_finder.find_pairs(text, ["an"], ["example"])
+    + word_finder.find_pairs(text, ["note", "noted"], ["that"])
+    + word_finder.find_pairs(text, ["please"], ["note"])
 }
 
-fn find_such_as(text: [u8]) -> List<Span> { words.find_pairs(text, ["such"], ["as"]) }
+fn find_such_as(text: [u8]) -> List<Span> { word_finder.find_pairs(text, ["such"], ["as"]) }
 
 fn find_verbs(text: [u8]) -> List<Span> {
   claim every verb in result { verb.start < text.size and is_verb(text, verb.start) }
 
-  words.find(text, ["shall", "should", "may"]).filter(word => not word.is_month(text))
+  word_finder.find(text, ["shall", "should", "may"]).filter(word => not word.is_month(text))
 }
 
 fn is_capital(text: [u8], word: Span) -> Bool { text[word.start] is 'A'..='Z' }

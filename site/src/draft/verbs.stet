@@ -1,8 +1,8 @@
 // Reads how firmly a clause binds. It fails where the verb alone would understate what the clause
 // asks, as in “No product may…”.
 import ../rules/standard { Force }
-import ./reading { is_in_phrase, is_negative, is_worded_as, says, says_at }
-import ./words { Span }
+import ./specification { is_in_phrase, is_negative, is_worded_as, says, says_at }
+import ./word_finder { Span }
 
 pub type Doubt = not_one_verb | demands(word: Text) | forbids(word: Text)
 
@@ -59,15 +59,15 @@ fn find_verb(text: [u8], force: Force) -> List<Span> {
     result.is_empty() != says(text, force.verb)
   }
 
-  words.find(text, [force.verb]).filter(word => not word.is_month(text))
+  word_finder.find(text, [force.verb]).filter(word => not word.is_month(text))
 }
 
 fn find_demands(text: [u8]) -> List<Span> {
   claim if says(text, "must") { not result.is_empty() }
 
-  words.find(text, demands)
-    + words.find_pairs(text, ["has", "have", "need", "needs", "required", "obliged"], ["to"])
-    + words.find_pairs(text, ["not", "never"], ["allowed", "permitted"])
+  word_finder.find(text, demands)
+    + word_finder.find_pairs(text, ["has", "have", "need", "needs", "required", "obliged"], ["to"])
+    + word_finder.find_pairs(text, ["not", "never"], ["allowed", "permitted"])
 }
 
 // The words that can turn “may” into a ban. The “only” of “read-only” isn't one.
@@ -78,8 +78,8 @@ fn find_limits(text: [u8]) -> List<Span> {
     }
   }
 
-  words.find(text, negatives + negative_verbs)
-    + words.find(text, ["only", "solely", "exclusively"])
+  word_finder.find(text, negatives + negative_verbs)
+    + word_finder.find(text, ["only", "solely", "exclusively"])
       .filter(word => word.start < 2 or text[word.start - 1] != '-' or text[word.start - 2] == ' ')
 }
 
@@ -88,27 +88,31 @@ fn find_limits(text: [u8]) -> List<Span> {
 fn only_qualifies(text: [u8], limit: Span) -> Bool {
   claim if result { is_in_phrase(text, limit.start) }
 
-  opener = words.find(text, conjunctions + pronouns).last_where(word => word.end <= limit.start)
+  opener = word_finder.find(text, conjunctions + pronouns)
+      .last_where(word => word.end <= limit.start)
     else return false
   between = text[opener.end..limit.start]
-  if between.any(byte => byte != ' ' and not words.is_letter(byte))
-      or words.find(text, ["may", "and", "but"]).any(it => opener.end <= it.start < limit.start) {
+  if between.any(byte => byte != ' ' and not word_finder.is_letter(byte))
+      or word_finder.find(text, ["may", "and", "but"])
+        .any(it => opener.end <= it.start < limit.start) {
     return false
   }
 
   // “It may if wet not glow” hasn't come to its main verb yet.
-  if words.find_pairs(text, ["may"], conjunctions).any(it => it.end == opener.end) { return false }
+  if word_finder.find_pairs(text, ["may"], conjunctions).any(it => it.end == opener.end) {
+    return false
+  }
 
   // A later “may” has to be outside the phrase, which it isn't in “…ensures that no product may”.
   may = find_verb(text, :permission).first_where(word => word.start >= limit.end) else return true
-  if words.find(text, conjunctions).has(opener) {
+  if word_finder.find(text, conjunctions).has(opener) {
     (_, some(subject)) = text[limit.end..may.start].cut_last(',') else return false
     return belongs_to_phrase(text, opener, limit) or is_whole_subject(subject)
   }
 
   [verb] = between.lower_ascii().words().list() else return false
   is_adverb = verb.ends_with("ly") and not verb.ends_with("ply")
-  not is_adverb and words.find(verb, non_verbs).is_empty()
+  not is_adverb and word_finder.find(verb, non_verbs).is_empty()
 }
 
 // As in “if no…”, “if it is not…” and “if it cannot…”. Elsewhere the word could begin the subject
@@ -116,12 +120,13 @@ fn only_qualifies(text: [u8], limit: Span) -> Bool {
 fn belongs_to_phrase(text: [u8], opener: Span, limit: Span) -> Bool {
   before = text[opener.end..limit.start].trim()
   before.is_empty()
-    or words.find(before, auxiliaries).any(word => word.end == before.size)
-    or words.find(text, negative_verbs).has(limit)
+    or word_finder.find(before, auxiliaries).any(word => word.end == before.size)
+    or word_finder.find(text, negative_verbs).has(limit)
 }
 
 // Whether the words between a comma and “may” are all of its subject, and not the end of a list.
 fn is_whole_subject(subject: [u8]) -> Bool {
-  words.find(subject.trim(), ["it", "its", "they", "the", "a", "an"]).any(word => word.start == 0)
-    and words.find(subject, ["and", "or", "nor"]).is_empty()
+  word_finder.find(subject.trim(), ["it", "its", "they", "the", "a", "an"])
+      .any(word => word.start == 0)
+    and word_finder.find(subject, ["and", "or", "nor"]).is_empty()
 }

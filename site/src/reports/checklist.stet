@@ -1,6 +1,6 @@
 // Writes a shortlist out as a checklist.
 import csv
-import ../draft/wording
+import ../draft/brackets
 import ../rules/ordering { Row }
 import ../rules/product { Product }
 import ../rules/shortlist { Finding }
@@ -25,7 +25,7 @@ pub fn as_markdown(standard: Standard, product: Product, is_amended: Bool = fals
     for i, row in rows {
       entry = standard.entries[row.finding.at]
       indent = "  ".repeat(row.depth)
-      text.add("{indent}- [ ] **{entry.number}** {escaped(wording.plain(entry.text))}\n")
+      text.add("{indent}- [ ] **{entry.number}** {escaped(brackets.plain(entry.text))}\n")
       text.add("{indent}  - {as_paragraph(why(standard, product, row.finding))}\n")
       if not elsewhere[i].is_empty() {
         text.add("{indent}  - {elsewhere_label}: {places(standard, rows, elsewhere[i], "")}\n")
@@ -57,7 +57,7 @@ pub fn as_csv(standard: Standard, product: Product) -> Text {
         "",
         clause_cell(standard, row.finding),
         listing.verdict_for(force).label,
-        wording.plain(standard.entries[row.finding.at].text),
+        brackets.plain(standard.entries[row.finding.at].text),
         why(standard, product, row.finding),
         "",
         if row.caller is some(caller) { clause_cell(standard, rows[caller].finding) } else { "" },

@@ -1,8 +1,8 @@
 // Sorts a draft's clauses into the lists that the page shows.
 import text_search
 import unicode
-import ../draft/wording
-import ../draft/words
+import ../draft/brackets
+import ../draft/word_finder
 import ../rules/shortlist { Finding }
 import ../rules/standard { Entry, Force, Standard }
 
@@ -90,13 +90,13 @@ fn says_annex(word: Str) -> Bool { word.equals_no_case_ascii("annex") }
 // A word is an entry's number or is in its text, so "5.2" finds that section, and also the clauses
 // that refer to it. A heading is printed both with a pointer's brackets and without them.
 fn fits(entry: Entry, term: Term) -> Bool {
-  text = wording.plain(entry.text)
+  text = brackets.plain(entry.text)
   match term {
     :word(word) => text_search.equals_no_case(entry.number, word)
       or text_search.contains(text, word)
       or (entry.kind is :heading and text_search.contains(entry.text, word))
       or (entry.is_annex() and says_annex(word))
     :annex(letter) => entry.number.equals_no_case_ascii(letter)
-      or words.find(text, ["annex"]).any(it => words.is_next(text, it.end, letter))
+      or word_finder.find(text, ["annex"]).any(it => word_finder.is_next(text, it.end, letter))
   }
 }

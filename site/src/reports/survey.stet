@@ -3,7 +3,7 @@
 import fields
 import unicode
 import ../draft/parser
-import ../draft/wording
+import ../draft/brackets
 import ../rules/batch { Tally }
 import ../rules/lineup
 import ../rules/product { Product }
@@ -108,15 +108,15 @@ fn classes_only_in(one: Preface, other: Preface) -> List<Text> {
 
 fn changed_item(names: Standard, change: ClauseChange) -> Item {
   words = change.after else change.before else panic("a clause is in one text or both")
-  var item = Item { number: change.number, words: wording.plain(words), facts: [] }
+  var item = Item { number: change.number, words: brackets.plain(words), facts: [] }
   if change.before is none { item.mark = "Added" }
   if change.after is none { item.mark = "Deleted" }
   if change.reworded is some(products) and change.before is some(earlier) {
-    item.earlier_words = wording.plain(earlier)
+    item.earlier_words = brackets.plain(earlier)
     item.facts.push(counted(names, "Reworded", products))
 
     // If only the brackets differ, they have to be seen.
-    if unicode.words(wording.plain(earlier)) == unicode.words(item.words) {
+    if unicode.words(brackets.plain(earlier)) == unicode.words(item.words) {
       (item.earlier_words, item.words) = (earlier, words)
     }
   }
@@ -164,7 +164,7 @@ fn weak_item(clause: WeakClause) -> Item {
   Item {
     number: clause.number,
     mark: mark_for(clause.is_new),
-    words: wording.plain(clause.words),
+    words: brackets.plain(clause.words),
     facts: [Fact { text }],
   }
 }
@@ -174,7 +174,7 @@ fn dead_item(standard: Standard, reference: DeadReference) -> Item {
   Item {
     number: reference.number,
     mark: mark_for(reference.is_new),
-    words: wording.plain(reference.words),
+    words: brackets.plain(reference.words),
     facts: [counted(standard, what, reference.products)],
   }
 }

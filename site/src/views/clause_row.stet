@@ -1,5 +1,5 @@
 // A clause in a list, with its chain of reasons on one line.
-import ../draft/wording
+import ../draft/brackets
 import ../reports/reasons
 import ../rules/shortlist { Finding }
 import ../state/choices
@@ -25,7 +25,7 @@ pub view ClauseRow(at: Size, is_in_reasons: Bool = false) {
     >
       {entry.number}
     </button>
-    <p class="words">{wording.plain(entry.text)}</p>
+    <p class="words">{brackets.plain(entry.text)}</p>
     if results.finding(at) is some(finding) { <Trail finding={finding}/> }
   </div>
 }

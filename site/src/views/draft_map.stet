@@ -1,6 +1,6 @@
 // The whole draft at a glance. It's a shortcut for the pointer, and the keyboard reaches the same
 // clauses through the lists.
-import ../draft/wording
+import ../draft/brackets
 import ../reports/chart { Block, Point, pitch, rows }
 import ../reports/reasons
 import ../rules/shortlist { Finding }
@@ -53,7 +53,7 @@ view Square(at: Size, center: Point) {
     height={side}
     rx="2"
     data-square={entry.number}
-    data-tip="{entry.number} · {verdict.label} · {wording.plain(entry.text)}"
+    data-tip="{entry.number} · {verdict.label} · {brackets.plain(entry.text)}"
     on.click={selection.select(at, event, from: selection.row_id(entry.number))}
   />
 }

@@ -1,5 +1,5 @@
 // The draft's own words, in which each number opens what it names.
-import ../draft/wording
+import ../draft/brackets
 import ../state/document
 import ../state/selection
 
@@ -7,7 +7,7 @@ fn citation_id(entry: Size, piece: Size) -> HtmlName { "citation-{entry}-{piece}
 
 // Outside the reasons, it has to be told its `entry`, so that the focus can come back to a number.
 pub view Prose(text: Str, entry: Size? = none) {
-  for i, piece in wording.pieces(text) key i {
+  for i, piece in brackets.pieces(text) key i {
     match piece {
       :words(words) => "{words}"
       :reference(number) | :pointer(number) => if document.standard.find(number) is some(at) {

@@ -1,6 +1,6 @@
 // The numbers in square brackets among a clause's words.
 import unicode
-import ./reading { cites, could_be_number, has_no_range, is_range_link }
+import ./specification { cites, could_be_number, has_no_range, is_range_link }
 
 // [5.2] is a reference, which brings 5.2 in. [see 5.2] is a pointer, which only helps the reader.
 pub type Piece = words(Text) | reference(Text) | pointer(Text)

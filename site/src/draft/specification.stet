@@ -1,5 +1,6 @@
-// What it means to read a draft's text fairly. Nothing here runs, and it shares no list or helper
-// with the parser, which is proved against it. Both take Unicode's spaces from the library.
+// The parser's specification: what it means to read a draft's text fairly. Nothing here runs, and
+// it shares no list or helper with the code that's proved against it. Both take Unicode's spaces
+// from the library.
 import unicode
 import ../rules/meaning { is_within }
 import ../rules/standard { Entry, Force, Kind, Preface, Standard }
