@@ -1,6 +1,5 @@
 // The numbers in square brackets among a clause's words.
-import unicode
-import ./specification { cites, could_be_number, has_no_range, is_range_link }
+import ./specification { cites, could_be_number, refers_at }
 
 // [5.2] is a reference, which brings 5.2 in. [see 5.2] is a pointer, which only helps the reader.
 pub type Piece = words(Text) | reference(Text) | pointer(Text)
@@ -61,35 +60,6 @@ proof fn first_brackets(text: [u8], open: Size, size: Size, number: [u8]) {
   claim number == inside or inside.has('[') or cites(text[open + size + 2..], number)
 }
 
-// As in “[5.1] to [5.3]”, which wouldn't bring 5.2 in. Two pointers bring nothing in, so they may.
-pub fn has_range(text: [u8]) -> Bool {
-  claim result or has_no_range(text)
-
-  for second in 0..text.size {
-    if text[second] != '[' { continue }
-    first = text[..second].find_last('[') else continue
-    close = text[..second].find_last(']') else continue
-    if first < close
-        and makes_range(text[close + 1..second].utf8_lossy())
-        and not (text[first..].starts_with("[see ") and text[second..].starts_with("[see ")) {
-      return true
-    }
-  }
-
-  false
-}
-
-// Plain text often has “--” for a dash, and a minus sign looks just like one.
-fn makes_range(gap: Str) -> Bool {
-  claim if is_range_link(gap) { result }
-
-  link = unicode.trim(gap)
-  link.equals_no_case_ascii("to")
-    or link.equals_no_case_ascii("through")
-    or (not link.is_empty()
-      and link.chars.all(mark => mark == '−' or unicode.category(mark) is :dash_punctuation))
-}
-
 // The text as it would be printed, without its brackets.
 pub fn plain(text: Str) -> Text { text.replace("[", "").replace("]", "") }
 
@@ -98,3 +68,17 @@ expect pieces("Meet [5.2] ([see A]).")
 
 expect pieces("Meet [5.2") == [:words("Meet [5.2")]
 expect plain("Meet [5.2] ([see A]).") == "Meet 5.2 (see A)."
+
+// Where each reference's bracket opens.
+pub fn find_references(text: [u8]) -> List<Size> {
+  claim every at: Size { result.has(at) == refers_at(text, at) }
+
+  var brackets = List<Size>()
+  for at in 0..text.size {
+    invariant every done: Size { brackets.has(done) == (done < at and refers_at(text, done)) }
+
+    if text[at] == '[' and not text[at..].starts_with("[see ") { brackets.push(at) }
+  }
+
+  brackets
+}

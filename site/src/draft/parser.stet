@@ -1,15 +1,18 @@
 // Reads a draft from plain text, in the notation that README.md describes. It refuses whatever it
 // would have to guess at, since a wrong guess would drop a requirement without anyone noticing.
 import ../rules/standard { Class, Entry, Feature, Kind, Preface, Standard, is_outline }
+import ./brackets
+import ./characters
 import ./specification {
   can_hold, could_be_number, has_clause_for, is_fairly_worded, is_in_informative_section,
   is_numbered, is_read_from, refers_as_written,
 }
-import ./remarks
-import ./verbs { Doubt }
-import ./brackets
 import ./word_finder
-import ./characters
+import ./wording/asides
+import ./wording/ranges
+import ./wording/sentences
+import ./wording/titles
+import ./wording/verbs { Doubt }
 
 pub data Mistake { line: Int, message: Text }
 
@@ -131,9 +134,8 @@ fn check_sections(standard: Standard, lines: [Int]) {
     }
   }
 
-  is_informative = standard.entries.map(
-    entry => entry.kind is :heading and remarks.is_informative_title(entry.text)
-  )
+  is_informative =
+    standard.entries.map(entry => entry.kind is :heading and titles.is_informative(entry.text))
   for at, entry in standard.entries {
     if entry.is_clause()
         and standard.lineage(at).first_where(it => is_informative[it]) is some(above) {
@@ -200,22 +202,22 @@ fn Parser.read_clause(edit self, number: Str, text: Str) {
 
   // Otherwise a note's “shall” could pass for the clause's own.
   needs_own_line = "A note or an example needs a line of its own, with no number."
-  if remarks.has_label(text) { fail @mistake(needs_own_line) }
-  if remarks.has_reference_in_aside(text) {
+  if asides.has_label(text) { fail @mistake(needs_own_line) }
+  if asides.has_reference_in_aside(text) {
     fail @mistake(
       "A reference in an example would bind. Make it a pointer, as in [see 5.2], or reword the clause."
     )
   }
 
-  if remarks.has_verb_in_aside(text) { fail @mistake(needs_own_line) }
+  if asides.has_verb_in_aside(text) { fail @mistake(needs_own_line) }
   force = verbs.force(text) catch doubt { fail @mistake(advice(number, doubt)) }
-  if remarks.has_stray_reference(text) {
+  if sentences.has_stray_reference(text) {
     fail @mistake(
       "A reference needs “shall”, “should” or “may” in its own part of its sentence, which is cut at each semicolon, “but”, “except” and “need not”. If it isn't meant to bind, make it a pointer, as in [see 5.2]. To let a product off a clause, use “unless”."
     )
   }
 
-  if brackets.has_range(text) {
+  if ranges.has_range(text) {
     fail @mistake(
       "A range would leave out the clauses between its ends. Name each clause, or their heading."
     )

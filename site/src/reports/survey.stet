@@ -2,8 +2,8 @@
 // this, so they can't differ.
 import fields
 import unicode
-import ../draft/parser
 import ../draft/brackets
+import ../draft/parser
 import ../rules/batch { Tally }
 import ../rules/lineup
 import ../rules/product { Product }

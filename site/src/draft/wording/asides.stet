@@ -1,11 +1,12 @@
-// Spots a note, an example or a waiver inside a clause, where its verb or its references would pass
-// for the clause's own.
-import ./specification {
-  cuts_sentence, ends_sentence, has_no_label, has_no_reference_as_example,
-  has_no_reference_called_example, has_no_stray_reference, is_titled_informative, is_verb,
-  refers_at, says_at,
+// Spots a note or an example inside a clause, where its verb or its references would pass for the
+// clause's own.
+import ../brackets
+import ../specification {
+  has_no_label, has_no_reference_as_example, has_no_reference_called_example, is_verb, says_at,
 }
-import ./word_finder { Span }
+import ../word_finder { Span }
+import ./sentences
+import ./verbs
 
 const labels: List<Str> = [
   "note", "notes", "footnote", "example", "examples", "remark", "remarks", "n.b", "informative",
@@ -27,17 +28,6 @@ pub fn has_label(text: [u8]) -> Bool {
   })
 }
 
-// Whether a heading says that its section binds nobody. Release notes are a thing to be supplied.
-pub fn is_informative_title(title: [u8]) -> Bool {
-  claim result or not is_titled_informative(title)
-
-  not word_finder.find(title, ["example", "examples", "informative", "remark", "remarks"])
-      .is_empty()
-    or word_finder.find(title, ["note", "notes"]).any(word => {
-      word.start == 0 or not title[..word.start].lower_ascii().ends_with("release ")
-    })
-}
-
 // Whether an aside such as “for example…” is a sentence of its own, or holds the clause's verb.
 pub fn has_verb_in_aside(text: [u8]) -> Bool {
   asides = lead_ins(text)
@@ -47,16 +37,16 @@ pub fn has_verb_in_aside(text: [u8]) -> Bool {
     // The comma in “for example, it shall” doesn't end the aside.
     rest = text[lead_in.end..].trim_start_chars(ascii_set(" ,."))
     aside = rest[..rest.find_in_or_end(ascii_set(",)"))]
-    is_capital(text, lead_in) or not find_verbs(aside).is_empty()
+    is_capital(text, lead_in) or not verbs.find_verbs(aside).is_empty()
   })
 }
 
 // As in “It shall, for example, be matt.” A permission binds nobody, so it may do that.
 fn calls_itself_an_example(text: [u8]) -> Bool {
-  verbs = word_finder.find(text, ["shall", "should"])
+  binding = word_finder.find(text, ["shall", "should"])
   word_finder.find_pairs(text, ["for"], ["example", "instance"]).any(aside => {
     is_last = text[aside.end..].is_empty() or text[aside.end] == '.'
-    verbs.any(
+    binding.any(
       verb => verb.end <= aside.start
         and (is_last or not text[verb.end..aside.start].any(word_finder.is_letter))
     )
@@ -65,7 +55,7 @@ fn calls_itself_an_example(text: [u8]) -> Bool {
 
 // Whether an aside is still open at the next verb, however many commas it has had.
 fn runs_on_to_verb(text: [u8], lead_in: Span) -> Bool {
-  verb = find_verbs(text).first_where(it => it.start >= lead_in.end) else return false
+  verb = verbs.find_verbs(text).first_where(it => it.start >= lead_in.end) else return false
   (before, between) = (text[..lead_in.start], text[lead_in.end..verb.start])
   if depth(before) > 0 { return depth(between) >= 0 }
 
@@ -74,11 +64,11 @@ fn runs_on_to_verb(text: [u8], lead_in: Span) -> Bool {
   if [";", ":", ".", " and", " but", " so"].any(mark => opening.ends_with(mark)) { return true }
 
   // After the clause's own verb, a second one is the clause's only in a statement of its own.
-  if find_verbs(before).is_empty() { return false }
+  if verbs.find_verbs(before).is_empty() { return false }
   joint = word_finder.find(between, ["that", "which", "who", "where"]).last()?.end else 0
   word_finder.find(between[joint..], ["and", "but"]).is_empty()
     and not between[joint..].has(';')
-    and not has_full_stop(text, lead_in.end + joint, verb.start)
+    and not sentences.has_full_stop(text, lead_in.end + joint, verb.start)
 }
 
 // How many more parentheses are opened than closed.
@@ -106,8 +96,8 @@ fn refers_before_verb(text: [u8], start: Size) -> Bool {
     }
   }
 
-  end = find_verbs(text).first_where(verb => verb.start >= start)?.start else text.size
-  find_references(text).any(bracket => start <= bracket < end)
+  end = verbs.find_verbs(text).first_where(verb => verb.start >= start)?.start else text.size
+  brackets.find_references(text).any(bracket => start <= bracket < end)
 }
 
 // “[2], for example” is an example, but “[2] under any load, for example a lamp” isn't.
@@ -118,7 +108,7 @@ fn calls_reference_an_example(text: [u8]) -> Bool {
     word_finder.find(text, ["instance"]).filter(word => text[..word.start].ends_with("for "))
   (word_finder.find(text, ["example", "examples"]) + instances).any(word => {
     not introduces_example(text, word)
-      and find_references(text).any(bracket => bracket < word.start)
+      and brackets.find_references(text).any(bracket => bracket < word.start)
   })
 }
 
@@ -126,84 +116,6 @@ fn introduces_example(text: [u8], word: Span) -> Bool {
   before = text[..word.start]
   (before.ends_with(", for ") or before.ends_with("(for "))
     and text[word.end..] is [' ', 'a'..='z' | 'A'..='Z', ..]
-}
-
-// Whether a reference is in a part of a sentence that asks for nothing, as in “Some makers use [2]”
-// or “…, but need not meet [2]”.
-pub fn has_stray_reference(text: [u8]) -> Bool {
-  claim result or has_no_stray_reference(text)
-
-  if not text.has('[') { return false }
-  (verbs, cuts) = (find_verbs(text), find_cuts(text))
-  find_references(text).any(bracket => {
-    // If any verb is in its part, the nearest on one side is.
-    before = verbs.last_where(verb => verb.start < bracket)
-    after = verbs.first_where(verb => verb.start > bracket)
-    [before, after].all(nearest => {
-      verb = nearest else return true
-      is_parted(text, cuts, min(verb.start, bracket), max(verb.start, bracket))
-    })
-  })
-}
-
-fn is_parted(text: [u8], cuts: [Size], start: Size, end: Size) -> Bool {
-  claim result or every at in start..end { not ends_sentence(text, at) and not cuts.has(at) }
-
-  cuts.any(cut => start <= cut < end) or has_full_stop(text, start, end)
-}
-
-// Where each new part of a sentence begins.
-fn find_cuts(text: [u8]) -> List<Size> {
-  claim every at in 0..text.size {
-    if cuts_sentence(text, at) { result.has(at) }
-  }
-
-  waivers =
-    word_finder.find(text, ["need"]).filter(need => word_finder.is_next(text, need.end, "not"))
-  find_semicolons(text)
-    + (word_finder.find(text, ["but", "except"]) + waivers).map(word => word.start)
-}
-
-fn find_semicolons(text: [u8]) -> List<Size> {
-  claim every at in 0..text.size {
-    if text[at] == ';' { result.has(at) }
-  }
-
-  var found = List<Size>()
-  for at, byte in text {
-    if byte == ';' { found.push(at) }
-  }
-
-  found
-}
-
-// The stops in “2.1” and “approx. 5 V” end no sentence.
-fn has_full_stop(text: [u8], start: Size, end: Size) -> Bool {
-  claim result or every at in start..end { not ends_sentence(text, at) }
-
-  for at in start..end {
-    if text[at] is not '.' | '!' | '?' { continue }
-    rest = text[at + 1..]
-    next =
-      rest.find_where(byte => word_finder.is_letter(byte) or byte is '0'..='9' | '[') else continue
-    if next > 0 and rest[next] is 'A'..='Z' | '[' { return true }
-  }
-
-  false
-}
-
-// Where each reference's bracket opens.
-fn find_references(text: [u8]) -> List<Size> {
-  claim every at: Size { result.has(at) == refers_at(text, at) }
-
-  var brackets = List<Size>()
-  for at in 0..text.size {
-    invariant every done: Size { brackets.has(done) == (done < at and refers_at(text, done)) }
-
-    if text[at] == '[' and not text[at..].starts_with("[see ") { brackets.push(at) }
-  }
-
-  brackets
 }
 
 fn lead_ins(text: [u8]) -> List<Span> {
@@ -221,11 +133,5 @@ fn lead_ins(text: [u8]) -> List<Span> {
 }
 
 fn find_such_as(text: [u8]) -> List<Span> { word_finder.find_pairs(text, ["such"], ["as"]) }
-
-fn find_verbs(text: [u8]) -> List<Span> {
-  claim every verb in result { verb.start < text.size and is_verb(text, verb.start) }
-
-  word_finder.find(text, ["shall", "should", "may"]).filter(word => not word.is_month(text))
-}
 
 fn is_capital(text: [u8], word: Span) -> Bool { text[word.start] is 'A'..='Z' }

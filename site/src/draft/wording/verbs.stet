@@ -1,8 +1,8 @@
 // Reads how firmly a clause binds. It fails where the verb alone would understate what the clause
 // asks, as in “No product may…”.
-import ../rules/standard { Force }
-import ./specification { is_in_phrase, is_negative, is_worded_as, says, says_at }
-import ./word_finder { Span }
+import ../../rules/standard { Force }
+import ../specification { is_in_phrase, is_negative, is_verb, is_worded_as, says }
+import ../word_finder { Span }
 
 pub type Doubt = not_one_verb | demands(word: Text) | forbids(word: Text)
 
@@ -129,4 +129,10 @@ fn is_whole_subject(subject: [u8]) -> Bool {
   word_finder.find(subject.trim(), ["it", "its", "they", "the", "a", "an"])
       .any(word => word.start == 0)
     and word_finder.find(subject, ["and", "or", "nor"]).is_empty()
+}
+
+pub fn find_verbs(text: [u8]) -> List<Span> {
+  claim every verb in result { verb.start < text.size and is_verb(text, verb.start) }
+
+  word_finder.find(text, ["shall", "should", "may"]).filter(word => not word.is_month(text))
 }
