@@ -4,6 +4,30 @@ import ./specification { cites, could_be_number, refers_at }
 // [5.2] is a reference, which brings 5.2 in. [see 5.2] is a pointer, which only helps the reader.
 pub type Piece = words(Text) | reference(Text) | pointer(Text)
 
+const pointer_mark = "see "
+
+// Whether a square bracket opens a reference here, and not a pointer.
+pub fn opens_reference(text: [u8], at: Size) -> Bool {
+  require at < text.size
+  claim result == refers_at(text, at)
+
+  text[at] == '[' and not text[at + 1..].starts_with(pointer_mark)
+}
+
+// Where each reference's bracket opens.
+pub fn find_references(text: [u8]) -> List<Size> {
+  claim every at: Size { result.has(at) == refers_at(text, at) }
+
+  var brackets = List<Size>()
+  for at in 0..text.size {
+    invariant every done: Size { brackets.has(done) == (done < at and refers_at(text, done)) }
+
+    if opens_reference(text, at) { brackets.push(at) }
+  }
+
+  brackets
+}
+
 // A bracket that's never closed stays among the words.
 pub fn pieces(text: Str) -> List<Piece> {
   claim every piece in result {
@@ -31,10 +55,10 @@ pub fn pieces(text: Str) -> List<Piece> {
       first_brackets(rest, before.size, inside.size, number)
     }
 
-    if inside.strip_prefix("see ") is some(number) {
-      found += [:words("{before}see "), :pointer(number)]
-    } else {
+    if opens_reference(rest, before.size) {
       found += [:words(before), :reference(inside)]
+    } else {
+      found += [:words("{before}{pointer_mark}"), :pointer(inside[pointer_mark.size..])]
     }
 
     rest = after
@@ -68,17 +92,3 @@ expect pieces("Meet [5.2] ([see A]).")
 
 expect pieces("Meet [5.2") == [:words("Meet [5.2")]
 expect plain("Meet [5.2] ([see A]).") == "Meet 5.2 (see A)."
-
-// Where each reference's bracket opens.
-pub fn find_references(text: [u8]) -> List<Size> {
-  claim every at: Size { result.has(at) == refers_at(text, at) }
-
-  var brackets = List<Size>()
-  for at in 0..text.size {
-    invariant every done: Size { brackets.has(done) == (done < at and refers_at(text, done)) }
-
-    if text[at] == '[' and not text[at..].starts_with("[see ") { brackets.push(at) }
-  }
-
-  brackets
-}

@@ -6,9 +6,6 @@ pub data Span { start: Size, end: Size }
 
 pub fn Span.in_text(self, text: [u8]) -> Text { text[@start..@end].utf8_lossy() }
 
-// With just its first letter in capitals, May is the month.
-pub fn Span.is_month(self, text: [u8]) -> Bool { text[@start..@end] == "May".bytes }
-
 // Where any of these words stand, in reading order. They're given in small letters.
 pub fn find(text: [u8], wanted: [Str]) -> List<Span> {
   claim every span in result {

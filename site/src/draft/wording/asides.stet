@@ -37,13 +37,13 @@ pub fn has_verb_in_aside(text: [u8]) -> Bool {
     // The comma in “for example, it shall” doesn't end the aside.
     rest = text[lead_in.end..].trim_start_chars(ascii_set(" ,."))
     aside = rest[..rest.find_in_or_end(ascii_set(",)"))]
-    is_capital(text, lead_in) or not verbs.find_verbs(aside).is_empty()
+    is_capital(text, lead_in) or not verbs.find(aside).is_empty()
   })
 }
 
 // As in “It shall, for example, be matt.” A permission binds nobody, so it may do that.
 fn calls_itself_an_example(text: [u8]) -> Bool {
-  binding = word_finder.find(text, ["shall", "should"])
+  binding = verbs.find(text, forces: [:obligation, :recommendation])
   word_finder.find_pairs(text, ["for"], ["example", "instance"]).any(aside => {
     is_last = text[aside.end..].is_empty() or text[aside.end] == '.'
     binding.any(
@@ -55,7 +55,7 @@ fn calls_itself_an_example(text: [u8]) -> Bool {
 
 // Whether an aside is still open at the next verb, however many commas it has had.
 fn runs_on_to_verb(text: [u8], lead_in: Span) -> Bool {
-  verb = verbs.find_verbs(text).first_where(it => it.start >= lead_in.end) else return false
+  verb = verbs.find(text).first_where(it => it.start >= lead_in.end) else return false
   (before, between) = (text[..lead_in.start], text[lead_in.end..verb.start])
   if depth(before) > 0 { return depth(between) >= 0 }
 
@@ -64,7 +64,7 @@ fn runs_on_to_verb(text: [u8], lead_in: Span) -> Bool {
   if [";", ":", ".", " and", " but", " so"].any(mark => opening.ends_with(mark)) { return true }
 
   // After the clause's own verb, a second one is the clause's only in a statement of its own.
-  if verbs.find_verbs(before).is_empty() { return false }
+  if verbs.find(before).is_empty() { return false }
   joint = word_finder.find(between, ["that", "which", "who", "where"]).last()?.end else 0
   word_finder.find(between[joint..], ["and", "but"]).is_empty()
     and not between[joint..].has(';')
@@ -96,7 +96,7 @@ fn refers_before_verb(text: [u8], start: Size) -> Bool {
     }
   }
 
-  end = verbs.find_verbs(text).first_where(verb => verb.start >= start)?.start else text.size
+  end = verbs.find(text).first_where(verb => verb.start >= start)?.start else text.size
   brackets.find_references(text).any(bracket => start <= bracket < end)
 }
 

@@ -1,5 +1,6 @@
 // Spots a range of clauses, of which only the two ends would be brought in.
 import unicode
+import ../brackets
 import ../specification { has_no_range, is_range_link }
 
 // As in “[5.1] to [5.3]”, which wouldn't bring 5.2 in. Two pointers bring nothing in, so they may.
@@ -12,7 +13,7 @@ pub fn has_range(text: [u8]) -> Bool {
     close = text[..second].find_last(']') else continue
     if first < close
         and makes_range(text[close + 1..second].utf8_lossy())
-        and not (text[first..].starts_with("[see ") and text[second..].starts_with("[see ")) {
+        and (brackets.opens_reference(text, first) or brackets.opens_reference(text, second)) {
       return true
     }
   }

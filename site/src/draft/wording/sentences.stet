@@ -10,7 +10,7 @@ pub fn has_stray_reference(text: [u8]) -> Bool {
   claim result or has_no_stray_reference(text)
 
   if not text.has('[') { return false }
-  (stated, cuts) = (verbs.find_verbs(text), find_cuts(text))
+  (stated, cuts) = (verbs.find(text), find_cuts(text))
   brackets.find_references(text).any(bracket => {
     // If any verb is in its part, the nearest on one side is.
     before = stated.last_where(verb => verb.start < bracket)

@@ -1,7 +1,7 @@
 // Reads how firmly a clause binds. It fails where the verb alone would understate what the clause
 // asks, as in “No product may…”.
 import ../../rules/standard { Force }
-import ../specification { is_in_phrase, is_negative, is_verb, is_worded_as, says }
+import ../specification { is_in_phrase, is_negative, is_verb, is_worded_as, says, says_at }
 import ../word_finder { Span }
 
 pub type Doubt = not_one_verb | demands(word: Text) | forbids(word: Text)
@@ -32,13 +32,30 @@ const non_verbs: List<Str> = [
 const conjunctions: List<Str> = ["if", "when", "where", "unless"]
 const pronouns: List<Str> = ["that", "which", "who"]
 
+// Where the verbs of these forces stand. With just its first letter in capitals, May is the month.
+pub fn find(text: [u8], forces: [Force] = Force.all) -> List<Span> {
+  claim every verb in result {
+    verb.start < text.size
+      and is_verb(text, verb.start)
+      and any it in forces { says_at(text, verb.start, it.verb) }
+  }
+
+  claim every it in forces {
+    if it is not :permission and says(text, it.verb) { not result.is_empty() }
+  }
+
+  word_finder.find(text, forces.map(it => it.verb))
+    .filter(word => text[word.start..word.end] != "May".bytes)
+}
+
 pub fn force(text: Str) -> Force {
   claim if succeeds { is_worded_as(text, result) }
 
   // It doesn't keep that by refusing everything.
   claim if says(text, "shall") and not says(text, "should") and not says(text, "may") { succeeds }
 
-  [found] = Force.all.filter(it => not find_verb(text, it).is_empty()) else fail Doubt.not_one_verb
+  [found] =
+    Force.all.filter(it => not find(text, forces: [it]).is_empty()) else fail Doubt.not_one_verb
   if found is not :obligation and find_demands(text).first() is some(word) {
     fail Doubt.demands(word.in_text(text))
   }
@@ -50,16 +67,6 @@ pub fn force(text: Str) -> Force {
   }
 
   found
-}
-
-fn find_verb(text: [u8], force: Force) -> List<Span> {
-  claim if force is :permission {
-    result.is_empty() or says(text, "may")
-  } else {
-    result.is_empty() != says(text, force.verb)
-  }
-
-  word_finder.find(text, [force.verb]).filter(word => not word.is_month(text))
 }
 
 fn find_demands(text: [u8]) -> List<Span> {
@@ -104,7 +111,8 @@ fn only_qualifies(text: [u8], limit: Span) -> Bool {
   }
 
   // A later “may” has to be outside the phrase, which it isn't in “…ensures that no product may”.
-  may = find_verb(text, :permission).first_where(word => word.start >= limit.end) else return true
+  may = find(text, forces: [:permission]).first_where(word => word.start >= limit.end)
+    else return true
   if word_finder.find(text, conjunctions).has(opener) {
     (_, some(subject)) = text[limit.end..may.start].cut_last(',') else return false
     return belongs_to_phrase(text, opener, limit) or is_whole_subject(subject)
@@ -129,10 +137,4 @@ fn is_whole_subject(subject: [u8]) -> Bool {
   word_finder.find(subject.trim(), ["it", "its", "they", "the", "a", "an"])
       .any(word => word.start == 0)
     and word_finder.find(subject, ["and", "or", "nor"]).is_empty()
-}
-
-pub fn find_verbs(text: [u8]) -> List<Span> {
-  claim every verb in result { verb.start < text.size and is_verb(text, verb.start) }
-
-  word_finder.find(text, ["shall", "should", "may"]).filter(word => not word.is_month(text))
 }
