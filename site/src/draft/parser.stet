@@ -7,12 +7,8 @@ import ./specification {
   can_hold, could_be_number, has_clause_for, is_fairly_worded, is_in_informative_section,
   is_numbered, is_read_from, refers_as_written,
 }
-import ./word_finder
-import ./wording/asides
-import ./wording/ranges
-import ./wording/sentences
+import ./wording/checks
 import ./wording/titles
-import ./wording/verbs { Doubt }
 
 pub data Mistake { line: Int, message: Text }
 
@@ -182,58 +178,14 @@ fn Parser.read_line(edit self, line: Str) {
 
 fn Parser.read_heading(edit self, rest: Str) {
   (number, title) = first_word(rest)
-  @check_visible(number, title)
-  if not word_finder.find(title, ["shall", "should", "must"]).is_empty() {
-    fail @mistake("A heading is never listed, so what it asks for needs a clause of its own.")
-  }
-
+  checks.check_title(title) catch flaw { fail @mistake(flaw.message(number)) }
   @add_numbered(:heading, number, title)
-}
-
-fn Parser.check_visible(self, number: Str, text: Str) {
-  if characters.has_invisible(text) {
-    fail @mistake("{number} has an invisible character, such as a soft hyphen. Type it again.")
-  }
 }
 
 fn Parser.read_clause(edit self, number: Str, text: Str) {
   if not is_number(number) { fail @mistake("A line can't begin with “{number}”.") }
-  @check_visible(number, text)
-
-  // Otherwise a note's “shall” could pass for the clause's own.
-  needs_own_line = "A note or an example needs a line of its own, with no number."
-  if asides.has_label(text) { fail @mistake(needs_own_line) }
-  if asides.has_reference_in_aside(text) {
-    fail @mistake(
-      "A reference in an example would bind. Make it a pointer, as in [see 5.2], or reword the clause."
-    )
-  }
-
-  if asides.has_verb_in_aside(text) { fail @mistake(needs_own_line) }
-  force = verbs.force(text) catch doubt { fail @mistake(advice(number, doubt)) }
-  if sentences.has_stray_reference(text) {
-    fail @mistake(
-      "A reference needs “shall”, “should” or “may” in its own part of its sentence, which is cut at each semicolon, “but”, “except” and “need not”. If it isn't meant to bind, make it a pointer, as in [see 5.2]. To let a product off a clause, use “unless”."
-    )
-  }
-
-  if ranges.has_range(text) {
-    fail @mistake(
-      "A range would leave out the clauses between its ends. Name each clause, or their heading."
-    )
-  }
-
+  force = checks.check_clause(text) catch flaw { fail @mistake(flaw.message(number)) }
   @add_numbered(:clause(force), number, text)
-}
-
-fn advice(number: Str, doubt: Doubt) -> Text {
-  match doubt {
-    :not_one_verb => "{number} needs exactly one of “shall”, “should” and “may”."
-    :demands(word) =>
-      "“{word}” would be listed as optional. Give it a clause of its own, with “shall” or “should”."
-    :forbids(word) =>
-      "“May” with “{word}” would be listed as a permission. To forbid something, write “shall not”."
-  }
 }
 
 fn Parser.read_preface(edit self, word: Str, fields: [Text]) {

@@ -2,6 +2,10 @@
 import ../specification { is_titled_informative }
 import ../word_finder
 
+pub fn has_demand(title: [u8]) -> Bool {
+  not word_finder.find(title, ["shall", "should", "must"]).is_empty()
+}
+
 // Whether a heading says that its section binds nobody. Release notes are a thing to be supplied.
 pub fn is_informative(title: [u8]) -> Bool {
   claim result or not is_titled_informative(title)

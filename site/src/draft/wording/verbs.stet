@@ -3,8 +3,7 @@
 import ../../rules/standard { Force }
 import ../specification { is_in_phrase, is_negative, is_verb, is_worded_as, says, says_at }
 import ../word_finder { Span }
-
-pub type Doubt = not_one_verb | demands(word: Text) | forbids(word: Text)
+import ./flaws { Flaw }
 
 // A word is cut at its apostrophe, so “mustn't” is found as “mustn”.
 const demands: List<Str> = [
@@ -55,14 +54,14 @@ pub fn force(text: Str) -> Force {
   claim if says(text, "shall") and not says(text, "should") and not says(text, "may") { succeeds }
 
   [found] =
-    Force.all.filter(it => not find(text, forces: [it]).is_empty()) else fail Doubt.not_one_verb
+    Force.all.filter(it => not find(text, forces: [it]).is_empty()) else fail Flaw.not_one_verb
   if found is not :obligation and find_demands(text).first() is some(word) {
-    fail Doubt.demands(word.in_text(text))
+    fail Flaw.demands(word.in_text(text))
   }
 
   if found is :permission {
     for word in find_limits(text) {
-      if not only_qualifies(text, word) { fail Doubt.forbids(word.in_text(text)) }
+      if not only_qualifies(text, word) { fail Flaw.forbids(word.in_text(text)) }
     }
   }
 
