@@ -6,6 +6,7 @@ import ../rules/product { Product }
 import ../rules/shortlist { Finding }
 import ../rules/standard { Force, Standard }
 import ./listing
+import ./markdown { as_paragraph, escaped }
 import ./reasons
 
 const elsewhere_label = "Steps listed elsewhere"
@@ -88,24 +89,4 @@ fn places(standard: Standard, rows: [Row], steps: [Size], sign: Str) -> Text {
 fn why(standard: Standard, product: Product, finding: Finding) -> Text {
   summary = reasons.summary(standard, product, finding.chain)
   if reasons.softening(standard, finding) is some(note) { "{summary}. {note}" } else { summary }
-}
-
-// At the start of a line, “>”, “#” and “1.” are markup too.
-fn as_paragraph(text: Str) -> Text {
-  safe = escaped(text)
-  rest = safe.trim_start_chars(ascii_set("0123456789"))
-  digits = safe[..safe.size - rest.size]
-  marks: List<Str> = if digits.is_empty() { [">", "#", "-", "+"] } else { [". ", ") "] }
-  if marks.any(mark => rest.starts_with(mark)) { "{digits}\\{rest}" } else { safe }
-}
-
-// Keeps Markdown from taking a draft's words for markup.
-pub fn escaped(text: Str) -> Text {
-  var safe = ""
-  for letter in text.chars {
-    if letter is '\\' | '*' | '_' | '`' | '<' | '[' | '~' | '&' { safe.push('\\') }
-    safe.push_char(letter)
-  }
-
-  safe
 }

@@ -297,8 +297,6 @@ test "in any draft, each step that a clause calls for is straight under it or na
 
 fn route_in(reason: Str) -> Str { (reason.cut_text(": ").1 else "").cut_text(". It says").0 }
 
-expect escaped("2*3 <b>") == `2\*3 \<b>`
-
 test "a label's first sign isn't taken for the start of a quotation" {
   standard = parser.parse("class big | > 100 W | It's big.\n# 1 General\n1.1 It shall stay cool.")
   expect as_markdown(standard, Product { class: "big" }).contains(`  - \> 100 W: 1 › 1.1`)

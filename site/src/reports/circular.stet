@@ -1,5 +1,5 @@
 // Writes a survey out as a report, to circulate before a vote.
-import ./checklist { escaped }
+import ./markdown { escaped }
 import ./survey { Item, Part, Survey }
 
 pub fn as_markdown(found: Survey) -> Text {
