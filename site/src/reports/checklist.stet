@@ -22,14 +22,13 @@ pub fn as_markdown(standard: Standard, product: Product, is_amended: Bool = fals
   for force in Force.all {
     rows = ordering.rows(standard, product, findings, force)
     text.add("\n## {listing.verdict_for(force).title} ({rows.size})\n\n")
-    elsewhere = ordering.steps_elsewhere(standard, product, rows)
-    for i, row in rows {
+    for row in rows {
       entry = standard.entries[row.finding.at]
       indent = "  ".repeat(row.depth)
       text.add("{indent}- [ ] **{entry.number}** {escaped(brackets.plain(entry.text))}\n")
       text.add("{indent}  - {as_paragraph(why(standard, product, row.finding))}\n")
-      if not elsewhere[i].is_empty() {
-        text.add("{indent}  - {elsewhere_label}: {places(standard, rows, elsewhere[i], "")}\n")
+      if not row.elsewhere.is_empty() {
+        text.add("{indent}  - {elsewhere_label}: {places(standard, rows, row.elsewhere, "")}\n")
       }
     }
   }
@@ -52,8 +51,7 @@ pub fn as_csv(standard: Standard, product: Product) -> Text {
   ])
   for force in Force.all {
     rows = ordering.rows(standard, product, findings, force)
-    elsewhere = ordering.steps_elsewhere(standard, product, rows)
-    for i, row in rows {
+    for row in rows {
       sheet.write_row([
         "",
         clause_cell(standard, row.finding),
@@ -62,7 +60,7 @@ pub fn as_csv(standard: Standard, product: Product) -> Text {
         why(standard, product, row.finding),
         "",
         if row.caller is some(caller) { clause_cell(standard, rows[caller].finding) } else { "" },
-        places(standard, rows, elsewhere[i], section_sign),
+        places(standard, rows, row.elsewhere, section_sign),
       ])
     }
   }

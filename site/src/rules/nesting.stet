@@ -25,6 +25,16 @@ pub spec fn Calls.has(self, caller: Size, item: Size) -> Bool {
 
 spec fn count_in(lines: [Line], item: Size) -> Int { lines.count(line => line.item == item) }
 
+pub spec fn has_each_once(lines: [Line], items: Size) -> Bool {
+  (every line in lines { line.item < items })
+    and (every item in 0..items {
+      any line in lines { line.item == item }
+    })
+    and every later in 0..lines.size {
+      every earlier in 0..later { lines[earlier].item != lines[later].item }
+    }
+}
+
 // Whether a line may come at this position. Its caller is the first line that calls for it, and the
 // nearest above it that's less deep. With no caller, nothing above it calls for it.
 pub spec fn Calls.fits(self, lines: [Line], line: Line, position: Size) -> Bool {
@@ -52,6 +62,13 @@ pub spec fn are_in_order(lines: [Line], caller: Size?) -> Bool {
   }
 }
 
+// Whether the lines at these positions are in their items' order.
+pub spec fn are_by_item(lines: [Line], named: [Size]) -> Bool {
+  (every at in named { at < lines.size }) and every later in 0..named.size {
+    every earlier in 0..later { lines[named[earlier]].item < lines[named[later]].item }
+  }
+}
+
 spec fn is_rising(items: [Size]) -> Bool {
   every later in 0..items.size {
     every earlier in 0..later { items[earlier] <= items[later] }
@@ -62,7 +79,7 @@ spec fn is_rising(items: [Size]) -> Bool {
 pub fn Calls.nest(self) -> List<Line> {
   proved require @is_valid()
   claim terminates
-  claim every item in 0..@targets.size { count_in(result, item) == 1 }
+  claim has_each_once(result, @targets.size)
   claim every i, line in result { @fits(result, line, i) }
   claim every caller: Size? { are_in_order(result, caller) }
 
@@ -78,7 +95,72 @@ pub fn Calls.nest(self) -> List<Line> {
     follows_its_top(self, back, lines, i)
   }
 
+  proof counted_once(lines, @targets.size)
   lines
+}
+
+// For each line, the other lines that it calls for and that aren't straight under it. They come in
+// their items' order.
+pub fn Calls.elsewhere(self, lines: [Line]) -> List<List<Size>> {
+  proved require @is_valid() and has_each_once(lines, @targets.size)
+  claim result.size == lines.size
+  claim every i, line in lines {
+    every other: Size {
+      result[i].has(other)
+        == (other < lines.size
+          and other != i
+          and lines[other].caller != i
+          and @has(line.item, lines[other].item))
+    }
+  }
+
+  claim every others in result { are_by_item(lines, others) }
+
+  position = positions(lines, @targets.size)
+  var found = List<List<Size>>()
+  for i, line in lines {
+    invariant every others in found { are_by_item(lines, others) }
+
+    called = @called_by(line.item).map(item => position[item])
+    prove every other: Size {
+      called.has(other) == (other < lines.size and @has(line.item, lines[other].item))
+    }
+
+    prove are_by_item(lines, called)
+    others = called.filter(other => other != i and lines[other].caller != i)
+    prove are_by_item(lines, others)
+    found.push(others)
+  }
+
+  found
+}
+
+// All that an item calls for, in order. Its groups may overlap, so repeats are dropped.
+fn Calls.called_by(self, caller: Size) -> List<Size> {
+  proved require @is_valid() and caller < @targets.size
+  claim every item: Size { result.has(item) == @has(caller, item) }
+  claim every later in 0..result.size {
+    every earlier in 0..later { result[earlier] < result[later] }
+  }
+
+  Set.of(@targets[caller].flat_map(group => @members[group])).keys().sorted()
+}
+
+// For each item, where its line is.
+fn positions(lines: [Line], items: Size) -> List<Size> {
+  proved require has_each_once(lines, items)
+  claim result.size == items
+  claim every item, at in result { at < lines.size and lines[at].item == item }
+  claim every at, line in lines { result[line.item] == at }
+
+  var found = List.filled(items, Size(0))
+  for at, line in lines {
+    invariant every done in 0..at { found[lines[done].item] == done }
+
+    found[line.item] = at
+  }
+
+  found
 }
 
 fn tops(lines: [Line]) -> List<Size> {

@@ -6,8 +6,13 @@ import ./product { Product }
 import ./shortlist { Finding }
 import ./standard { Force, Standard }
 
-// The caller is the position of the row that this one is a step of.
-pub data Row { finding: Finding, depth: Int, caller: Size? }
+// Rows name one another by their positions in one verdict's part.
+pub data Row {
+  finding: Finding,
+  depth: Int,
+  caller: Size?,          // The row that this one is a step of.
+  elsewhere: List<Size>,  // The other rows that it calls for, and that aren't straight under it.
+}
 
 spec fn is_test_step(standard: Standard, at: Size) -> Bool {
   require at < standard.entries.size
@@ -81,75 +86,45 @@ pub fn rows(standard: Standard, product: Product, findings: [Finding], force: Fo
     }
   }
 
-  listed = findings.filter(finding => finding.force == force)
-  targets = listed.map(finding => standard.entries[finding.at].references)
-  members = steps_by_entrance(standard, product, listed)
-  lines = Calls { targets, members }.nest()
-  prove is_in_order(listed)
-  prove every later in 0..lines.size {
-    every earlier in 0..later { lines[earlier].item != lines[later].item }
-  }
-
-  lines.map(line => Row { finding: listed[line.item], depth: line.depth, caller: line.caller })
-}
-
-// For each row of one verdict's part, the other rows that it calls for and that aren't its steps.
-pub fn steps_elsewhere(standard: Standard, product: Product, part: [Row]) -> List<List<Size>> {
-  proved require every row in part {
-    row.finding.at < standard.entries.size and row.finding.force == part[0].finding.force
-  }
-
-  claim result.size == part.size
-
   // Every step that a clause calls for is straight under it or named, and nothing else is named.
-  claim every i, row in part {
+  claim every i, row in result {
     every step: Size {
-      result[i].has(step)
-        == (step < part.size
+      row.elsewhere.has(step)
+        == (step < result.size
           and step != i
-          and part[step].caller != i
-          and calls_for(standard, product, row.finding, part[step].finding))
+          and result[step].caller != i
+          and calls_for(standard, product, row.finding, result[step].finding))
     }
   }
 
   // They're named once each, in the draft's order.
-  claim every steps in result {
-    every later in 0..steps.size {
+  claim every row in result {
+    every later in 0..row.elsewhere.size {
       every earlier in 0..later {
-        steps[earlier] != steps[later]
-          and part[steps[earlier]].finding.at <= part[steps[later]].finding.at
+        result[row.elsewhere[earlier]].finding.at < result[row.elsewhere[later]].finding.at
       }
     }
   }
 
-  members = steps_by_entrance(standard, product, part.map(row => row.finding))
-  List.filled_by(part.size, i => {
-    called = members_of(members, standard.entries[part[i].finding.at].references)
-    in_draft_order(part, called.filter(step => step != i and part[step].caller != i))
+  listed = findings.filter(finding => finding.force == force)
+  targets = listed.map(finding => standard.entries[finding.at].references)
+  members = steps_by_entrance(standard, product, listed)
+  calls = Calls { targets, members }
+  lines = calls.nest()
+  prove is_in_order(listed)
+  elsewhere = calls.elsewhere(lines)
+  part = List.filled_by(lines.size, i => Row {
+    finding: listed[lines[i].item],
+    depth: lines[i].depth,
+    caller: lines[i].caller,
+    elsewhere: elsewhere[i],
   })
-}
 
-fn members_of(members: [List<Size>], groups: [Size]) -> List<Size> {
-  require every group in groups { group < members.size }
-  claim every item: Size {
-    result.has(item) == any group in groups { members[group].has(item) }
+  prove every item, finding in listed {
+    any i, line in lines { line.item == item and part[i].finding == finding }
   }
 
-  groups.flat_map(group => members[group])
-}
-
-// A clause may refer both to a step and to its heading, so repeats are dropped.
-fn in_draft_order(part: [Row], steps: [Size]) -> List<Size> {
-  require every step in steps { step < part.size }
-  claim every step: Size { result.has(step) == steps.has(step) }
-  claim every later in 0..result.size {
-    every earlier in 0..later {
-      result[earlier] != result[later]
-        and part[result[earlier]].finding.at <= part[result[later]].finding.at
-    }
-  }
-
-  Set.of(steps).keys().sorted_by(step => part[step].finding.at)
+  part
 }
 
 // For each entry, the steps that a reference to it calls for, by their positions in `listed`.
