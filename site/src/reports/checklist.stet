@@ -1,11 +1,11 @@
 // Writes a shortlist out as a checklist.
 import csv
 import ../draft/brackets
-import ../rules/ordering { Row }
+import ../rules/ordering
 import ../rules/product { Product }
 import ../rules/shortlist { Finding }
 import ../rules/standard { Force, Standard }
-import ./listing
+import ./listing { Verdict }
 import ./markdown { as_paragraph, escaped }
 import ./reasons
 
@@ -14,21 +14,23 @@ const elsewhere_label = "Steps listed elsewhere"
 // Without this, a spreadsheet would turn a number such as 2.1.3 into a date.
 const section_sign = "§ "
 
+// All that either checklist says of one clause. A field with nothing to say is empty.
+data Item { number: Text, depth: Int, words: Text, why: Text, step_of: Text, elsewhere: Text }
+
+data Part { verdict: Verdict, items: List<Item> }
+
 pub fn as_markdown(standard: Standard, product: Product, is_amended: Bool = false) -> Text {
-  findings = shortlist.find(standard, product)
   var text = "# Checklist for {escaped(standard.preface.name(is_amended))}\n\n"
   text.add("Product: {escaped(reasons.describe(standard, product))}\n\n")
   text.add("In a chain of reasons, › goes down through a heading, and → follows a reference.\n")
-  for force in Force.all {
-    rows = ordering.rows(standard, product, findings, force)
-    text.add("\n## {listing.verdict_for(force).title} ({rows.size})\n\n")
-    for row in rows {
-      entry = standard.entries[row.finding.at]
-      indent = "  ".repeat(row.depth)
-      text.add("{indent}- [ ] **{entry.number}** {escaped(brackets.plain(entry.text))}\n")
-      text.add("{indent}  - {as_paragraph(why(standard, product, row.finding))}\n")
-      if not row.elsewhere.is_empty() {
-        text.add("{indent}  - {elsewhere_label}: {places(standard, rows, row.elsewhere, "")}\n")
+  for part in parts(standard, product) {
+    text.add("\n## {part.verdict.title} ({part.items.size})\n\n")
+    for item in part.items {
+      indent = "  ".repeat(item.depth)
+      text.add("{indent}- [ ] **{item.number}** {escaped(item.words)}\n")
+      text.add("{indent}  - {as_paragraph(item.why)}\n")
+      if not item.elsewhere.is_empty() {
+        text.add("{indent}  - {elsewhere_label}: {item.elsewhere}\n")
       }
     }
   }
@@ -37,7 +39,6 @@ pub fn as_markdown(standard: Standard, product: Product, is_amended: Bool = fals
 }
 
 pub fn as_csv(standard: Standard, product: Product) -> Text {
-  findings = shortlist.find(standard, product)
   var sheet = csv.Writer.for_people(',')
   sheet.write_row([
     "Done",
@@ -49,18 +50,18 @@ pub fn as_csv(standard: Standard, product: Product) -> Text {
     "Step of",
     elsewhere_label,
   ])
-  for force in Force.all {
-    rows = ordering.rows(standard, product, findings, force)
-    for row in rows {
+  for part in parts(standard, product, sign: section_sign) {
+    for item in part.items {
+      kind = part.verdict.label
       sheet.write_row([
         "",
-        clause_cell(standard, row.finding),
-        listing.verdict_for(force).label,
-        brackets.plain(standard.entries[row.finding.at].text),
-        why(standard, product, row.finding),
+        item.number,
+        kind,
+        item.words,
+        item.why,
         "",
-        if row.caller is some(caller) { clause_cell(standard, rows[caller].finding) } else { "" },
-        places(standard, rows, row.elsewhere, section_sign),
+        item.step_of,
+        item.elsewhere,
       ])
     }
   }
@@ -69,19 +70,33 @@ pub fn as_csv(standard: Standard, product: Product) -> Text {
   "\u{feff}{sheet.take_text()}"
 }
 
-fn clause_cell(standard: Standard, finding: Finding) -> Text {
-  "{section_sign}{standard.entries[finding.at].number}"
-}
+// The sign goes before each number, apart from those in a clause's words and its reasons.
+fn parts(standard: Standard, product: Product, sign: Str = "") -> List<Part> {
+  findings = shortlist.find(standard, product)
+  Force.all.map(force => {
+    rows = ordering.rows(standard, product, findings, force)
+    numbers = rows.map(row => "{sign}{standard.entries[row.finding.at].number}")
 
-// Where to find some rows, as in "A.2.1 (under 3.1.2), A.4". The sign goes before each number.
-fn places(standard: Standard, rows: [Row], steps: [Size], sign: Str) -> Text {
-  steps
-    .map(step => {
-      name = "{sign}{standard.entries[rows[step].finding.at].number}"
-      caller = rows[step].caller else return name
-      "{name} (under {sign}{standard.entries[rows[caller].finding.at].number})"
+    // Where to find each row, as in "A.2.1 (under 3.1.2)".
+    places = List.filled_by(rows.size, i => match rows[i].caller {
+      some(caller) => "{numbers[i]} (under {numbers[caller]})"
+      none => numbers[i]
     })
-    .join(", ")
+
+    items = List.filled_by(rows.size, i => {
+      row = rows[i]
+      Item {
+        number: numbers[i],
+        depth: row.depth,
+        words: brackets.plain(standard.entries[row.finding.at].text),
+        why: why(standard, product, row.finding),
+        step_of: if row.caller is some(caller) { numbers[caller] } else { "" },
+        elsewhere: row.elsewhere.map(step => places[step]).join(", "),
+      }
+    })
+
+    Part { verdict: listing.verdict_for(force), items }
+  })
 }
 
 fn why(standard: Standard, product: Product, finding: Finding) -> Text {
