@@ -14,15 +14,9 @@ live markdown =
 live spreadsheet = checklist.as_csv(document.standard, choices.product)
 
 fn download(text: Str, extension: Str) {
-  require extension.size <= 3
-
   ids = [choices.product.class] + choices.product.features
   name = if document.is_amended { "amended-checklist" } else { "checklist" }
-  stem = "{name}-{ids.join("-")}"
-
-  // Without the “etc”, a name that's cut short would pass for a simpler product's.
-  ending = if stem.size + 4 <= downloads.longest_name { ".{extension}" } else { "-etc.{extension}" }
-  downloads.save(text, "{stem.first_bytes(downloads.longest_name - ending.size)}{ending}")
+  downloads.save(text, downloads.file_name("{name}-{ids.join("-")}", extension))
 }
 
 action copy_checklist() {
@@ -35,8 +29,8 @@ action copy_checklist() {
 pub view ExportMenu() {
   <menus.Menu class="primary">
     view label() { <Icon name={icons.list_checks}/> "Export checklist" }
-    <menus.MenuItem on.click={download(@markdown, "md")}>"Download as Markdown"</menus.MenuItem>
-    <menus.MenuItem on.click={download(@spreadsheet, "csv")}>
+    <menus.MenuItem on.click={download(@markdown, ".md")}>"Download as Markdown"</menus.MenuItem>
+    <menus.MenuItem on.click={download(@spreadsheet, ".csv")}>
       "Download for a spreadsheet"
     </menus.MenuItem>
     <menus.MenuItem on.click={copy_checklist()}>"Copy as Markdown"</menus.MenuItem>
