@@ -19,7 +19,7 @@ import ./views/lists { Lists }
 import ./views/reader { Reader, TableOfContents }
 import ./views/reasons_panel { ReasonsPanel }
 
-const config = site.Config { base: "./", wasm: ["site/src/reports/survey"] }
+const config = site.Config { base: "./", wasm: ["site/src/reports/every_product/figures"] }
 
 // So no file has a name that's too long to save.
 claim never uses Files.download except [downloads.save]

@@ -1,6 +1,7 @@
 // Which screen is showing. It's in the query and not the path, so that any static host will do.
 import router
 
+// A case's name is in people's links, so it can't change.
 pub table Screen | label: Str {
   shortlist      | "Shortlist"
   read           | "Read the draft"

@@ -1,6 +1,6 @@
 // What's shown beside the editor.
 import extra/data_table
-import ../reports/changes
+import ../reports/one_product_comparison
 import ../reports/reasons
 import ../rules/standard { Standard }
 import ../state/choices
@@ -14,9 +14,10 @@ fn name_in(standard: Standard) -> Text {
 fn has_stand_in(standard: Standard) -> Bool { name_in(standard) != name_in(document.standard) }
 
 pub view Effect(proposal: Standard) {
-  live before = changes.outcome(document.original, choices.product_in(document.original.preface))
-  live after = changes.outcome(proposal, choices.product_in(proposal.preface))
-  live rows = changes.between(@before, @after)
+  live before =
+    one_product_comparison.outcome(document.original, choices.product_in(document.original.preface))
+  live after = one_product_comparison.outcome(proposal, choices.product_in(proposal.preface))
+  live rows = one_product_comparison.between(@before, @after)
   live columns = [
     data_table.column("number", "Clause", sortable: false, width: 76),
     data_table.column("before", "Original"),

@@ -2,29 +2,29 @@
 import icons { Icon }
 import router
 import extra/data_table
-import ../reports/circular
-import ../reports/survey { ClassRow, ClauseList, Fact, Item, Part }
+import ../reports/every_product/figures { ClassRow, ClauseList, Fact, Item, Part }
+import ../reports/every_product/report
 import ../state/document
-import ../state/overview
+import ../state/every_product
 import ../state/screens
 import ../state/selection
 import ./downloads
 import ./editor
 
 fn download() {
-  :done(found) = overview.progress else return
+  :done(found) = every_product.progress else return
   name = if document.is_amended { "amended-report" } else { "report" }
-  downloads.save(circular.as_markdown(found), "{name}-every-product.md")
+  downloads.save(report.as_markdown(found), "{name}-every-product.md")
 }
 
 pub view EveryProduct() {
   <header>
     <hgroup class="headline">
       <h2>"Every product"</h2>
-      <p>"This is about the applied text, whatever is ticked. {survey.explanation}"</p>
+      <p>"This is about the applied text, whatever is ticked. {figures.explanation}"</p>
     </hgroup>
     if document.is_amended { <span class="badge warning">"Amended by you"</span> }
-    <button class="primary" disabled={overview.progress is not :done(_)} on.click={download()}>
+    <button class="primary" disabled={every_product.progress is not :done(_)} on.click={download()}>
       <Icon name={icons.download}/>"Download report"
     </button>
   </header>
@@ -37,18 +37,18 @@ pub view EveryProduct() {
     </p>
   }
   <div id="progress" role="status">
-    match overview.progress {
+    match every_product.progress {
       :working => <p class="empty"><span class="spinner"></span>"Working through every product…"</p>
       :failed => <p class="alert danger">
         <span>
           "The part of the page that counts products couldn't be loaded. "
-          <button class="link" on.click={overview.try_again()}>"Try again"</button>
+          <button class="link" on.click={every_product.try_again()}>"Try again"</button>
         </span>
       </p>
       :done(_) => <p class="sr-only">"The figures are ready."</p>
     }
   </div>
-  if overview.progress is :done(found) {
+  if every_product.progress is :done(found) {
     <Parts parts={found.parts}/>
   }
 }
@@ -63,11 +63,11 @@ view Parts(parts: [Part]) {
   }
 
   <div class="parts">
-    for i, part in parts key i { <SurveyPart part={part} id="simplest-{i}"/> }
+    for i, part in parts key i { <PartSheet part={part} id="simplest-{i}"/> }
   </div>
 }
 
-view SurveyPart(part: Part, id: HtmlName) {
+view PartSheet(part: Part, id: HtmlName) {
   <section class="sheet" aria-label={part.title}>
     <h3>{part.title}</h3>
     <p class="lead">{part.lead}</p>

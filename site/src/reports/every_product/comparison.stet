@@ -1,11 +1,11 @@
 // What an amendment changes, over every product that it can be compared for.
 import bitset { BitSet }
 import unicode
-import ../rules/batch { Batch, Tally }
-import ../rules/lineup
-import ../rules/standard { Class, Standard }
-import ../rules/sweep { Sweep }
-import ./listing { Verdict }
+import ../../rules/batch { Batch, Tally }
+import ../../rules/lineup
+import ../../rules/standard { Class, Standard }
+import ../../rules/sweep { Sweep }
+import ../listing { Verdict }
 
 // The products for which a clause goes from one verdict to another.
 pub data Shift { from: Verdict, to: Verdict, products: Tally = Tally {} }

@@ -1,14 +1,14 @@
-import ../draft/parser
-import ../generated
-import ../rules/product { Product }
-import ../rules/standard { Preface }
-import ../samples { edited, lamp, relays, relays_source, small_source }
-import ./changes
+import ../../draft/parser
+import ../../generated
+import ../../rules/product { Product }
+import ../../rules/standard { Preface }
+import ../../samples { edited, lamp, relays, relays_source, small_source }
+import ../one_product_comparison
 
 // One product's shortlist, as the page shows it once the features that the text lacks are unticked.
 fn shortlist_of(standard: Standard, product: Product) -> Map<Text, Verdict> {
   features = standard.preface.features.map(it => it.id).filter(id => product.features.has(id))
-  changes.outcome(standard, Product { class: product.class, features })
+  one_product_comparison.outcome(standard, Product { class: product.class, features })
 }
 
 fn words_of(standard: Standard, number: Str) -> Text? {

@@ -1,8 +1,8 @@
-import ../draft/parser
-import ../generated
-import ../rules/product { Product }
-import ../rules/shortlist
-import ../samples { edited, relays, relays_source }
+import ../../draft/parser
+import ../../generated
+import ../../rules/product { Product }
+import ../../rules/shortlist
+import ../../samples { edited, relays, relays_source }
 
 // A slow model, which chooses each product in turn and reads its shortlist.
 fn model(standard: Standard) -> LooseEnds {

@@ -1,14 +1,14 @@
-import ../samples { small_source }
+import ../../samples { small_source }
 
 test "the report names the draft, has every part, and keeps the draft's words from being markup" {
   original = small_source("It shall pass [A.1].")
   amended = small_source("It should pass *all* of [A.1].\nif sun\n1.2 It shall meet [1.1].")
     .replace("# 1 ", "class toy | <Toy> | For play\nfeature sun | [x] Sun | Power\n# 1 ")
     .replace("Lamps", "Lamps_2")
-  expect as_markdown(survey.of_texts(original, amended)) == """
+  expect as_markdown(figures.of_texts(original, amended)) == """
     # Report on every product for T 1 (amended): Lamps\\_2
 
-    {survey.explanation}
+    {figures.explanation}
 
     ## What the amendment changes
 
@@ -52,7 +52,7 @@ test "the report names the draft, has every part, and keeps the draft's words fr
 }
 
 test "a report with no amendment has only loose ends, and says that they're empty" {
-  report = as_markdown(survey.of_texts(small_source("It shall pass [A.1]."), none))
+  report = as_markdown(figures.of_texts(small_source("It shall pass [A.1]."), none))
   expect report.starts_with("# Report on every product for T 1: Lamps\n")
   expect report.count("\n## ") == 1 and report.count("There are none.") == 2
 }

@@ -1,9 +1,9 @@
 // The figures for HD 4120 and for the lamps were worked out apart from this program.
-import ../draft/bundled
-import ../draft/parser
-import ../samples { edited, fans_source, small_source, with_spare_features }
+import ../../draft/bundled
+import ../../draft/parser
+import ../../samples { edited, fans_source, small_source, with_spare_features }
 
-fn survey_of(source: Str) -> Survey { of(parser.parse(bundled.source), parser.parse(source)) }
+fn figures_of(source: Str) -> Figures { of(parser.parse(bundled.source), parser.parse(source)) }
 
 // A line for each fact, without the clauses' words.
 fn lines(part: Part) -> List<Text> {
@@ -45,7 +45,7 @@ test "with no amendment there are only loose ends, and none is new" {
 }
 
 test "a reference that becomes a pointer takes its section from all but hubs" {
-  part = survey_of(samples.with_pointer()).parts[0]
+  part = figures_of(samples.with_pointer()).parts[0]
   expect lines(part)
     == ["Verdicts change for 2,048 of 163,840 products."] + in_each_class("+0 -512")[..4] + [
       "Hub +0 -0",
@@ -61,7 +61,7 @@ test "a deleted clause comes last, a softened one comes once, and their tests ar
   var source =
     edited(bundled.source, "5.4.5 The product shall pass the surge test of [A.5.4].\n", "")
   source = edited(source, "accuracy shall be verified", "accuracy should be verified")
-  [changes, loose] = survey_of(source).parts else panic("there should be two parts")
+  [changes, loose] = figures_of(source).parts else panic("there should be two parts")
   expect lines(changes)
     == ["Verdicts change for 122,880 of 163,840 products."] + in_each_class("+0 -24,576") + [
       "13.2.6 Reworded, for 81,920 products. Simple sensor + Life-safety alarm",
@@ -87,9 +87,9 @@ test "a note and a space change nothing, and a new figure is only a rewording" {
   var source = edited(bundled.source, "within hours", "within two hours")
   source = edited(source, "Edges and", "Edges  and")
   unchanged = ["Verdicts change for 0 of 163,840 products."] + in_each_class("+0 -0")
-  expect lines(survey_of(source).parts[0])
+  expect lines(figures_of(source).parts[0])
     == unchanged + ["No clause is reworded or changes its verdict."]
-  part = survey_of(edited(source, "0.5 W", "0.3 W")).parts[0]
+  part = figures_of(edited(source, "0.5 W", "0.3 W")).parts[0]
   expect lines(part)
     == unchanged + ["5.5.1 Reworded, for 16,384 products. Simple sensor + Mains power"]
   item = part.lists[0].items[0]
@@ -102,7 +102,7 @@ test "a new class isn't compared, and a new feature is" {
     edited(bundled.source, "\nfeature battery", "class toy | Toy | Is played with\nfeature battery")
   source = edited(source, "\n# 1 Scope", "feature solar | Solar panel | Power\n# 1 Scope")
   source = edited(source, "if recharge\n5.3.1", "if recharge or solar\n5.3.1")
-  [changes, loose] = survey_of(source).parts.map(lines) else panic("there should be two parts")
+  [changes, loose] = figures_of(source).parts.map(lines) else panic("there should be two parts")
   expect changes[..8]
     == ["Verdicts change for 81,920 of 327,680 products."] + in_each_class("+16,384 -0") + [
       "Not compared: Toy (added).",
@@ -115,7 +115,7 @@ test "a new class isn't compared, and a new feature is" {
 }
 
 test "a dropped feature is still compared, and keeps its name" {
-  changes = lines(survey_of(samples.without_displays()).parts[0])
+  changes = lines(figures_of(samples.without_displays()).parts[0])
   expect changes[0] == "Verdicts change for 81,920 of 163,840 products."
   expect changes.has(
     "11.2.1 (Deleted) Obligation to left out, for 81,920 products. Simple sensor + Display"
@@ -125,7 +125,7 @@ test "a dropped feature is still compared, and keeps its name" {
 
 test "another draft has nothing to compare, and loose ends of which none is new" {
   (spare, products, first, second) = each((0, "8", "2", "5"), (16, "524,288", "131,072", "327,680"))
-  expect survey_of(with_spare_features(fans_source, spare)).parts.map(lines) == [
+  expect figures_of(with_spare_features(fans_source, spare)).parts.map(lines) == [
     [
       "With no class in common, there's nothing to compare.",
       "Not compared: Lamp (added), Fan (added), Simple sensor (dropped), Lamp or switch (dropped), Lock or valve (dropped), Appliance (dropped), Hub (dropped).",
@@ -142,15 +142,15 @@ test "another draft has nothing to compare, and loose ends of which none is new"
 }
 
 test "over a million products are too many" {
-  parts = survey_of(with_spare_features(fans_source, each(17, 70))).parts
+  parts = figures_of(with_spare_features(fans_source, each(17, 70))).parts
   expect parts[0].lead.contains("nothing to compare") and lines(parts[1]) == [too_many]
-  expect survey_of(with_spare_features(bundled.source, 3)).parts.map(lines)
+  expect figures_of(with_spare_features(bundled.source, 3)).parts.map(lines)
     == [[Text(too_many)], [Text(too_many)]]
 }
 
 test "one part can have too many products while the other has figures" {
   source = with_spare_features(small_source("It shall glow.").replace("lamp |", "hub |"), 5)
-  [changes, loose] = survey_of(source).parts.map(lines) else panic("there should be two parts")
+  [changes, loose] = figures_of(source).parts.map(lines) else panic("there should be two parts")
   expect changes[0] == too_many
     and loose[..2] == ["These cover 32 products.", "A.1 (New) Applies to nobody."]
 }

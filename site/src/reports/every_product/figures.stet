@@ -2,16 +2,16 @@
 // this, so they can't differ.
 import fields
 import unicode
-import ../draft/brackets
-import ../draft/parser
-import ../rules/batch { Tally }
-import ../rules/lineup
-import ../rules/product { Product }
-import ../rules/standard { Preface, Standard }
+import ../../draft/brackets
+import ../../draft/parser
+import ../../rules/batch { Tally }
+import ../../rules/lineup
+import ../../rules/product { Product }
+import ../../rules/standard { Preface, Standard }
+import ../listing { Verdict }
+import ../reasons
 import ./comparison { ClauseChange }
-import ./listing { Verdict }
 import ./loose_ends { DeadReference, WeakClause }
-import ./reasons
 
 pub data Simplest { product: Product, name: Text }
 pub data Fact { text: Text, simplest: Simplest? = none }
@@ -38,27 +38,27 @@ pub data Part {
   lists: List<ClauseList> = [],
 }
 
-pub data Survey { draft_name: Text, parts: List<Part> }
+pub data Figures { draft_name: Text, parts: List<Part> }
 
 pub const explanation = "A product is one class with any set of features. The simplest has the fewest features, then the earliest class, then the earliest features."
 
 const too_many = "There are too many products to go through: over a million."
 
 // This runs as Wasm, which is ten times faster on sets of lanes but can't be passed a Standard.
-export fn of_texts(original: Text, amendment: Text?) -> Survey {
+export fn of_texts(original: Text, amendment: Text?) -> Figures {
   of(parser.parse(original), amendment.map(text => parser.parse(text))) catch _ {
     panic("the page only uses texts that it has read")
   }
 }
 
-fn of(original: Standard, amendment: Standard?) -> Survey {
-  amended = amendment else return Survey {
+fn of(original: Standard, amendment: Standard?) -> Figures {
+  amended = amendment else return Figures {
     draft_name: original.preface.name(false),
     parts: [loose_ends_of(original, none)],
   }
 
   is_comparable = not lineup.shared_by(original.preface, amended.preface).classes.is_empty()
-  Survey {
+  Figures {
     draft_name: amended.preface.name(true),
     parts: [
       changes_between(original, amended),

@@ -1,4 +1,4 @@
-// How two versions of a draft differ for a product. Clauses are matched by their numbers.
+// How two versions of a draft differ for one product. Clauses are matched by their numbers.
 import fields
 import ../rules/product { Product }
 import ../rules/shortlist

@@ -1,9 +1,9 @@
-// Writes a survey out as a report, to circulate before a vote.
-import ./markdown { escaped }
-import ./survey { Item, Part, Survey }
+// Writes every product's figures out as Markdown, for a committee to read before a vote.
+import ../markdown { escaped }
+import ./figures { Figures, Item, Part }
 
-pub fn as_markdown(found: Survey) -> Text {
-  "# Report on every product for {escaped(found.draft_name)}\n\n{survey.explanation}\n"
+pub fn as_markdown(found: Figures) -> Text {
+  "# Report on every product for {escaped(found.draft_name)}\n\n{figures.explanation}\n"
     + found.parts.map(part_text).join("")
 }
 

@@ -1,8 +1,8 @@
 // What in a draft does less than it seems to, over all of its own products.
-import ../rules/batch { Tally }
-import ../rules/lineup
-import ../rules/standard { Force, Standard }
-import ../rules/sweep { Sweep }
+import ../../rules/batch { Tally }
+import ../../rules/lineup
+import ../../rules/standard { Force, Standard }
+import ../../rules/sweep { Sweep }
 
 // No product has this clause as firmly as its verb. With no firmest force, it applies to nobody.
 pub data WeakClause { number: Text, words: Text, firmest: Force?, is_new: Bool = false }
