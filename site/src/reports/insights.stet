@@ -1,7 +1,7 @@
 // What a committee would want to know beyond a clause's one chain.
 import ../rules/chains
 import ../rules/grounds
-import ../rules/meaning { applies, comes_down, is_step }
+import ../rules/meaning { applies, comes_down, is_open_link }
 import ../rules/product { Product }
 import ../rules/search { Graph }
 import ../rules/shortlist { Finding }
@@ -21,7 +21,7 @@ pub fn other_referrers(
       == (findings.any(finding => finding.at == from)
         and not subject.chain.has(from)
         and any entrance in standard.entries[from].references {
-          is_step(standard, product, from, entrance)
+          is_open_link(standard, product, from, entrance)
             and comes_down(standard, product, entrance, subject.at)
         })
   }
@@ -34,11 +34,11 @@ pub fn other_referrers(
   })
 }
 
-// The way begins with the step after the clause, and ends back at it.
+// The way begins with the entry after the clause, and ends back at it.
 spec fn is_way_back(standard: Standard, product: Product, at: Size, way: [Size]) -> Bool {
   way.last() == some(at)
-    and is_step(standard, product, at, way[0])
-    and (every i in 1..way.size { is_step(standard, product, way[i - 1], way[i]) })
+    and is_open_link(standard, product, at, way[0])
+    and (every i in 1..way.size { is_open_link(standard, product, way[i - 1], way[i]) })
     and (every i in 0..way.size { applies(standard, product, way[i]) })
 }
 
@@ -92,5 +92,5 @@ pub fn easy_to_miss(standard: Standard, findings: [Finding], limit: Size) -> Lis
 }
 
 pub fn count_references(standard: Standard, finding: Finding) -> Int {
-  grounds.steps(standard, finding.chain).count(step => step.link is :reference)
+  grounds.links_of(standard, finding.chain).count(link => link.via is :reference)
 }

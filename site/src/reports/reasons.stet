@@ -1,5 +1,5 @@
 // Puts a chain of reasons into words, or else what stands in a clause's way.
-import ../rules/grounds { Link, Step, steps }
+import ../rules/grounds { Link, Via, links_of }
 import ../rules/obstacles { Obstacle }
 import ../rules/product { Product }
 import ../rules/shortlist { Finding }
@@ -21,29 +21,29 @@ pub fn summary(standard: Standard, product: Product, chain: [Size]) -> Text {
 }
 
 pub fn route(standard: Standard, chain: [Size]) -> Text {
-  steps(standard, chain).map(step => sign(step.link) + standard.entries[step.at].number).join("")
+  links_of(standard, chain).map(link => sign(link.via) + standard.entries[link.at].number).join("")
 }
 
-table sign(link: Link) -> Str {
+table sign(via: Via) -> Str {
   :start     => ""
   :parent    => " › "
   :reference => " → "
 }
 
-// The sentences that tie one step to the person's choices.
-pub fn facts(standard: Standard, product: Product, step: Step) -> List<Text> {
-  entry = standard.entries[step.at]
+// The sentences that tie one link to the person's choices.
+pub fn facts(standard: Standard, product: Product, link: Link) -> List<Text> {
+  entry = standard.entries[link.at]
   var sentences = List<Text>()
-  if step.link is :start and entry.conditions.is_empty() {
+  if link.via is :start and entry.conditions.is_empty() {
     sentences.push("It covers every class, and you chose {quoted(standard, [product.class], "")}.")
   }
 
-  for id in grounds.met_by(standard, product, step) {
+  for id in grounds.met_by(standard, product, link) {
     verb = if id == product.class { "chose" } else { "ticked" }
     sentences.push("You {verb} {quoted(standard, [id], "")}.")
   }
 
-  for section in grounds.passed_by(standard, product, step) {
+  for section in grounds.passed_by(standard, product, link) {
     audience = unmet_conditions(standard, product, section)
     sentences.push(
       "Section {standard.entries[section].number} is written for {audience}, but the reference reaches into it."

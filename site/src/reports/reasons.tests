@@ -10,7 +10,7 @@ fn finding_for(number: Str, product: Product, standard: Standard = lamps()) -> F
 
 fn told(number: Str, product: Product, standard: Standard = lamps()) -> List<List<Text>> {
   chain = finding_for(number, product, standard: standard).chain
-  steps(standard, chain).map(step => facts(standard, product, step))
+  links_of(standard, chain).map(link => facts(standard, product, link))
 }
 
 fn kept_out(number: Str, product: Product, standard: Standard = lamps()) -> List<Text> {
@@ -189,10 +189,10 @@ test "in any draft, a chain's sentences are true, and leave no condition out" (
   (standard, product) = (generated.draft(seed), generated.product(pick))
   for finding in shortlist.find(standard, product) {
     var named = Set<Text>(), passed = List<Text>()
-    for step in steps(standard, finding.chain) {
-      entry = standard.entries[step.at]
+    for link in links_of(standard, finding.chain) {
+      entry = standard.entries[link.at]
       var escaped = List<List<Text>>()
-      for sentence in facts(standard, product, step) {
+      for sentence in facts(standard, product, link) {
         if inner(sentence, "You ticked “", "”.") is some(name) {
           expect product.features.has(name.lower_ascii())
           named.add(name)
@@ -207,7 +207,7 @@ test "in any draft, a chain's sentences are true, and leave no condition out" (
             is some(rest) {
           (number, some(audience)) =
             rest.cut_text(" is written for ") else panic("it says for whom")
-          expect step.link is :reference and is_over(number, entry.number)
+          expect link.via is :reference and is_over(number, entry.number)
           expect is_audience(
             audience,
             standard.entries[position(standard, number)].conditions,

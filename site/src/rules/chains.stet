@@ -1,6 +1,6 @@
 // Finds the chains of reasons of one force, by putting the question to the search as a graph.
 import ./meaning {
-  applies, carries, comes_down, is_chain, is_excepted, is_followed_through, is_step,
+  applies, carries, comes_down, is_chain, is_excepted, is_followed_through, is_open_link,
   meets_conditions,
 }
 import ./product { Product }
@@ -9,7 +9,9 @@ import ./standard { Force, Standard }
 
 spec fn are_open_links(standard: Standard, product: Product, links: [List<Size>]) -> Bool {
   links.size == standard.entries.size and every from in 0..links.size {
-    every to: Size { links[from].has(to) == is_step(standard, product, from, to) }
+    every to: Size {
+      links[from].has(to) == is_open_link(standard, product, from, to)
+    }
   }
 }
 

@@ -35,7 +35,7 @@ pub spec fn carries(entry: Entry, force: Force) -> Bool {
 
 // Whether a chain may go from one entry to the next. The product has to meet the next one's
 // conditions, unless that's a heading and this is a reference to it.
-pub spec fn is_step(standard: Standard, product: Product, from: Size, to: Size) -> Bool {
+pub spec fn is_open_link(standard: Standard, product: Product, from: Size, to: Size) -> Bool {
   entries = standard.entries
   leads_to(entries, from, to)
     and (meets_conditions(product, entries[to])
@@ -56,7 +56,7 @@ pub spec fn is_chain(standard: Standard, product: Product, force: Force, chain: 
     and entries[chain[0]].parent is none
     and not entries[chain[0]].is_by_reference
     and meets_conditions(product, entries[chain[0]])
-    and (every i in 1..chain.size { is_step(standard, product, chain[i - 1], chain[i]) })
+    and (every i in 1..chain.size { is_open_link(standard, product, chain[i - 1], chain[i]) })
 }
 
 // Whether an entry has a chain of any force.
@@ -79,7 +79,7 @@ pub spec fn comes_down(standard: Standard, product: Product, entrance: Size, at:
 
   at == entrance
     or (standard.entries[at].parent is some(parent)
-      and is_step(standard, product, parent, at)
+      and is_open_link(standard, product, parent, at)
       and comes_down(standard, product, entrance, parent))
 }
 
@@ -122,7 +122,7 @@ pub proof fn enters_from_outside(
 pub spec fn is_followed_through(standard: Standard, product: Product) -> Bool {
   every from in 0..standard.entries.size {
     every to, entry in standard.entries {
-      if applies(standard, product, from) and is_step(standard, product, from, to) {
+      if applies(standard, product, from) and is_open_link(standard, product, from, to) {
         applies(standard, product, to)
           or not carries(entry, :permission)
           or is_excepted(standard, product, to)

@@ -3,7 +3,7 @@
 import bitset { BitSet }
 import ./batch { Batch }
 import ./meaning {
-  carries, is_chain, is_chosen, is_excepted, is_step, meets_conditions, meets_exception,
+  carries, is_chain, is_chosen, is_excepted, is_open_link, meets_conditions, meets_exception,
 }
 import ./product { Product }
 import ./shortlist { Finding }

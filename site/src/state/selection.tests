@@ -76,7 +76,7 @@ test "whatever the keyboard picks with, and wherever it goes in the reasons, it 
     // From a clause, this goes to a section, and from a section to a clause.
     for _ in 0..Int(exit) {
       title = tab.texts(css("#reasons h2"))
-      tab.press_in(css(".steps .by-start button, .contents > :first-child button"), "enter")
+      tab.press_in(css(".chain .by-start button, .contents > :first-child button"), "enter")
       expect tab.texts(css("#reasons h2")) != title
       expect has_focus_in_sight(tab, css("#reasons h2"))
     }

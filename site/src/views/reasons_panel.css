@@ -16,12 +16,12 @@ ol, ul { display: grid; margin: 0; padding: 0; list-style: none; }
 li { display: grid; gap: 0.25rem; margin: 0; }
 .obstacles { gap: 0.7rem; }
 
-/* The steps hang on a thread, which is dashed where it follows a reference. */
-.steps li { position: relative; padding-left: 1.3rem; }
-.steps .entry { position: relative; }
-.steps .entry::before { content: ""; position: absolute; z-index: 1; left: -1.3rem; top: 0.35rem; width: 10px; height: 10px; border-radius: 50%; background: var(--foreground); }
-.steps li:not(:last-child)::before { content: ""; position: absolute; left: 4px; top: 2.3rem; bottom: -2.3rem; border-left: 2px solid var(--input); }
-.steps .by-start:not(:last-child)::before { top: 0.6rem; }
-.steps li:has(+ .by-reference)::before { border-left: 2px dashed var(--thread); }
+/* A chain's links hang on a thread, which is dashed where it follows a reference. */
+.chain li { position: relative; padding-left: 1.3rem; }
+.chain .entry { position: relative; }
+.chain .entry::before { content: ""; position: absolute; z-index: 1; left: -1.3rem; top: 0.35rem; width: 10px; height: 10px; border-radius: 50%; background: var(--foreground); }
+.chain li:not(:last-child)::before { content: ""; position: absolute; left: 4px; top: 2.3rem; bottom: -2.3rem; border-left: 2px solid var(--input); }
+.chain .by-start:not(:last-child)::before { top: 0.6rem; }
+.chain li:has(+ .by-reference)::before { border-left: 2px dashed var(--thread); }
 .lead-in { font-size: 0.76rem; font-style: italic; line-height: 1.5rem; color: var(--muted-foreground); translate: 0 0.15rem; }
 .by-reference .lead-in { color: var(--thread); font-weight: 700; }

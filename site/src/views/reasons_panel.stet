@@ -2,7 +2,7 @@
 import icons { Icon }
 import widgets/dialog
 import ../reports/reasons
-import ../rules/grounds { Link }
+import ../rules/grounds { Via }
 import ../rules/obstacles
 import ../rules/shortlist { Finding }
 import ../state/choices
@@ -79,7 +79,7 @@ view Reasons(at: Size) {
   }
 }
 
-table lead_in(link: Link) -> Str {
+table lead_in(via: Via) -> Str {
   :start     => ""
   :parent    => "contains"
   :reference => "refers to"
@@ -87,14 +87,14 @@ table lead_in(link: Link) -> Str {
 
 view Chain(finding: Finding) {
   <h3>"Why it applies"</h3>
-  <ol class="steps">
-    for step in grounds.steps(document.standard, finding.chain) {
-      <li class="by-{step.link.name}">
-        if step.link is not :start { <span class="lead-in">{lead_in(step.link)}</span> }
-        <StepText
-          at={step.at}
-          is_subject={step.at == finding.at}
-          sentences={reasons.facts(document.standard, choices.product, step)}
+  <ol class="chain">
+    for link in grounds.links_of(document.standard, finding.chain) {
+      <li class="by-{link.via.name}">
+        if link.via is not :start { <span class="lead-in">{lead_in(link.via)}</span> }
+        <EntryWithFacts
+          at={link.at}
+          is_subject={link.at == finding.at}
+          sentences={reasons.facts(document.standard, choices.product, link)}
         />
       </li>
     }
@@ -107,7 +107,7 @@ view Obstacles(at: Size) {
   <ul class="obstacles">
     for obstacle in obstacles.find(document.standard, choices.product, at) {
       <li>
-        <StepText
+        <EntryWithFacts
           at={obstacle.at}
           is_subject={obstacle.at == at}
           sentences={reasons.objections(document.standard, choices.product, obstacle)}
@@ -117,7 +117,7 @@ view Obstacles(at: Size) {
   </ul>
 }
 
-view StepText(at: Size, is_subject: Bool, sentences: [Text]) {
+view EntryWithFacts(at: Size, is_subject: Bool, sentences: [Text]) {
   entry = document.standard.entries[at]
 
   <p class="entry">

@@ -1,6 +1,6 @@
 import test_tabs { css, open_tab }
-import ../saved_drafts { store_applied }
 import ../samples { edited, relays_source }
+import ../saved_drafts { store_applied }
 
 with test_tabs
 
@@ -8,7 +8,7 @@ test "a clause's chain leads back to the tick that brought it in" {
   tab = open_tab("/")
   tab.click("Reasons for 13.3.1.1")
   expect tab.texts(css("#reasons h2, #reasons .verdict")) == ["Clause 13.3.1.1", "Obligation"]
-  expect tab.texts(css(".steps li > *")) == [
+  expect tab.texts(css(".chain li > *")) == [
     "5 Power",
     "It covers every class, and you chose “Simple sensor”.",
     "contains",
@@ -27,7 +27,7 @@ test "a clause's chain leads back to the tick that brought it in" {
 test "open reasons follow a change of product" {
   tab = open_tab("/?clause=13.3.1.1")
   tab.click("Replaceable battery")
-  expect tab.texts(css(".verdict")) == ["Doesn't apply"] and tab.count(css(".steps")) == 0
+  expect tab.texts(css(".verdict")) == ["Doesn't apply"] and tab.count(css(".chain")) == 0
   expect tab.texts(css(".obstacles p")) == ["13.3 Children", "It's only for “Made for children”."]
 }
 
@@ -119,7 +119,7 @@ test "an alarm's reasons say that its reference reaches into the section on soun
   tab.click("Tick “Life-safety alarm”")
   expect tab.texts(css("[data-clause='11.3.1'] .trail"))
     == ["Life-safety alarm 13 › 13.2 › 13.2.1 → 11.3 › 11.3.1"]
-  expect tab.texts(css(".steps .by-reference > *")) == [
+  expect tab.texts(css(".chain .by-reference > *")) == [
     "refers to",
     "11.3 Sounds",
     "Section 11.3 is written for “Appliance” or “Lock or valve”, but the reference reaches into it.",

@@ -26,7 +26,7 @@ spec fn is_start(standard: Standard, product: Product, force: Force, at: Size) -
 }
 
 spec fn may_go(standard: Standard, product: Product, force: Force, from: Size, to: Size) -> Bool {
-  is_step(standard, product, from, to) and is_open(standard, product, force, to)
+  is_open_link(standard, product, from, to) and is_open(standard, product, force, to)
 }
 
 // Each lane that has reached this entry has gone on to wherever it may.
@@ -103,7 +103,7 @@ proof fn chain_goes_on(standard: Standard, product: Product, force: Force, from:
   }
 }
 
-// One step more could make a chain too long for a list, but then it has a circle to cut out.
+// One link more could make a chain too long for a list, but then it has a circle to cut out.
 proof fn chain_fits(standard: Standard, product: Product, force: Force, chain: [Size]) {
   require is_chain(standard, product, force, chain)
   decreases chain.size
