@@ -1,9 +1,9 @@
 // What a committee would want to know beyond a clause's one chain.
 import ../rules/chains
+import ../rules/graph { Graph }
 import ../rules/grounds
 import ../rules/meaning { applies, comes_down, is_open_link }
 import ../rules/product { Product }
-import ../rules/search { Graph }
 import ../rules/shortlist { Finding }
 import ../rules/standard { Feature, Standard }
 import ./listing { Verdict, is_verdict }

@@ -1,10 +1,10 @@
 // Finds the chains of reasons of one force, by putting the question to the search as a graph.
+import ./graph { Graph }
 import ./meaning {
   applies, carries, comes_down, is_chain, is_excepted, is_followed_through, is_open_link,
   meets_conditions,
 }
 import ./product { Product }
-import ./search { Graph }
 import ./standard { Force, Standard }
 
 spec fn are_open_links(standard: Standard, product: Product, links: [List<Size>]) -> Bool {

@@ -1,6 +1,7 @@
 // The clauses, in a tab for each verdict.
 import widgets/tabs
 import ../reports/listing { Verdict }
+import ../reports/search_box
 import ../state/document
 import ../state/results
 import ./clause_row { ClauseRow }
@@ -9,7 +10,7 @@ var shown = Verdict.obligation
 var search = ""
 
 fn matching(verdict: Verdict) -> List<Size> {
-  results.clauses(verdict).filter(at => listing.matches(document.standard, at, @search))
+  results.clauses(verdict).filter(at => search_box.matches(document.standard, at, @search))
 }
 
 pub view Lists() {
