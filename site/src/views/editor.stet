@@ -1,6 +1,4 @@
 // Where a person tries out a change to the draft's text.
-import storage
-import extra/code_view
 import widgets/dialog
 import widgets/toasts
 import ../draft/bundled
@@ -8,30 +6,12 @@ import ../draft/parser { Mistake }
 import ../state/document
 import ../state/screens
 import ../state/selection
+import ../state/typed
 import ./amendment_notes { Effect, Notation }
 import ./caret
 
-// Typing is saved as it goes, so that neither a reload nor another tab loses it.
-live saved = storage.slot<Text?>(
-  "typed-draft",
-  none,
-  on.outside_change: @typed = @saved.value else bundled.source,
-)
-
-var typed: Text = @saved.value else bundled.source
-
-task save_typing {
-  restart on @typed
-
-  wanted = if @typed == bundled.source { none } else { some(@typed) }
-  if wanted != @saved.value { @saved.set(wanted) }
-}
-
-live reading = document.reading_of(@typed)
-pub live has_other_text = @typed != document.source_in_use
-
 fn apply() {
-  document.apply(@typed)
+  document.apply(typed.text)
   toasts.show("The page now uses this text.", kind: :success)
 }
 
@@ -40,7 +20,7 @@ action go_back() {
 
   question = "Discard what you've typed since you last applied it?"
   if await dialog.confirm(question, accept: "Discard", is_destructive: true) {
-    @typed = document.source
+    typed.reset_to(document.source)
   }
 }
 
@@ -49,14 +29,15 @@ action restore() {
 
   if await dialog.confirm("Discard all your amendments?", accept: "Discard", is_destructive: true) {
     document.apply(bundled.source)
-    @typed = bundled.source
+    typed.reset_to(bundled.source)
   }
 }
 
-fn go_to_line(line: Int) { caret.go_to_line("source", @typed, line) }
+fn go_to_line(line: Int) { caret.go_to_line("source", typed.text, line) }
 
 fn go_to_number(number: Str) {
-  found = @typed.lines().find_where(line => line.replace("#", "").trim().starts_with("{number} "))
+  found =
+    typed.text.lines().find_where(line => line.replace("#", "").trim().starts_with("{number} "))
   if found is some(index) { go_to_line(index + 1) }
 }
 
@@ -67,13 +48,13 @@ pub view Editor() {
     go_to_number(selection.number)
   }
 
-  <code_view.CodeField id="source" aria-label="The draft's text" value={edit @typed}/>
+  <typed.Field id="source" aria-label="The draft's text"/>
   <aside class="sheet stack" aria-label="Effect of the amendment">
     <h2>"Try an amendment"</h2>
     <Buttons/>
-    match @reading {
+    match typed.reading {
       :faulty(mistake) => <Complaint mistake={mistake}/>
-      :sound(_) if @typed == bundled.source => <Invitation/>
+      :sound(_) if typed.text == bundled.source => <Invitation/>
       :sound(proposal) => <Effect proposal={proposal}/>
     }
     <p>
@@ -84,9 +65,9 @@ pub view Editor() {
 }
 
 view Buttons() {
-  can_apply = @reading is :sound(_) and @typed != document.source
-  can_go_back = document.source != bundled.source and @typed != document.source
-  can_restore = document.source != bundled.source or @typed != bundled.source
+  can_apply = typed.reading is :sound(_) and typed.text != document.source
+  can_go_back = document.source != bundled.source and typed.text != document.source
+  can_restore = document.source != bundled.source or typed.text != bundled.source
 
   <div class="row">
     <button class="primary" disabled={not can_apply} on.click={apply()}>"Apply to the page"</button>

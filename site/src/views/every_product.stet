@@ -8,8 +8,8 @@ import ../state/document
 import ../state/every_product
 import ../state/screens
 import ../state/selection
+import ../state/typed
 import ./downloads
-import ./editor
 
 fn download() {
   :done(found) = every_product.progress else return
@@ -28,7 +28,7 @@ pub view EveryProduct() {
       <Icon name={icons.download}/>"Download report"
     </button>
   </header>
-  if editor.has_other_text {
+  if not typed.is_in_use {
     <p class="alert warning" id="unapplied">
       <span>
         "The editor holds a different text, which isn't counted here until it's applied. "
