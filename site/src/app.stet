@@ -80,6 +80,6 @@ view Headline() {
       <strong>{results.clauses(:obligation).size.with_noun("obligation", "obligations")}</strong>
       " in a draft of {results.clause_count.with_noun("clause", "clauses")}"
     </h2>
-    <p>{reasons.describe(document.standard, choices.product)}</p>
+    <p>{reasons.describe(document.standard.preface, choices.product)}</p>
   </hgroup>
 }

@@ -21,7 +21,7 @@ data Part { verdict: Verdict, items: List<Item> }
 
 pub fn as_markdown(standard: Standard, product: Product, is_amended: Bool = false) -> Text {
   var text = "# Checklist for {escaped(standard.preface.name(is_amended))}\n\n"
-  text.add("Product: {escaped(reasons.describe(standard, product))}\n\n")
+  text.add("Product: {escaped(reasons.describe(standard.preface, product))}\n\n")
   text.add("In a chain of reasons, › goes down through a heading, and → follows a reference.\n")
   for part in parts(standard, product) {
     text.add("\n## {part.verdict.title} ({part.items.size})\n\n")

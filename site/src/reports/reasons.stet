@@ -3,15 +3,15 @@ import ../rules/grounds { Link, Via, links_of }
 import ../rules/obstacles { Obstacle }
 import ../rules/product { Product }
 import ../rules/shortlist { Finding }
-import ../rules/standard { Standard }
+import ../rules/standard { Preface, Standard }
 
 // The names of the choices that a chain rests on. One with no conditions holds for every class, and
 // so rests on the class that was chosen.
 pub fn choices(standard: Standard, product: Product, chain: [Size]) -> List<Text> {
   ids = Set.of(grounds.choices(standard, product, chain))
-  if ids.is_empty() { return [label(standard, product.class)] }
+  if ids.is_empty() { return [label(standard.preface, product.class)] }
   var labels = List<Text>()
-  for id in ids { labels.push(label(standard, id)) }
+  for id in ids { labels.push(label(standard.preface, id)) }
   labels
 }
 
@@ -109,16 +109,16 @@ fn audience_of(standard: Standard, conditions: [List<Text>]) -> Text {
 }
 
 fn quoted(standard: Standard, ids: [Text], separator: Str) -> Text {
-  ids.map(id => "“{label(standard, id)}”").join(separator)
+  ids.map(id => "“{label(standard.preface, id)}”").join(separator)
 }
 
 // A product by the names of its choices, as in "Lamp + Radio".
-pub fn describe(standard: Standard, product: Product) -> Text {
-  class = label(standard, product.class)
+pub fn describe(preface: Preface, product: Product) -> Text {
+  class = label(preface, product.class)
   if product.features.is_empty() { return "{class}, with no optional features" }
-  "{class} + {product.features.map(id => label(standard, id)).join(" + ")}"
+  "{class} + {product.features.map(id => label(preface, id)).join(" + ")}"
 }
 
-pub fn label(standard: Standard, id: Str) -> Text {
-  standard.preface.label(id) else panic("drafts and products only name ids that are declared")
+pub fn label(preface: Preface, id: Str) -> Text {
+  preface.label(id) else panic("drafts and products only name ids that are declared")
 }

@@ -8,7 +8,7 @@ import ../state/document
 
 // A draft that lacks one of the person's choices is judged for another product.
 fn name_in(standard: Standard) -> Text {
-  "“{reasons.describe(standard, choices.product_in(standard.preface))}”"
+  "“{reasons.describe(standard.preface, choices.product_in(standard.preface))}”"
 }
 
 fn has_stand_in(standard: Standard) -> Bool { name_in(standard) != name_in(document.standard) }

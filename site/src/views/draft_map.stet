@@ -83,7 +83,7 @@ view Caption() {
   if preview.shown is some(shown) {
     (added, lifted) = (shown.impact.added.size, shown.impact.lifted.size)
     <strong>
-      "Ticking “{reasons.label(document.standard, shown.feature)}” would add "
+      "Ticking “{reasons.label(document.standard.preface, shown.feature)}” would add "
       {added.with_noun("obligation", "obligations")}
       if lifted > 0 { " (solid) and lift {lifted} (dashed)" }
       "."

@@ -75,7 +75,7 @@ fn changes_between(original: Standard, amended: Standard) -> Part {
   }
 
   // Neither text need have all of a product's features, so they're named from both.
-  names = Standard(lineup.shared_by(original.preface, amended.preface), [])
+  names = lineup.shared_by(original.preface, amended.preface)
   Part {
     title,
     lead: "Verdicts change for {found.changed.with_commas()} of {in_words(found.products)}.",
@@ -106,7 +106,7 @@ fn classes_only_in(one: Preface, other: Preface) -> List<Text> {
   one.classes.filter(class => other.classes.all(it => it.id != class.id)).map(it => it.label)
 }
 
-fn changed_item(names: Standard, change: ClauseChange) -> Item {
+fn changed_item(names: Preface, change: ClauseChange) -> Item {
   words = change.after else change.before else panic("a clause is in one text or both")
   var item = Item { number: change.number, words: brackets.plain(words), facts: [] }
   if change.before is none { item.mark = "Added" }
@@ -148,7 +148,7 @@ fn loose_ends_of(standard: Standard, original: read Standard?) -> Part {
       },
       ClauseList {
         title: "References that lead nowhere",
-        items: found.dead_references.map(reference => dead_item(standard, reference)),
+        items: found.dead_references.map(reference => dead_item(standard.preface, reference)),
         if_empty: "There are none. Whenever a clause applies, its references bring in their targets.",
       },
     ],
@@ -169,13 +169,13 @@ fn weak_item(clause: WeakClause) -> Item {
   }
 }
 
-fn dead_item(standard: Standard, reference: DeadReference) -> Item {
+fn dead_item(names: Preface, reference: DeadReference) -> Item {
   what = "Its reference to {reference.target} leads nowhere"
   Item {
     number: reference.number,
     mark: mark_for(reference.is_new),
     words: brackets.plain(reference.words),
-    facts: [counted(standard, what, reference.products)],
+    facts: [counted(names, what, reference.products)],
   }
 }
 
@@ -183,7 +183,7 @@ fn mark_for(is_new: Bool) -> Text? {
   if is_new { "New" } else { none }
 }
 
-fn counted(names: Standard, what: Str, products: Tally) -> Fact {
+fn counted(names: Preface, what: Str, products: Tally) -> Fact {
   Fact {
     text: "{what}, for {in_words(products.count)}.",
     simplest: products.simplest.map(product => Simplest {
