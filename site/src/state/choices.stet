@@ -20,12 +20,15 @@ pub fn product_in(preface: Preface) -> Product {
   Product { class: class.id, features }
 }
 
+// The address that `product_in` reads this product from.
+pub fn address_of(chosen: Product) -> Href {
+  "?class={chosen.class}&with={chosen.features.join(",")}"
+}
+
 pub fn choose_class(class: Str) { go_to(Product { ..@product, class }) }
 
 pub fn toggle(feature: Str) { go_to(@product.toggled(feature)) }
 
 pub fn untick_all() { go_to(Product { class: @product.class }) }
 
-fn go_to(next: Product) {
-  router.step(router.with_current_query("?class={next.class}&with={next.features.join(",")}"))
-}
+fn go_to(next: Product) { router.step(router.with_current_query(address_of(next))) }

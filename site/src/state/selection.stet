@@ -3,6 +3,7 @@
 import browser
 import router
 import ../rules/product { Product }
+import ./choices
 import ./document
 
 pub live number: Text = router.query("clause") else ""
@@ -35,7 +36,8 @@ pub fn link_to(product: Product, clause_number: Str) -> Href {
   standard = document.standard
   features = standard.preface.features.map(it => it.id).filter(id => product.features.has(id))
   is_clause = standard.find(clause_number) is some(at) and standard.entries[at].is_clause()
-  "?class={product.class}&with={features.join(",")}&clause={if is_clause { clause_number } else { "" }}"
+  address = choices.address_of(Product { ..product, features })
+  "{address}&clause={if is_clause { clause_number } else { "" }}"
 }
 
 // Goes there now, and not after the click as a link would, so that the focus can follow. The link
