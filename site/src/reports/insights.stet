@@ -4,9 +4,9 @@ import ../rules/graph { Graph }
 import ../rules/grounds
 import ../rules/meaning { applies, comes_down, is_open_link }
 import ../rules/product { Product }
-import ../rules/shortlist { Finding }
+import ../rules/shortlist { Finding, files_as }
 import ../rules/standard { Feature, Standard }
-import ./listing { Verdict, is_verdict }
+import ./listing { Verdict }
 
 // The listed clauses, off this one's chain, whose references would also bring it in.
 pub fn other_referrers(
@@ -62,7 +62,7 @@ pub data Lever { feature: Feature, verdict: Verdict }
 // Each feature that would change a clause's verdict, if it alone were ticked or unticked.
 pub fn levers(standard: Standard, product: Product, at: Size) -> List<Lever> {
   claim every lever in result {
-    is_verdict(shortlist.find(standard, product.toggled(lever.feature.id)), at, lever.verdict)
+    files_as(shortlist.find(standard, product.toggled(lever.feature.id)), at, lever.verdict.force)
   }
 
   now = verdict_on(standard, product, at)
@@ -75,7 +75,7 @@ pub fn levers(standard: Standard, product: Product, at: Size) -> List<Lever> {
 }
 
 fn verdict_on(standard: Standard, product: Product, at: Size) -> Verdict {
-  claim is_verdict(shortlist.find(standard, product), at, result)
+  claim files_as(shortlist.find(standard, product), at, result.force)
 
   finding = shortlist.find(standard, product).first_where(it => it.at == at) else return :excluded
   listing.verdict_for(finding.force)

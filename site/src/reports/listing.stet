@@ -1,5 +1,5 @@
 // Sorts a draft's clauses into the lists that the page shows.
-import ../rules/shortlist { Finding }
+import ../rules/shortlist { Finding, files_as }
 import ../rules/standard { Force, Standard }
 
 pub table Verdict | label: Str       | title: Str        | force: Force? {
@@ -17,21 +17,12 @@ pub table verdict_for(force: Force) -> Verdict {
 
 claim every force: Force { verdict_for(force).force == some(force) }
 
-// Whether this is how a shortlist files a clause.
-pub spec fn is_verdict(findings: [Finding], at: Size, verdict: Verdict) -> Bool {
-  if verdict.force is some(force) {
-    any finding in findings { finding.at == at and finding.force == force }
-  } else {
-    every finding in findings { finding.at != at }
-  }
-}
-
 // Gives each entry's verdict. Only a clause has one.
 pub fn verdicts(standard: Standard, findings: [Finding]) -> List<Verdict?> {
   claim result.size == standard.entries.size
   claim every at, entry in standard.entries {
     if result[at] is some(verdict) {
-      is_verdict(findings, at, verdict)
+      files_as(findings, at, verdict.force)
     } else {
       entry.kind is not :clause(_)
     }

@@ -13,6 +13,15 @@ spec fn Finding.is_justified(self, standard: Standard, product: Product) -> Bool
     and standard.entries[@at].kind is :clause(_)
 }
 
+// Whether a shortlist has a clause with just this force, or for none, leaves it out.
+pub spec fn files_as(findings: [Finding], at: Size, force: Force?) -> Bool {
+  if force is some(own) {
+    any finding in findings { finding.at == at and finding.force == own }
+  } else {
+    every finding in findings { finding.at != at }
+  }
+}
+
 // Whether a clause is listed with at least this force.
 spec fn lists(findings: [Finding], at: Size, force: Force) -> Bool {
   any finding in findings { finding.at == at and finding.force.rank >= force.rank }

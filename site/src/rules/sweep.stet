@@ -6,7 +6,7 @@ import ./meaning {
   carries, is_chain, is_chosen, is_excepted, is_open_link, meets_conditions, meets_exception,
 }
 import ./product { Product }
-import ./shortlist { Finding }
+import ./shortlist { files_as }
 import ./standard { Entry, Force, Standard }
 
 part proofs/sweep
@@ -40,15 +40,6 @@ spec fn are_reached(standard: Standard, batch: Batch, force: Force, sets: [BitSe
       sets[at].has(lane)
         == (lane < batch.size and has_chain(standard, batch.product(lane), force, at))
     }
-  }
-}
-
-// Whether a shortlist has a clause with just this force, or for none, leaves it out.
-spec fn files_as(findings: [Finding], at: Size, force: Force?) -> Bool {
-  if force is some(own) {
-    any finding in findings { finding.at == at and finding.force == own }
-  } else {
-    every finding in findings { finding.at != at }
   }
 }
 
