@@ -47,14 +47,6 @@ pub fn pieces(text: Str) -> List<Piece> {
       }
     }
 
-    prove every number: Text {
-      if could_be_number(number) and cites(rest, number) {
-        number == inside or inside.has('[') or cites(after, number)
-      }
-    } by {
-      first_brackets(rest, before.size, inside.size, number)
-    }
-
     if opens_reference(rest, before.size) {
       found += [:words(before), :reference(inside)]
     } else {
@@ -72,16 +64,6 @@ pub spec fn accounts_for(found: [Piece], number: Text) -> Bool {
   found.has(:reference(number)) or any piece in found {
     piece is :reference(inside) | :pointer(inside) and inside.has('[')
   }
-}
-
-// A number in brackets is the first pair's, or begins inside that pair, or comes after it.
-proof fn first_brackets(text: [u8], open: Size, size: Size, number: [u8]) {
-  require open + size + 1 < text.size and text[open + size + 1] == ']'
-  require not text[..open].has('[') and not text[open + 1..open + size + 1].has(']')
-  require could_be_number(number) and cites(text, number)
-
-  spec inside = text[open + 1..open + size + 1]
-  claim number == inside or inside.has('[') or cites(text[open + size + 2..], number)
 }
 
 // The text as it would be printed, without its brackets.

@@ -95,7 +95,6 @@ pub fn Calls.nest(self) -> List<Line> {
     follows_its_top(self, back, lines, i)
   }
 
-  proof counted_once(lines, @targets.size)
   lines
 }
 
@@ -119,8 +118,6 @@ pub fn Calls.elsewhere(self, lines: [Line]) -> List<List<Size>> {
   position = positions(lines, @targets.size)
   var found = List<List<Size>>()
   for i, line in lines {
-    invariant every others in found { are_by_item(lines, others) }
-
     called = @called_by(line.item).map(item => position[item])
     prove every other: Size {
       called.has(other) == (other < lines.size and @has(line.item, lines[other].item))

@@ -143,6 +143,7 @@ fn steps_by_entrance(standard: Standard, product: Product, listed: [Finding]) ->
   links = chains.open_links(standard, product)
   var steps = List.filled(standard.entries.size, List<Size>())
   for item, finding in listed {
+    // The claim holds of the items that have been gone through.
     invariant every entrance in 0..steps.size {
       every other: Size {
         steps[entrance].has(other)
